@@ -1,0 +1,21 @@
+// The command line. The exit code is 2 for a bad option, and 1 for any other failure.
+import cli
+import net
+import ./server
+
+// Finds out in which direction a network path loses, delays or reorders UDP packets.
+type Action =
+  | serve(Serve)  // answer probes
+
+Action is cli.Cli
+
+data Serve {
+  listen: net.Address,  // where probes are sent
+}
+
+fn main() -> u8 {
+  action = cli.read<Action>("reflector") catch e { return cli.report(e) }
+  match action {
+    :serve(options) => server.run(options.listen)
+  }
+}

@@ -1,0 +1,64 @@
+// The datagrams that pass between a caller and the reflector. README.md has their layouts.
+
+// The two tags differ so that a reflector never answers a reply, its own or another's.
+const probe_tag = "NPQ1"
+const reply_tag = "NPA1"
+
+pub const reply_header_size = 34
+pub const max_datagram_size = 65_535
+
+// A probe has to be large enough to pay for a reply's header.
+pub type DatagramSize = Int where reply_header_size <= it <= max_datagram_size
+
+pub data Probe {
+  number: u32,
+  session: u64,
+  reply_size: u16,  // what the caller orders, which may be more than it gets
+}
+
+pub data Reply { number: u32, session: u64, arrived: Moment, departed: Moment, probe_size: u16 }
+
+pub fn Probe.encode(self, size: DatagramSize) -> List<u8> {
+  claim result.size == size
+
+  var bytes = copy probe_tag.bytes
+  bytes.put_be32(@number)
+  bytes.put_be64(@session)
+  bytes.put_be16(@reply_size)
+  bytes.grow_to(size, 0)
+  bytes
+}
+
+pub fn decode_probe(bytes: [u8]) -> Probe? {
+  if not bytes.starts_with(probe_tag) { return none }
+  Probe { number: try bytes.be32(4), session: try bytes.be64(8), reply_size: try bytes.be16(16) }
+}
+
+pub fn Reply.encode(self, size: DatagramSize) -> List<u8> {
+  claim result.size == size
+
+  var bytes = copy reply_tag.bytes
+  bytes.put_be32(@number)
+  bytes.put_be64(@session)
+  bytes.put_be64(u64.wrap(@arrived.micros()))
+  bytes.put_be64(u64.wrap(@departed.micros()))
+  bytes.put_be16(@probe_size)
+  bytes.grow_to(size, 0)
+  bytes
+}
+
+pub fn decode_reply(bytes: [u8]) -> Reply? {
+  if not bytes.starts_with(reply_tag) { return none }
+  Reply {
+    number: try bytes.be32(4),
+    session: try bytes.be64(8),
+    arrived: try moment_at(bytes, 16),
+    departed: try moment_at(bytes, 24),
+    probe_size: try bytes.be16(32),
+  }
+}
+
+// A time is a count of microseconds since 1970, in two's complement.
+fn moment_at(bytes: [u8], at: Int) -> Moment? {
+  Moment.checked_from_micros(Int.wrap(try bytes.be64(at)))
+}
