@@ -1,5 +1,6 @@
 // These tests run the real main on a simulated network and clock.
 import server/scenarios { checkpoint, send_sigterm, udp_connect_to, write_bytes }
+import ./pattern { Damage }
 import ./wire { DatagramSize, Probe, Reply }
 
 with scenarios
@@ -38,6 +39,19 @@ test "a reply is padded to order, but is never larger than its probe" {
     expect send("ann", probe(3, 1000, 1000)).size == 1000
     expect send("ann", probe(4, 1000, 1001)).size == 1000
     expect send("ann", probe(5, wire.reply_header_size, 65_535)).size == wire.reply_header_size
+  })
+}
+
+test "a reply says how much of the probe's padding was damaged, and has clean padding itself" {
+  with_server(() => {
+    expect reply_to("ann", probe(1)).damage == Damage {}
+
+    var damaged = probe(2, 200, 200)
+    damaged[18] ^= 0x80
+    damaged[199] ^= 0x01
+    reply = send("ann", damaged)
+    expect wire.decode_reply(reply)?.damage == Damage { count: 2, first_offset: 18 }
+    expect reply[198..] == [200, 201]
   })
 }
 

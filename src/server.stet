@@ -4,6 +4,7 @@ import net
 import serving
 import sockets { Datagrams }
 import tasks
+import ./pattern
 import ./wire { DatagramSize, Reply }
 
 // Returns the size nearest to the order that holds a header and is no larger than the probe.
@@ -19,6 +20,7 @@ fn reflect(datagram: [u8]) -> List<u8>? {
   started = Clock.monotonic()
   probe_size = try DatagramSize.of(datagram.size)
   probe = try wire.decode_probe(datagram)
+  damage = pattern.find_damage(datagram, wire.probe_header_size, probe.number)
   reply = Reply {
     number: probe.number,
     session: probe.session,
@@ -26,6 +28,7 @@ fn reflect(datagram: [u8]) -> List<u8>? {
     // The wall clock isn't read again, since it may have jumped.
     departed: arrived + (Clock.monotonic() - started),
     probe_size: u16(probe_size),
+    damage,
   }
 
   reply.encode(reply_size(probe.reply_size, probe_size))

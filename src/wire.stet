@@ -1,10 +1,12 @@
 // The datagrams that pass between a caller and the reflector. README.md has their layouts.
+import ./pattern { Damage }
 
 // The two tags differ so that a reflector never answers a reply, its own or another's.
 const probe_tag = "NPQ1"
 const reply_tag = "NPA1"
 
-pub const reply_header_size = 34
+pub const probe_header_size = 18
+pub const reply_header_size = 38
 pub const max_datagram_size = 65_535
 
 // A probe has to be large enough to pay for a reply's header.
@@ -16,7 +18,14 @@ pub data Probe {
   reply_size: u16,  // what the caller orders, which may be more than it gets
 }
 
-pub data Reply { number: u32, session: u64, arrived: Moment, departed: Moment, probe_size: u16 }
+pub data Reply {
+  number: u32,
+  session: u64,
+  arrived: Moment,
+  departed: Moment,
+  probe_size: u16,
+  damage: Damage,  // to the probe's padding
+}
 
 pub fn Probe.encode(self, size: DatagramSize) -> List<u8> {
   claim result.size == size
@@ -25,7 +34,7 @@ pub fn Probe.encode(self, size: DatagramSize) -> List<u8> {
   bytes.put_be32(@number)
   bytes.put_be64(@session)
   bytes.put_be16(@reply_size)
-  bytes.grow_to(size, 0)
+  pattern.pad(edit bytes, @number, u16(size))
   bytes
 }
 
@@ -43,7 +52,9 @@ pub fn Reply.encode(self, size: DatagramSize) -> List<u8> {
   bytes.put_be64(u64.wrap(@arrived.micros()))
   bytes.put_be64(u64.wrap(@departed.micros()))
   bytes.put_be16(@probe_size)
-  bytes.grow_to(size, 0)
+  bytes.put_be16(@damage.count)
+  bytes.put_be16(@damage.first_offset)
+  pattern.pad(edit bytes, @number, u16(size))
   bytes
 }
 
@@ -55,6 +66,7 @@ pub fn decode_reply(bytes: [u8]) -> Reply? {
     arrived: try moment_at(bytes, 16),
     departed: try moment_at(bytes, 24),
     probe_size: try bytes.be16(32),
+    damage: Damage { count: try bytes.be16(34), first_offset: try bytes.be16(36) },
   }
 }
 
