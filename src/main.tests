@@ -1,4 +1,6 @@
 // These tests run the real main on a simulated network and clock.
+import codec
+import tasks
 import server/scenarios { checkpoint, send_sigterm, udp_connect_to, write_bytes }
 import ./pattern { Damage }
 import ./wire { DatagramSize, Probe, Reply }
@@ -52,6 +54,50 @@ test "a reply says how much of the probe's padding was damaged, and has clean pa
     reply = send("ann", damaged)
     expect wire.decode_reply(reply)?.damage == Damage { count: 2, first_offset: 18 }
     expect reply[198..] == [200, 201]
+  })
+}
+
+test "the bytes of a probe and its reply are as README.md lays them out" {
+  with_server(() => {
+    _ = send("ann", probe(0xffff_ff02))
+    header = codec.from_hex("4e505131" + "00000001" + "0000000000000007" + "0062") else panic("hex")
+    reply = codec.hex(send("ann", header + List.filled_by(82, i => u8(19 + i))))
+    expect reply[..32] == "4e504131" + "00000001" + "0000000000000007"
+    expect reply[64..80] == "0064" + "0000" + "0000" + "0000"
+    expect reply[96..128] == "0000000000000001" + "00000002" + "00000001"
+    expect reply[128..] == "8{"0".repeat(62)}1" + "6162"
+  })
+}
+
+test "a duplicate is answered but not counted, even when the numbers wrap around" {
+  with_server(() => {
+    numbers = [u32(0xffff_fffe), 0xffff_fffe, 1, 0xffff_ffff, 0xffff_fffe, 1]
+    receipts = numbers.map(number => reply_to("ann", probe(number)).receipt)
+    expect receipts.map(receipt => receipt.received) == [1, 1, 2, 3, 3, 3]
+    expect receipts.map(receipt => receipt.is_duplicate) == [false, true, false, false, true, true]
+    expect receipts.map(receipt => receipt.serial) == [0, 1, 2, 3, 4, 5]
+    expect receipts[5].seen.words == [0b1101, 0, 0, 0]
+  })
+}
+
+test "a probe that a map has given up on gets no reply" {
+  with_server(() => {
+    _ = send("ann", probe(0))
+    expect reply_to("ann", probe(65)).receipt.seen.finding(1) == :missed
+    expect send("ann", probe(1)).is_empty()
+    expect reply_to("ann", probe(2)).receipt.received == 3
+  })
+}
+
+test "callers that probe at once have separate counts, even with one session id" {
+  with_server(() => {
+    counts = simulate(only: [], () => tasks.map_index(3, caller => {
+      [u32(1), 2, 2, 3].map(number => reply_to("caller-{caller}", probe(number)).receipt.received)
+    }))
+
+    for count in counts { expect count == [1, 2, 2, 3] }
+
+    expect reply_to("caller-0", probe(4, session: 8)).receipt.received == 1
   })
 }
 

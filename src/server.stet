@@ -5,6 +5,7 @@ import serving
 import sockets { Datagrams }
 import tasks
 import ./pattern
+import ./sessions { Sessions, max_sessions }
 import ./wire { DatagramSize, Reply }
 
 // Returns the size nearest to the order that holds a header and is no larger than the probe.
@@ -13,13 +14,14 @@ fn reply_size(ordered: u16, probe_size: DatagramSize) -> DatagramSize {
 }
 
 // Returns the reply to a datagram that has just arrived, or none if it shouldn't get one.
-fn reflect(datagram: [u8]) -> List<u8>? {
+fn reflect(edit callers: Sessions<net.Peer>, sender: net.Peer, datagram: [u8]) -> List<u8>? {
   claim if result is some(reply) { reply.size <= datagram.size }
 
   arrived = Clock.now()
   started = Clock.monotonic()
   probe_size = try DatagramSize.of(datagram.size)
   probe = try wire.decode_probe(datagram)
+  receipt = try callers.record(sender, probe.session, probe.number)
   damage = pattern.find_damage(datagram, wire.probe_header_size, probe.number)
   reply = Reply {
     number: probe.number,
@@ -29,6 +31,7 @@ fn reflect(datagram: [u8]) -> List<u8>? {
     departed: arrived + (Clock.monotonic() - started),
     probe_size: u16(probe_size),
     damage,
+    receipt,
   }
 
   reply.encode(reply_size(probe.reply_size, probe_size))
@@ -36,6 +39,7 @@ fn reflect(datagram: [u8]) -> List<u8>? {
 
 // Returns true if it was canceled, and false if the socket failed.
 fn answer_probes(socket: net.Socket) -> Bool {
+  var callers = Sessions<net.Peer>(max_sessions)
   var datagram = List<u8>()
   datagram.reserve(wire.max_datagram_size + 1)  // Receiving is faster with room to spare.
   loop {
@@ -43,7 +47,9 @@ fn answer_probes(socket: net.Socket) -> Bool {
     match Udp.receive(socket, edit datagram, wire.max_datagram_size) {
       :ok(_, sender) => {
         // A reply that can't be sent is a loss on the way back, which the next reply will show.
-        if reflect(datagram) is some(reply) { _ = Udp.reply(socket, sender, reply) }
+        if reflect(edit callers, sender, datagram) is some(reply) {
+          _ = Udp.reply(socket, sender, reply)
+        }
       }
       :refused | :timed_out => {}
       :closed | :canceled | :malformed => return tasks.is_canceled()

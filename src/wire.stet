@@ -1,12 +1,15 @@
 // The datagrams that pass between a caller and the reflector. README.md has their layouts.
 import ./pattern { Damage }
+import ./seen { SeenMap }
 
 // The two tags differ so that a reflector never answers a reply, its own or another's.
 const probe_tag = "NPQ1"
 const reply_tag = "NPA1"
 
+const duplicate_flag: u16 = 1
+
 pub const probe_header_size = 18
-pub const reply_header_size = 38
+pub const reply_header_size = 96
 pub const max_datagram_size = 65_535
 
 // A probe has to be large enough to pay for a reply's header.
@@ -25,7 +28,20 @@ pub data Reply {
   departed: Moment,
   probe_size: u16,
   damage: Damage,  // to the probe's padding
+  receipt: Receipt,
 }
+
+// The reflector's record of a session, just after one of its probes arrived.
+pub data Receipt {
+  is_duplicate: Bool,
+  epoch: u64,     // changes if the reflector forgets the session, and so starts to count again
+  serial: u64,    // how many replies came before this one in the epoch
+  received: u32,  // how many different probes have been counted in the epoch
+  seen: SeenMap,
+}
+
+// Returns an id for a session or an epoch.
+pub fn random_id() -> u64 { Random.bytes(8).load_be64(0) }
 
 pub fn Probe.encode(self, size: DatagramSize) -> List<u8> {
   claim result.size == size
@@ -54,6 +70,13 @@ pub fn Reply.encode(self, size: DatagramSize) -> List<u8> {
   bytes.put_be16(@probe_size)
   bytes.put_be16(@damage.count)
   bytes.put_be16(@damage.first_offset)
+  bytes.put_be16(if @receipt.is_duplicate { duplicate_flag } else { 0 })
+  bytes.put_be64(@receipt.epoch)
+  bytes.put_be64(@receipt.serial)
+  bytes.put_be32(@receipt.received)
+  bytes.put_be32(@receipt.seen.newest)
+  for word in reverse @receipt.seen.words { bytes.put_be64(word) }
+
   pattern.pad(edit bytes, @number, u16(size))
   bytes
 }
@@ -67,6 +90,16 @@ pub fn decode_reply(bytes: [u8]) -> Reply? {
     departed: try moment_at(bytes, 24),
     probe_size: try bytes.be16(32),
     damage: Damage { count: try bytes.be16(34), first_offset: try bytes.be16(36) },
+    receipt: Receipt {
+      is_duplicate: (try bytes.be16(38)) & duplicate_flag != 0,
+      epoch: try bytes.be64(40),
+      serial: try bytes.be64(48),
+      received: try bytes.be32(56),
+      seen: SeenMap {
+        newest: try bytes.be32(60),
+        words: [try bytes.be64(88), try bytes.be64(80), try bytes.be64(72), try bytes.be64(64)],
+      },
+    },
   }
 }
 
