@@ -107,3 +107,5 @@ pub fn decode_reply(bytes: [u8]) -> Reply? {
 fn moment_at(bytes: [u8], at: Int) -> Moment? {
   Moment.checked_from_micros(Int.wrap(try bytes.be64(at)))
 }
+
+pub fn parse_size(digits: [u8]) -> DatagramSize? { DatagramSize.of(try digits.to_int()) }

@@ -1,0 +1,58 @@
+// The saved record of a run: a line for each probe and each reply, in the order that they happened.
+import codec
+import ./wire { DatagramSize, Reply }
+
+pub data Sent { at: Moment, number: u32, size: DatagramSize, reply_size: DatagramSize }
+  where reply_size <= size
+
+pub data Heard {
+  at: Moment,
+  size: DatagramSize,
+  damaged_bytes: u16,  // in the reply's own padding
+  reply: Reply,
+}
+
+pub type Entry =
+  | sent(Sent)
+  | unsent(Sent)  // The caller's own machine refused the probe.
+  | heard(Heard)
+
+fn Sent.fields(self) -> Text { "{@at.micros()} {@number} {@size} {@reply_size}" }
+
+pub fn Entry.line(self) -> Text {
+  match self {
+    :sent(probe) => "probe {probe.fields()}"
+    :unsent(probe) => "unsent {probe.fields()}"
+    :heard(heard) => {
+      header = codec.hex(heard.reply.encode(wire.reply_header_size))
+      "reply {heard.at.micros()} {heard.size} {heard.damaged_bytes} {header}"
+    }
+  }
+}
+
+pub fn parse_line(line: [u8]) -> Entry? {
+  [kind, time, first, second, third] = line.words().list() else return none
+  at = try Moment.checked_from_micros(try time.to_int())
+  match kind {
+    "probe" => :sent(try parse_sent(at, first, second, third))
+    "unsent" => :unsent(try parse_sent(at, first, second, third))
+    "reply" => :heard(try parse_heard(at, first, second, third))
+    else => none
+  }
+}
+
+fn parse_sent(at: Moment, number: [u8], size: [u8], reply_size: [u8]) -> Sent? {
+  outbound = try wire.parse_size(size)
+  back = try wire.parse_size(reply_size)
+  if back > outbound { return none }
+  Sent { at, number: try u32.of(try number.to_int()), size: outbound, reply_size: back }
+}
+
+fn parse_heard(at: Moment, size: [u8], damaged_bytes: [u8], header: [u8]) -> Heard? {
+  Heard {
+    at,
+    size: try wire.parse_size(size),
+    damaged_bytes: try u16.of(try damaged_bytes.to_int()),
+    reply: try wire.decode_reply(try codec.from_hex(header)),
+  }
+}

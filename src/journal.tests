@@ -1,0 +1,18 @@
+test "an entry reads back as it was written" (entry: Entry) {
+  expect parse_line(entry.line()) == entry
+}
+
+test "a line that's cut short or out of range is refused" {
+  expect parse_line("probe 5 4294967295 200 96") is not none
+  expect parse_line(
+    each(
+      "probe 5 1 200",
+      "probe 5 4294967296 200 96",
+      "probe 5 1 200 95",
+      "probe 5 1 200 201",
+      "probe 9223372036854775807 1 200 96",
+      "reply 5 96 0 4e504131",
+      "other 5 1 200 96",
+    )
+  ) is none
+}
