@@ -1,11 +1,13 @@
 // The command line. The exit code is 2 for a bad option, and 1 for any other failure.
 import cli
 import net
+import ./prober
 import ./server
 
 // Finds out in which direction a network path loses, delays or reorders UDP packets.
 type Action =
-  | serve(Serve)  // answer probes
+  | serve(Serve)           // answer probes
+  | probe(prober.Options)  // send probes, and print a journal of them and their replies
 
 Action is cli.Cli
 
@@ -17,5 +19,6 @@ fn main() -> u8 {
   action = cli.read<Action>("reflector") catch e { return cli.report(e) }
   match action {
     :serve(options) => server.run(options.listen)
+    :probe(options) => prober.run(options)
   }
 }

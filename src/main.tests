@@ -1,7 +1,8 @@
 // These tests run the real main on a simulated network and clock.
 import codec
 import tasks
-import server/scenarios { checkpoint, send_sigterm, udp_connect_to, write_bytes }
+import server/scenarios { checkpoint, run_command, send_sigterm, udp_connect_to, write_bytes }
+import ./journal { Entry }
 import ./pattern { Damage }
 import ./wire { DatagramSize, Probe, Reply }
 
@@ -118,5 +119,43 @@ test "the server stops cleanly when it's told to" {
     since = checkpoint()
     send_sigterm()
     expect since.exit_codes() == [0] and checkpoint().at - since.at < 1000
+  })
+}
+
+fn entries_in(output: Str) -> List<Entry> {
+  output.lines().map(line => journal.parse_line(line) else panic("a line can't be read"))
+}
+
+test "a run sends its sizes in turn at a steady pace, and saves every reply" {
+  with_server(() => {
+    run = run_command(
+      "probe --to 127.0.0.1:8090 --count 3 --size 500:100 --size 300 --first 4294967294"
+    )
+    expect run.exit_code == 0 and run.stderr == ""
+
+    entries = entries_in(run.stdout)
+    sent = entries.filter_map(entry => if entry is :sent(probe) { probe } else { none })
+    expect sent.map(probe => (probe.number, Int(probe.size)))
+      == [(0xffff_ffff, 500), (0, 300), (1, 500)]
+    expect sent[2].at - sent[0].at == 40ms
+
+    // The first and last replies open and close the run.
+    heard = entries.filter_map(entry => if entry is :heard(reply) { reply } else { none })
+    expect heard.map(each => (each.reply.number, Int(each.size)))
+      == [(0xffff_fffe, 96), (0xffff_ffff, 100), (0, 300), (1, 100), (65, 96)]
+  })
+}
+
+test "a run fails if nothing answers" {
+  with_server(() => {
+    run = run_command("probe --to 127.0.0.1:9")
+    expect run.exit_code == 1 and run.stdout == "" and run.stderr == "the reflector didn't answer\n"
+  })
+}
+
+test "a run's options are checked" {
+  with_server(() => {
+    option = each("--size 95", "--size 200:201", "--size 65536", "--count 0", "--interval=-1s")
+    expect run_command("probe --to 127.0.0.1:8090 {option}").exit_code == 2
   })
 }

@@ -1,0 +1,161 @@
+// The caller's side: it sends a run of probes, and prints a journal of what happened.
+import cli
+import io
+import net
+import settings
+import tasks
+import ./journal { Entry, Heard, Sent }
+import ./pattern
+import ./seen { reorder_limit }
+import ./wire { DatagramSize, Probe }
+
+// The probes that open and close a run are repeated until they're answered.
+const retry_interval = 250ms
+const max_attempts = 40
+
+// How many waiting replies are read between two probes that are already due.
+const max_backlog = 64
+
+// The sizes of a probe and of its reply, written as OUT or OUT:BACK.
+pub data Sizes { outbound: DatagramSize, back: DatagramSize } where back <= outbound
+
+pub Sizes is Shown, FromText {
+  misfit = "has to be OUT or OUT:BACK, where 96 <= BACK <= OUT <= 65535"
+
+  fn text(self) -> Text { "{@outbound}:{@back}" }
+
+  fn read(text: Str) -> Sizes? {
+    (first, second) = text.cut(':')
+    outbound = try wire.parse_size(first)
+    back = try wire.parse_size(second else first)
+    if back <= outbound { Sizes { outbound, back } } else { none }
+  }
+}
+
+const smallest: Sizes = Sizes { outbound: wire.reply_header_size, back: wire.reply_header_size }
+
+// A session has room for 2^31 numbers.
+pub type Count = Int where 1 <= it <= 2_000_000_000
+pub type Pause = Duration where it >= 0s, "can't be negative"
+
+pub data Options {
+  to: settings.Peer,       // the reflector
+  count: Count = 100,      // how many probes to send
+  interval: Pause = 20ms,  // the time between probes
+  size: List<Sizes>,       // bytes in a probe and in its reply (96); several are used in turn
+  wait: Pause = 2s,        // how long to wait for the last replies
+  first: u32 = 0,          // the number that opens the run
+}
+
+pub Options is cli.Cli { size as "--size OUT[:BACK]" }
+
+type SocketFailed {}
+
+type Prober { socket: net.Socket, session: u64, began: Moment, began_monotonic: MonotonicTime }
+
+// The wall clock is read only once, so a jump in it can't distort a delay.
+fn Prober.now(self) -> Moment { @began + (Clock.monotonic() - @began_monotonic) }
+
+fn Prober.send(self, number: u32, sizes: Sizes) -> Entry {
+  datagram = Probe { number, session: @session, reply_size: u16(sizes.back) }.encode(sizes.outbound)
+  probe = Sent { at: @now(), number, size: sizes.outbound, reply_size: sizes.back }
+
+  // One refusal may only be the network's report about an earlier datagram.
+  for _ in 0..2 {
+    match Udp.write(@socket, datagram) {
+      :sent => return :sent(probe)
+      :refused => {}
+      :closed | :timed_out | :canceled | :malformed => fail SocketFailed {}
+    }
+  }
+
+  :unsent(probe)
+}
+
+// Prints a datagram if it's a reply in this session, and returns the number that it answers.
+fn Prober.save(self, datagram: [u8]) -> u32? {
+  at = @now()
+  size = try DatagramSize.of(datagram.size)
+  reply = try wire.decode_reply(datagram)
+  if reply.session != @session { return none }
+  damage = pattern.find_damage(datagram, wire.reply_header_size, reply.number)
+  Console.print(Entry.heard(Heard { at, size, damaged_bytes: damage.count, reply }).line())
+  reply.number
+}
+
+// Saves replies until the deadline. Returns true, early, if one of them answers `awaited`.
+fn Prober.listen(self, deadline: MonotonicTime, awaited: u32? = none) -> Bool {
+  tasks.limit_waits(deadline - Clock.monotonic(), () => {
+    loop {
+      var datagram = List<u8>()
+      match Udp.receive(@socket, edit datagram, wire.max_datagram_size) {
+        :ok(_, _) => if @save(datagram) is some(number) and number == awaited { return true }
+        :refused => {}
+        :timed_out => return false
+        :closed | :canceled | :malformed => fail SocketFailed {}
+      }
+    }
+  })
+}
+
+// A run with no time to wait between probes still has to read its replies, or this machine would
+// drop them and the return path would be blamed.
+fn Prober.save_backlog(self) {
+  for _ in 0..max_backlog {
+    var datagram = List<u8>()
+    :ok(_, _) = Udp.receive_now(@socket, edit datagram, wire.max_datagram_size) else return
+    _ = @save(datagram)
+  }
+}
+
+// Gets a reply to a probe that isn't part of the measurement, and returns false if none comes.
+fn Prober.exchange(self, number: u32) -> Bool {
+  for _ in 0..max_attempts {
+    _ = @send(number, smallest)
+    if @listen(Clock.monotonic() + retry_interval, awaited: number) { return true }
+  }
+
+  false
+}
+
+fn Prober.measure(self, options: Options) {
+  var number = options.first, due = Clock.monotonic()
+  for index in 0..options.count {
+    number +%= 1
+    sizes = if options.size.is_empty() { smallest } else { options.size[index % options.size.size] }
+    Console.print(@send(number, sizes).line())
+    @save_backlog()
+
+    // After a stall it carries on at the usual pace, since a burst would cause losses of its own.
+    due = max(due + options.interval, Clock.monotonic())
+    _ = @listen(due)
+  }
+
+  _ = @listen(Clock.monotonic() + options.wait)
+
+  // Skipping ahead makes the last part of the map final, so the last losses can be assigned too.
+  if not @exchange(number +% reorder_limit) {
+    Log.line("the reflector has stopped answering, so the last losses can't be assigned")
+  }
+}
+
+// Returns the exit code.
+pub fn run(options: Options) -> u8 {
+  :ok(socket) = Udp.connect(options.to.host, options.to.port)
+    else return io.report(1, "the reflector's address can't be found or reached")
+  prober = Prober {
+    socket,
+    session: wire.random_id(),
+    began: Clock.now(),
+    began_monotonic: Clock.monotonic(),
+  }
+
+  // The first reply shows that the reflector was keeping count before any measured probe left.
+  if not prober.exchange(options.first) { return io.report(1, "the reflector didn't answer") }
+  prober.measure(options)
+  0
+}
+
+SocketFailed is Shown {
+  fn text(self) -> LogLine { "the socket failed" }
+}
