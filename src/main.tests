@@ -146,6 +146,13 @@ test "a run sends its sizes in turn at a steady pace, and saves every reply" {
   })
 }
 
+test "a run needn't pause between probes, or after them" {
+  with_server(() => {
+    run = run_command("probe --to 127.0.0.1:8090 --count 3 --interval 0s --wait 0s")
+    expect run.exit_code == 0 and entries_in(run.stdout).count(entry => entry is :heard(_)) == 5
+  })
+}
+
 test "a run fails if nothing answers" {
   with_server(() => {
     run = run_command("probe --to 127.0.0.1:9")

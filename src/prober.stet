@@ -91,8 +91,8 @@ fn Prober.listen(self, deadline: MonotonicTime, awaited: u32? = none) -> Bool {
       match Udp.receive(@socket, edit datagram, wire.max_datagram_size) {
         :ok(_, _) => if @save(datagram) is some(number) and number == awaited { return true }
         :refused => {}
-        :timed_out => return false
-        :closed | :canceled | :malformed => fail SocketFailed {}
+        :timed_out | :canceled => return false  // A wait is canceled if its deadline has passed.
+        :closed | :malformed => fail SocketFailed {}
       }
     }
   })
