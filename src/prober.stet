@@ -13,6 +13,10 @@ import ./wire { DatagramSize, Probe }
 const retry_interval = 250ms
 const max_attempts = 40
 
+// A run makes up for a timer that fires late, but not for a stall, since a long burst of probes
+// would cause losses of its own.
+const max_catch_up = 2ms
+
 // How many waiting replies are read between two probes that are already due.
 const max_backlog = 64
 
@@ -126,8 +130,7 @@ fn Prober.measure(self, options: Options) {
     Console.print(@send(number, sizes).line())
     @save_backlog()
 
-    // After a stall it carries on at the usual pace, since a burst would cause losses of its own.
-    due = max(due + options.interval, Clock.monotonic())
+    due = max(due + options.interval, Clock.monotonic() - max_catch_up)
     _ = @listen(due)
   }
 
