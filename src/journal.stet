@@ -17,6 +17,42 @@ pub type Entry =
   | unsent(Sent)  // The caller's own machine refused the probe.
   | heard(Heard)
 
+// A probe, and how many replies had been saved when it left.
+pub data Departure { probe: Sent, replies_before: Size }
+
+// A whole journal, which is of one session and sends no number twice.
+pub type Journal {
+  pub readonly departures: List<Departure> = [],
+  pub readonly unsent: List<Sent> = [],
+  pub readonly replies: List<Heard> = [],
+  numbers: Set<u32> = Set(),
+}
+
+pub table Flaw    | message: Literal {
+  unreadable      | "isn't a probe or a reply"
+  repeated_number | "sends a number for the second time"
+  other_session   | "is a reply from another run"
+}
+
+pub fn Journal.new() -> Journal { Journal {} }
+
+pub fn Journal.add(edit self, entry: Entry) fails Flaw {
+  match entry {
+    :sent(probe) => {
+      if not @numbers.add(probe.number) { fail :repeated_number }
+      @departures.push(Departure { probe, replies_before: @replies.size })
+    }
+    :unsent(probe) => @unsent.push(probe)
+    :heard(heard) => {
+      if @replies.first() is some(first) and first.reply.session != heard.reply.session {
+        fail :other_session
+      }
+
+      @replies.push(heard)
+    }
+  }
+}
+
 fn Sent.fields(self) -> Text { "{@at.micros()} {@number} {@size} {@reply_size}" }
 
 pub fn Entry.line(self) -> Text {

@@ -16,3 +16,13 @@ test "a line that's cut short or out of range is refused" {
     )
   ) is none
 }
+
+test "a journal holds one run" (probe: Sent, heard: Heard) {
+  var run = Journal()
+  run.add(:sent(probe))
+  expect run.add(:sent(probe)) fails :repeated_number
+
+  run.add(:heard(heard))
+  reply = Reply { ..heard.reply, session: heard.reply.session +% 1 }
+  expect run.add(:heard(Heard { ..heard, reply })) fails :other_session
+}

@@ -1,0 +1,87 @@
+import ./path { FakePath }
+import ./wire { Reply }
+
+test "a lost reply is proved by the next one, and a lost probe once it would be too late" {
+  var path = FakePath()
+  for number in [u32(1), 2, 3] { path.send(number) }
+  _ = path.arrive(2)
+  expect fates(path.run) == [:lost_unassigned, :lost_unassigned, :lost_unassigned]
+
+  path.exchange(3)
+  expect fates(path.run) == [:lost_unassigned, :lost_returning, :answered]
+  path.exchange(64)
+  expect fates(path.run) == [:lost_unassigned, :lost_returning, :answered]
+  path.exchange(65)
+  expect fates(path.run) == [:lost_outbound, :lost_returning, :answered]
+}
+
+test "a probe that was only overtaken isn't lost on the way out" {
+  var path = FakePath()
+  for number in [u32(1), 2] { path.send(number) }
+  path.exchange(2)
+  _ = path.arrive(1)
+  expect fates(path.run) == [:lost_unassigned, :answered]
+  path.exchange(66)
+  expect fates(path.run) == [:lost_returning, :answered]
+}
+
+test "a map proves nothing beyond its edge" {
+  var path = FakePath()
+  for number in [u32(1), 2] { path.send(number) }
+  path.exchange(257)
+  expect fates(path.run) == [:lost_unassigned, :lost_outbound]
+}
+
+test "a reflector that has restarted can't say that an earlier probe never came" {
+  var path = FakePath()
+  for number in [u32(1), 2] { path.send(number) }
+  _ = path.arrive(2)
+  path.restart_reflector()
+  path.exchange(1)
+  path.send(3)
+  path.exchange(67)
+  expect fates(path.run) == [:answered, :lost_unassigned, :lost_outbound]
+}
+
+// A step that picks a datagram leaves it in flight, so it can be duplicated, overtaken or lost.
+type Step = send(Skip) | deliver_probe(Back) | deliver_reply(Back) | restart
+type Skip = next | near_limit | near_edge
+type Back = Int where 0 <= it <= 3
+
+test "no loss is ever blamed on the wrong direction" (start: i8, steps: List<Step>) {
+  var number = u32.wrap(start), path = FakePath(number)
+  var probes = List<u32>(), replies = List<Reply>(), heard = Set<u32>()
+  for step in steps {
+    match step {
+      :send(skip) => {
+        number +%= match skip {
+          :next => 1
+          :near_limit => 63
+          :near_edge => 190
+        }
+
+        path.send(number)
+        probes.push(number)
+      }
+      :deliver_probe(back) => {
+        probe = probes.get(probes.size - 1 - back) else continue
+        replies.push(path.arrive(probe) else continue)
+      }
+      :deliver_reply(back) => {
+        reply = replies.get(replies.size - 1 - back) else continue
+        path.hear(reply)
+        heard.add(reply.number)
+      }
+      :restart => path.restart_reflector()
+    }
+  }
+
+  path.exchange(number +% 64)
+  for index, fate in fates(path.run) {
+    probe = probes[index]
+    expect (fate is :answered) == heard.has(probe)
+    if fate is :lost_outbound { expect not path.reflected.has(probe) }
+    if fate is :lost_returning { expect path.reflected.has(probe) }
+    if fate is :lost_unassigned { expect steps.has(:restart) or number -% probe >= 192 }
+  }
+}

@@ -1,0 +1,58 @@
+// A network path for tests, which carries one datagram at a time between a caller and the real
+// session table, and knows what really became of each.
+import ./journal { Heard, Journal, Sent }
+import ./pattern { Damage }
+import ./sessions { Sessions }
+import ./wire { DatagramSize, Reply }
+
+pub type FakePath {
+  pub run: Journal = Journal.new(),
+  pub now: Moment = Moment.epoch(),
+  pub reflected: Set<u32> = Set(),  // the probes that the reflector has answered
+  sessions: Sessions<u8> = Sessions.new(1),
+}
+
+// Returns a path whose run has been opened by the probe `first`.
+pub fn FakePath.new(first: u32 = 0) -> FakePath {
+  var path = FakePath {}
+  path.exchange(first)
+  path
+}
+
+pub fn FakePath.send(
+  edit self,
+  number: u32,
+  size: DatagramSize = 96,
+  reply_size: DatagramSize = 96,
+) {
+  @run.add(:sent(Sent { at: @now, number, size, reply_size })) catch _ {
+    panic("a number was reused")
+  }
+}
+
+pub fn FakePath.arrive(edit self, number: u32, size: DatagramSize = 96) -> Reply? {
+  receipt = try @sessions.record(0, 7, number)
+  @reflected.add(number)
+  Reply {
+    number,
+    session: 7,
+    arrived: @now,
+    departed: @now,
+    probe_size: u16(size),
+    damage: Damage {},
+    receipt,
+  }
+}
+
+pub fn FakePath.hear(edit self, reply: Reply?, size: DatagramSize = 96, damaged_bytes: u16 = 0) {
+  heard = Heard { at: @now, size, damaged_bytes, reply: reply else return }
+  @run.add(:heard(heard)) catch _ { panic("there's only one session") }
+}
+
+// Carries a probe there and back, without saving that it was sent.
+pub fn FakePath.exchange(edit self, number: u32) {
+  reply = @arrive(number)
+  @hear(reply)
+}
+
+pub fn FakePath.restart_reflector(edit self) { @sessions = Sessions.new(1) }
