@@ -2,12 +2,14 @@
 import cli
 import net
 import ./prober
+import ./report
 import ./server
 
 // Finds out in which direction a network path loses, delays or reorders UDP packets.
 type Action =
-  | serve(Serve)           // answer probes
-  | probe(prober.Options)  // send probes, and print a journal of them and their replies
+  | serve(Serve)                // answer probes
+  | probe(prober.Options)       // send probes, and print a journal of them and their replies
+  | report(journal: cli.File?)  // print the figures for a journal, or for standard input
 
 Action is cli.Cli
 
@@ -20,5 +22,6 @@ fn main() -> u8 {
   match action {
     :serve(options) => server.run(options.listen)
     :probe(options) => prober.run(options)
+    :report(journal) => report.print(journal?.path())
   }
 }

@@ -1,7 +1,9 @@
 // These tests run the real main on a simulated network and clock.
 import codec
 import tasks
-import server/scenarios { checkpoint, run_command, send_sigterm, udp_connect_to, write_bytes }
+import server/scenarios {
+  CommandResult, checkpoint, run_command, send_sigterm, udp_connect_to, write_bytes, write_file,
+}
 import ./journal { Entry }
 import ./pattern { Damage }
 import ./wire { DatagramSize, Probe, Reply }
@@ -164,5 +166,31 @@ test "a run's options are checked" {
   with_server(() => {
     option = each("--size 95", "--size 200:201", "--size 65536", "--count 0", "--interval=-1s")
     expect run_command("probe --to 127.0.0.1:8090 {option}").exit_code == 2
+  })
+}
+
+test "a run's journal is reported on from a file or from standard input" {
+  with_server(() => {
+    saved = run_command("probe --to 127.0.0.1:8090 --count 5").stdout
+    write_file("run.txt", saved)
+    result = run_command("report run.txt")
+    expect result.exit_code == 0 and result.stdout.contains("answered                  5  100.00%")
+    expect run_command("report", input: saved) == result
+  })
+}
+
+fn failure(message: Str) -> CommandResult { CommandResult { exit_code: 1, stderr: "{message}\n" } }
+
+test "a journal that can't be trusted gets no figures" {
+  with_server(() => {
+    expect run_command("report") == failure("the journal has no probes")
+    expect run_command("report", input: "probe 1 1 96 96\n\nprobe 2 2 96")
+      == failure("error: line 3 isn't a probe or a reply")
+
+    saved = run_command("probe --to 127.0.0.1:8090 --count 1").stdout
+    other = run_command("probe --to 127.0.0.1:8090 --count 1").stdout
+    expect run_command("report", input: saved + other)
+      == failure("error: line 5 is a reply from another run")
+    expect run_command("report missing.txt").exit_code == 1
   })
 }

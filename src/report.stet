@@ -1,0 +1,69 @@
+// Turns a saved journal into figures that a person can read.
+import io
+import unicode
+import ./journal { Flaw, Journal }
+import ./losses { Fate }
+
+// Far longer than any line of a journal, even one that has a whole reply in hex.
+const max_line_size = 1 << 20
+
+type BadLine { number: Int, flaw: Flaw }
+
+BadLine is Shown {
+  fn text(self) -> LogLine { "line {@number} {@flaw.message}" }
+}
+
+fn read_journal(path: Path?) -> Journal {
+  var run = Journal(), number = 0
+  io.reader_or_stdin(path).each_line(max_line_size, line => {
+    number += 1
+    if line.trim().is_empty() { return }
+    entry = journal.parse_line(line) else fail BadLine { number, flaw: :unreadable }
+    run.add(entry) catch flaw { fail BadLine { number, flaw } }
+  })
+
+  run
+}
+
+// Lays out rows that each have a label and then numbers.
+fn table_of(rows: [List<Text>]) -> Text {
+  columns = rows.map(row => row.size).max() else 0
+  unicode.format_table(rows, List.filled_by(columns, i => if i == 0 {
+    unicode.Align.left
+  } else {
+    :right
+  }))
+}
+
+fn loss_table(run: Journal, fates: [Fate]) -> Text {
+  var rows: List<List<Text>> = [["Probes sent", "{fates.size}"]]
+  for fate in Fate.all {
+    count = fates.count(each => each == fate)
+    share = if fates.is_empty() {
+      "-"
+    } else {
+      "{(100.0 * F64(count) / F64(fates.size)).to_fixed(2)}%"
+    }
+
+    rows.push(["  {fate.label}", "{count}", share])
+  }
+
+  if not run.unsent.is_empty() { rows.push(["Refused by this machine", "{run.unsent.size}"]) }
+  table_of(rows)
+}
+
+fn render(run: Journal) -> Text {
+  fates = losses.fates(run)
+  loss_table(run, fates)
+}
+
+// Reports on a file, or else on standard input, and returns the exit code.
+pub fn print(path: Path?) -> u8 {
+  saved = read_journal(path)
+  if saved.departures.is_empty() and saved.unsent.is_empty() {
+    return io.report(1, "the journal has no probes")
+  }
+
+  io.write_stdout(render(saved))
+  0
+}

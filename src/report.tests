@@ -1,0 +1,17 @@
+import ./path { FakePath }
+
+test "losses are counted by direction" {
+  var path = FakePath()
+  for number in 1..=8 { path.send(u32(number)) }
+  for number in [u32(2), 3] { _ = path.arrive(number) }
+  for number in [u32(4), 5, 6, 7, 71] { path.exchange(number) }
+
+  expect loss_table(path.run, losses.fates(path.run)) == """
+    Probes sent                 8
+      answered                  4  50.00%
+      lost on the way out       1  12.50%
+      lost on the way back      2  25.00%
+      lost, direction unproved  1  12.50%
+
+    """
+}
