@@ -1,6 +1,7 @@
 // Turns a saved journal into figures that a person can read.
 import io
 import unicode
+import ./figures { Figures, Mishaps }
 import ./journal { Flaw, Journal }
 import ./losses { Fate }
 
@@ -52,9 +53,22 @@ fn loss_table(run: Journal, fates: [Fate]) -> Text {
   table_of(rows)
 }
 
+fn mishap_row(label: Str, mishaps: Mishaps) -> List<Text> {
+  ["  {label}", "{mishaps.reordered}", "{mishaps.duplicated}", "{mishaps.damaged}"]
+}
+
+fn mishap_table(found: Figures) -> Text {
+  table_of([
+    ["Packets", "reordered", "duplicated", "damaged"],
+    mishap_row("on the way out", found.outbound),
+    mishap_row("on the way back", found.back),
+  ])
+}
+
 fn render(run: Journal) -> Text {
   fates = losses.fates(run)
-  loss_table(run, fates)
+  found = figures.of(run)
+  [loss_table(run, fates), mishap_table(found)].join("\n")
 }
 
 // Reports on a file, or else on standard input, and returns the exit code.

@@ -15,3 +15,17 @@ test "losses are counted by direction" {
 
     """
 }
+
+test "mishaps are listed by direction" {
+  found = Figures {
+    outbound: Mishaps { reordered: 1, duplicated: 2, damaged: 3 },
+    back: Mishaps { reordered: 4, duplicated: 5, damaged: 6 },
+  }
+
+  expect mishap_table(found) == """
+    Packets            reordered  duplicated  damaged
+      on the way out           1           2        3
+      on the way back          4           5        6
+
+    """
+}

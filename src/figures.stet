@@ -1,0 +1,43 @@
+// What a journal's replies show about each direction, apart from loss.
+import ./journal { Heard, Journal, Sent }
+
+// These are counted from the replies that came back, so they leave out any whose reply was lost.
+pub data Mishaps { reordered: Int = 0, duplicated: Int = 0, damaged: Int = 0 }
+
+pub data Figures { outbound: Mishaps = Mishaps {}, back: Mishaps = Mishaps {} }
+
+fn Figures.add_reply(edit self, probe: Sent, heard: Heard) {
+  reply = heard.reply
+  if reply.receipt.is_duplicate {
+    @outbound.duplicated += 1
+  } else if reply.receipt.seen.newest != reply.number {
+    @outbound.reordered += 1
+  }
+
+  if reply.damage.count > 0 or reply.probe_size != probe.size { @outbound.damaged += 1 }
+
+  // A probe that was cut short gets a shorter reply, which isn't the return path's doing.
+  reflected_size = min(Int(probe.reply_size), Int(reply.probe_size))
+  if heard.damaged_bytes > 0 or heard.size != reflected_size { @back.damaged += 1 }
+}
+
+pub fn of(run: Journal) -> Figures {
+  probes = Map.of(run.departures, departure => (departure.probe.number, departure.probe))
+  var figures = Figures {}, serials = Set<(u64, u64)>(), highest_serials = Map<u64, u64>()
+  for heard in run.replies {
+    // The probes that open and close a run aren't measured.
+    probe = probes.get(heard.reply.number) else continue
+    receipt = heard.reply.receipt
+    if not serials.add((receipt.epoch, receipt.serial)) {
+      figures.back.duplicated += 1
+      continue
+    }
+
+    // Going by the reflector's order keeps the way out from being counted again on the way back.
+    edit highest = highest_serials.get_or_insert(receipt.epoch, receipt.serial)
+    if receipt.serial < highest { figures.back.reordered += 1 } else { highest = receipt.serial }
+    figures.add_reply(probe, heard)
+  }
+
+  figures
+}
