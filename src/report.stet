@@ -1,9 +1,10 @@
 // Turns a saved journal into figures that a person can read.
 import io
 import unicode
-import ./figures { Figures, Mishaps }
+import ./delays { Delay }
 import ./journal { Flaw, Journal }
 import ./losses { Fate }
+import ./mishaps { Mishaps, PathMishaps }
 
 // Far longer than any line of a journal, even one that has a whole reply in hex.
 const max_line_size = 1 << 20
@@ -53,11 +54,11 @@ fn loss_table(run: Journal, fates: [Fate]) -> Text {
   table_of(rows)
 }
 
-fn mishap_row(label: Str, mishaps: Mishaps) -> List<Text> {
-  ["  {label}", "{mishaps.reordered}", "{mishaps.duplicated}", "{mishaps.damaged}"]
+fn mishap_row(label: Str, found: Mishaps) -> List<Text> {
+  ["  {label}", "{found.reordered}", "{found.duplicated}", "{found.damaged}"]
 }
 
-fn mishap_table(found: Figures) -> Text {
+fn mishap_table(found: PathMishaps) -> Text {
   table_of([
     ["Packets", "reordered", "duplicated", "damaged"],
     mishap_row("on the way out", found.outbound),
@@ -65,10 +66,33 @@ fn mishap_table(found: Figures) -> Text {
   ])
 }
 
+fn delay_row(label: Str, times: [Duration]) -> List<Text>? {
+  summary = try delays.summarize(times)
+  [
+    "  {label}",
+    summary.least.to_fixed(3),
+    summary.median.to_fixed(3),
+    summary.percentile_99.to_fixed(3),
+    summary.most.to_fixed(3),
+    summary.jitter?.to_fixed(3) else "-",
+  ]
+}
+
+// Returns none if there are no delays.
+fn delay_table(measured: [Delay]) -> Text? {
+  table_of([
+    ["Delay in ms", "min", "median", "99%", "max", "jitter"],
+    try delay_row("round trip", measured.map(delay => delay.round_trip())),
+    try delay_row("on the way out", measured.map(delay => delay.outbound)),
+    try delay_row("on the way back", measured.map(delay => delay.back)),
+  ]) + "One-way delays include the difference between the two clocks. Their jitter doesn't.\n"
+}
+
 fn render(run: Journal) -> Text {
   fates = losses.fates(run)
-  found = figures.of(run)
-  [loss_table(run, fates), mishap_table(found)].join("\n")
+  var sections: List<Text> = [loss_table(run, fates), mishap_table(mishaps.of(run))]
+  if delay_table(delays.of(run)) is some(section) { sections.push(section) }
+  sections.join("\n")
 }
 
 // Reports on a file, or else on standard input, and returns the exit code.

@@ -17,7 +17,7 @@ test "losses are counted by direction" {
 }
 
 test "mishaps are listed by direction" {
-  found = Figures {
+  found = PathMishaps {
     outbound: Mishaps { reordered: 1, duplicated: 2, damaged: 3 },
     back: Mishaps { reordered: 4, duplicated: 5, damaged: 6 },
   }
@@ -28,4 +28,17 @@ test "mishaps are listed by direction" {
       on the way back          4           5        6
 
     """
+}
+
+test "delays are summarized for the round trip and for each direction" {
+  expect delay_table([]) is none
+  expect delay_table([Delay { outbound: -1ms, back: 7ms }, Delay { outbound: 1ms, back: 8ms }])
+    == """
+      Delay in ms           min  median    99%    max  jitter
+        round trip        6.000   7.500  8.970  9.000   3.000
+        on the way out   -1.000   0.000  0.980  1.000   2.000
+        on the way back   7.000   7.500  7.990  8.000   1.000
+      One-way delays include the difference between the two clocks. Their jitter doesn't.
+
+      """
 }

@@ -1,12 +1,12 @@
-// What a journal's replies show about each direction, apart from loss.
+// Counts the packets that were reordered, duplicated or damaged in each direction.
 import ./journal { Heard, Journal, Sent }
 
 // These are counted from the replies that came back, so they leave out any whose reply was lost.
 pub data Mishaps { reordered: Int = 0, duplicated: Int = 0, damaged: Int = 0 }
 
-pub data Figures { outbound: Mishaps = Mishaps {}, back: Mishaps = Mishaps {} }
+pub data PathMishaps { outbound: Mishaps = Mishaps {}, back: Mishaps = Mishaps {} }
 
-fn Figures.add_reply(edit self, probe: Sent, heard: Heard) {
+fn PathMishaps.add_reply(edit self, probe: Sent, heard: Heard) {
   reply = heard.reply
   if reply.receipt.is_duplicate {
     @outbound.duplicated += 1
@@ -21,23 +21,23 @@ fn Figures.add_reply(edit self, probe: Sent, heard: Heard) {
   if heard.damaged_bytes > 0 or heard.size != reflected_size { @back.damaged += 1 }
 }
 
-pub fn of(run: Journal) -> Figures {
+pub fn of(run: Journal) -> PathMishaps {
   probes = Map.of(run.departures, departure => (departure.probe.number, departure.probe))
-  var figures = Figures {}, serials = Set<(u64, u64)>(), highest_serials = Map<u64, u64>()
+  var found = PathMishaps {}, serials = Set<(u64, u64)>(), highest_serials = Map<u64, u64>()
   for heard in run.replies {
     // The probes that open and close a run aren't measured.
     probe = probes.get(heard.reply.number) else continue
     receipt = heard.reply.receipt
     if not serials.add((receipt.epoch, receipt.serial)) {
-      figures.back.duplicated += 1
+      found.back.duplicated += 1
       continue
     }
 
     // Going by the reflector's order keeps the way out from being counted again on the way back.
     edit highest = highest_serials.get_or_insert(receipt.epoch, receipt.serial)
-    if receipt.serial < highest { figures.back.reordered += 1 } else { highest = receipt.serial }
-    figures.add_reply(probe, heard)
+    if receipt.serial < highest { found.back.reordered += 1 } else { highest = receipt.serial }
+    found.add_reply(probe, heard)
   }
 
-  figures
+  found
 }

@@ -14,8 +14,8 @@ test "reordering and duplicates on the way out aren't blamed on the way back" {
   var (path, numbers) = three_probes()
   for index in [2, 0, 1, 0] { path.exchange(numbers[index]) }
 
-  figures = of(path.run)
-  expect figures.outbound == Mishaps { reordered: 2, duplicated: 1 } and figures.back == Mishaps {}
+  found = of(path.run)
+  expect found.outbound == Mishaps { reordered: 2, duplicated: 1 } and found.back == Mishaps {}
 }
 
 test "reordering and duplicates on the way back aren't blamed on the way out" {
@@ -23,8 +23,8 @@ test "reordering and duplicates on the way back aren't blamed on the way out" {
   replies = numbers.map(number => path.arrive(number))
   for index in [2, 0, 1, 0] { path.hear(replies[index]) }
 
-  figures = of(path.run)
-  expect figures.back == Mishaps { reordered: 2, duplicated: 1 } and figures.outbound == Mishaps {}
+  found = of(path.run)
+  expect found.back == Mishaps { reordered: 2, duplicated: 1 } and found.outbound == Mishaps {}
 }
 
 test "a restart, or a repeat of the closing probe, isn't a mishap" {
@@ -33,8 +33,8 @@ test "a restart, or a repeat of the closing probe, isn't a mishap" {
   path.restart_reflector()
   for number in [numbers[1], numbers[2], 65, 65] { path.exchange(number) }
 
-  figures = of(path.run)
-  expect figures.outbound == Mishaps {} and figures.back == Mishaps {}
+  found = of(path.run)
+  expect found.outbound == Mishaps {} and found.back == Mishaps {}
 }
 
 test "changed bytes and changed sizes are damage" {
@@ -52,6 +52,6 @@ test "changed bytes and changed sizes are damage" {
     path.hear(reply, heard_size, u16(damaged_bytes))
   }
 
-  figures = of(path.run)
-  expect figures.outbound == Mishaps { damaged: 2 } and figures.back == Mishaps { damaged: 3 }
+  found = of(path.run)
+  expect found.outbound == Mishaps { damaged: 2 } and found.back == Mishaps { damaged: 3 }
 }
