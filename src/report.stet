@@ -5,6 +5,7 @@ import ./delays { Delay }
 import ./journal { Flaw, Journal }
 import ./losses { Fate }
 import ./mishaps { Mishaps, PathMishaps }
+import ./sizes { SizeRow }
 
 // Far longer than any line of a journal, even one that has a whole reply in hex.
 const max_line_size = 1 << 20
@@ -88,10 +89,33 @@ fn delay_table(measured: [Delay]) -> Text? {
   ]) + "One-way delays include the difference between the two clocks. Their jitter doesn't.\n"
 }
 
+fn size_table(title: Str, by_size: [SizeRow]) -> Text {
+  var rows: List<List<Text>> = [[title, "arrived", "lost", "unproved"]]
+  for row in by_size {
+    var cells: List<Text> = ["  {row.size}", "{row.arrived}", "{row.lost}", "{row.unproved}"]
+    if row.refused > 0 { cells.push("{row.refused} refused by this machine") }
+    rows.push(cells)
+  }
+
+  limit = sizes.apparent_limit(by_size) else return table_of(rows)
+  table_of(rows)
+    + "The largest to arrive had {limit.passed} bytes, and none of {limit.failed} did.\n"
+}
+
 fn render(run: Journal) -> Text {
   fates = losses.fates(run)
   var sections: List<Text> = [loss_table(run, fates), mishap_table(mishaps.of(run))]
   if delay_table(delays.of(run)) is some(section) { sections.push(section) }
+
+  by_size = sizes.of(run, fates)
+  if by_size.outbound.size > 1 {
+    sections.push(size_table("Bytes on the way out", by_size.outbound))
+  }
+
+  if by_size.back.size > 1 {
+    sections.push(size_table("Bytes on the way back", by_size.back))
+  }
+
   sections.join("\n")
 }
 

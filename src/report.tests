@@ -1,3 +1,4 @@
+import ./journal { Sent }
 import ./path { FakePath }
 
 test "losses are counted by direction" {
@@ -41,4 +42,36 @@ test "delays are summarized for the round trip and for each direction" {
       One-way delays include the difference between the two clocks. Their jitter doesn't.
 
       """
+}
+
+test "each direction's size limit is found" {
+  var path = FakePath()
+  for index, size in [1500, 1400, 1300, 1200, 1500, 1200] {
+    number = u32(index + 1)
+    path.send(number, size, size)
+    if size > 1400 { continue }
+    reply = path.arrive(number, size)
+    if size <= 1200 { path.hear(reply, size) }
+  }
+
+  path.run.add(:unsent(Sent { at: path.now, number: 7, size: 9000, reply_size: 96 }))
+  path.exchange(71)
+  expect render(path.run).contains("Refused by this machine     1\n")
+  expect render(path.run).ends_with("""
+    Bytes on the way out  arrived  lost  unproved
+      1200                      2     0         0
+      1300                      1     0         0
+      1400                      1     0         0
+      1500                      0     2         0
+      9000                      0     0         0  1 refused by this machine
+    The largest to arrive had 1400 bytes, and none of 1500 did.
+
+    Bytes on the way back  arrived  lost  unproved
+      1200                       2     0         0
+      1300                       0     1         0
+      1400                       0     1         0
+      1500                       0     0         0
+    The largest to arrive had 1200 bytes, and none of 1300 did.
+
+    """)
 }
