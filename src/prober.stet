@@ -4,6 +4,7 @@ import io
 import net
 import settings
 import tasks
+import ./fragments
 import ./journal { Entry, Heard, Sent }
 import ./pattern
 import ./seen { reorder_limit }
@@ -146,6 +147,7 @@ fn Prober.measure(self, options: Options) {
 pub fn run(options: Options) -> u8 {
   :ok(socket) = Udp.connect(options.to.host, options.to.port)
     else return io.report(1, "the reflector's address can't be found or reached")
+  fragments.forbid(socket)
   prober = Prober {
     socket,
     session: wire.random_id(),

@@ -4,6 +4,7 @@ import net
 import serving
 import sockets { Datagrams }
 import tasks
+import ./fragments
 import ./pattern
 import ./sessions { Sessions, max_sessions }
 import ./wire { DatagramSize, Reply }
@@ -61,6 +62,7 @@ fn answer_probes(socket: net.Socket) -> Bool {
 pub fn run(address: net.Address) -> u8 {
   _serving = serving.begin()
   socket = net.listen_udp(address.host, address.port)
+  fragments.forbid(socket)
   bound = Datagrams.local_address(socket)?.endpoint() else return io.report(1, "the socket failed")
   Console.line("listening on {address.line_with_port(bound.port)}")
   was_told_to_stop =

@@ -1,0 +1,13 @@
+// A packet that's split to fit the path would hide the path's size limit.
+import net
+import sockets { Datagrams }
+
+// Linux's IP_PMTUDISC_PROBE sets "don't fragment", and ignores what the system has learned of the
+// path, so that every packet really tries it.
+const probe_path_mtu = 3
+
+pub fn forbid(socket: net.Socket) {
+  if Datagrams.set_option(socket, :mtu_discover, :number(probe_path_mtu)) is not :done {
+    Log.line("this system may split large packets, which can hide a size limit")
+  }
+}
