@@ -1,0 +1,160 @@
+#!/usr/bin/env python3
+"""Runs the built program on real sockets, through a faulty relay and at its largest sizes."""
+import os
+import random
+import re
+import select
+import socket
+import struct
+import subprocess
+import threading
+
+PROGRAM = os.environ["PROGRAM"]
+LARGEST = 65507  # the most that UDP carries over IPv4
+
+
+def connect(port):
+    caller = socket.socket(socket.AF_INET, socket.SOCK_DGRAM)
+    caller.settimeout(10)
+    caller.connect(("127.0.0.1", port))
+    return caller
+
+
+def padding(number, start, size):
+    return bytes((number + offset) % 251 for offset in range(start, size))
+
+
+def probe(number, session, size=96, reply_size=0):
+    return struct.pack(">4sIQH", b"NPQ1", number, session, reply_size) + padding(number, 18, size)
+
+
+def received_count(reply):
+    return struct.unpack_from(">I", reply, 56)[0]
+
+
+def report_through_relay(port, options, outbound, back):
+    """Probes through a relay. Each function takes a number and a datagram, and lists what to pass on."""
+    front = socket.socket(socket.AF_INET, socket.SOCK_DGRAM)
+    front.bind(("127.0.0.1", 0))
+    reflector = connect(port)
+    done = threading.Event()
+
+    def relay():
+        caller = None
+        while not done.is_set():
+            for source in select.select([front, reflector], [], [], 0.05)[0]:
+                datagram, sender = source.recvfrom(65535)
+                number = struct.unpack_from(">I", datagram, 4)[0]
+                if source is front:
+                    caller = sender
+                    for each in outbound(number, datagram):
+                        reflector.send(each)
+                else:
+                    for each in back(number, datagram):
+                        front.sendto(each, caller)
+
+    thread = threading.Thread(target=relay, daemon=True)
+    thread.start()
+    address = f"127.0.0.1:{front.getsockname()[1]}"
+    command = [PROGRAM, "probe", "--to", address, "--interval", "5ms", *options]
+    journal = subprocess.check_output(command, timeout=60)
+    done.set()
+    thread.join()
+    report = subprocess.check_output([PROGRAM, "report"], input=journal, timeout=60)
+    return re.sub(" +", " ", report.decode())
+
+
+def expect_lines(report, *lines):
+    for line in lines:
+        assert line in [each.strip() for each in report.splitlines()], f"no {line!r} in\n{report}"
+
+
+def faults(lost, duplicated, overtaken, damaged):
+    held = []
+
+    def carry(number, datagram):
+        if number in lost:
+            return []
+        if number in overtaken:
+            held.append(datagram)
+            return []
+        if number in damaged:
+            datagram = datagram[:-1] + bytes([datagram[-1] ^ 1])
+        copies = [datagram] * (2 if number in duplicated else 1) + held
+        held.clear()
+        return copies
+
+    return carry
+
+
+def check_faults_across_the_wrap(port):
+    # The run's numbers are 2^32 - 19 to 30, and it loses its first and last packets.
+    top = 1 << 32
+    report = report_through_relay(
+        port,
+        ["--count", "50", "--first", str(top - 20), "--size", "200"],
+        faults(lost={top - 19, 0, 30}, duplicated={top - 1}, overtaken={5, 8}, damaged={10, 11, 12}),
+        faults(lost={top - 18, 1, 2, 29}, duplicated={14, 15}, overtaken={20}, damaged={22, 23}),
+    )
+    expect_lines(
+        report,
+        "answered 43 86.00%",
+        "lost on the way out 3 6.00%",
+        "lost on the way back 4 8.00%",
+        "lost, direction unproved 0 0.00%",
+        "on the way out 2 1 3",
+        "on the way back 1 2 2",
+    )
+
+
+def check_size_limits(port):
+    report = report_through_relay(
+        port,
+        ["--count", "40", *[f"--size={size}" for size in (1200, 1201, 1472, 1473)]],
+        lambda _, datagram: [datagram] if len(datagram) <= 1472 else [],
+        lambda _, datagram: [datagram] if len(datagram) <= 1200 else [],
+    )
+    expect_lines(
+        report,
+        "The largest to arrive had 1472 bytes, and none of 1473 did.",
+        "The largest to arrive had 1200 bytes, and none of 1201 did.",
+    )
+
+
+def check_largest_datagram(port):
+    caller = connect(port)
+    caller.send(probe(9, 1, LARGEST, 65535))
+    reply = caller.recv(65535)
+    assert struct.unpack_from(">HH", reply, 32) == (LARGEST, 0)
+    assert reply[96:] == padding(9, 96, LARGEST)
+
+
+def check_flood(port):
+    """More sessions than the reflector keeps, and some junk, don't disturb a caller that's active."""
+    regular, flood, rng = connect(port), connect(port), random.Random(1)
+    template = probe(0, 0)
+    for batch in range(3000):
+        for session in range(50 * batch, 50 * batch + 50):
+            flood.send(template[:8] + struct.pack(">Q", session) + template[16:])
+        flood.send(b"NPQ1"[: batch % 5] + rng.randbytes(batch % 92))
+        for _ in range(50):
+            assert received_count(flood.recv(65535)) == 1
+        regular.send(probe(batch, 0))
+        assert received_count(regular.recv(65535)) == batch + 1
+
+
+def main():
+    server = subprocess.Popen([PROGRAM, "serve", "--listen", "127.0.0.1:0"], stdout=subprocess.PIPE)
+    try:
+        port = int(server.stdout.readline().rsplit(b":", 1)[1])
+        check_faults_across_the_wrap(port)
+        check_size_limits(port)
+        check_largest_datagram(port)
+        check_flood(port)
+        server.terminate()
+        assert server.wait(10) == 0
+    finally:
+        server.kill()
+
+
+main()
