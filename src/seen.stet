@@ -17,9 +17,9 @@ pub type Finding =
 pub fn SeenMap.only(number: u32) -> SeenMap { SeenMap { newest: number, words: [1, 0, 0, 0] } }
 
 // How many numbers this one is behind the newest. It's huge for one that's ahead.
-fn SeenMap.age(self, number: u32) -> u32 { @newest -% number }
+pub fn SeenMap.age(self, number: u32) -> u32 { @newest -% number }
 
-fn SeenMap.has_bit(self, bit: Int) -> Bool {
+pub fn SeenMap.has_bit(self, bit: Int) -> Bool {
   0 <= bit < map_size and (@words[bit / 64] >> (bit % 64)) & 1 == 1
 }
 
@@ -36,12 +36,21 @@ pub fn SeenMap.finding(self, number: u32) -> Finding {
 
 pub fn SeenMap.mark(edit self, number: u32) {
   require @age(number) < reorder_limit
+  claim @newest == old @newest
+  claim every bit in 0..map_size {
+    @has_bit(bit) == ((old self).has_bit(bit) or bit == @age(number))
+  }
 
   @words[0] |= u64(1) <<% @age(number)
 }
 
 // Makes `number` the newest, and leaves it unmarked.
 pub fn SeenMap.advance_to(edit self, number: u32) {
+  claim @newest == number
+  claim every bit in 0..map_size {
+    @has_bit(bit) == (old self).has_bit(bit - Int(number -% old @newest))
+  }
+
   steps = Int(number -% @newest)
   shifted: [u64; 4] = arrays.filled_by(index => @word_from(64 * index - steps))
   @words = shifted
@@ -50,6 +59,9 @@ pub fn SeenMap.advance_to(edit self, number: u32) {
 
 // Returns the 64 bits that start at `bit`, with zeros for those before the map's start.
 fn SeenMap.word_from(self, bit: Int) -> u64 {
+  require bit < map_size
+  claim every k in 0..64 { ((result >> k) & 1 == 1) == @has_bit(bit + k) }
+
   index = bit.floor_div(64)
   shift = bit.floor_mod(64)
   low = @words.get(index) else 0
