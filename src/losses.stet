@@ -9,6 +9,24 @@ pub table Fate    | label: Str {
   lost_unassigned | "lost, direction unproved"
 }
 
+// Whether a reply that came after the probe left shows that it arrived.
+spec fn is_shown_to_arrive(replies: [Heard], departure: Departure) -> Bool {
+  any index in departure.replies_before..replies.size {
+    replies[index].reply.receipt.seen.finding(departure.probe.number) is :arrived
+  }
+}
+
+// Whether a reply that came after the probe left shows that it was missed, by a count that was
+// already being kept before it left.
+spec fn is_shown_to_be_missed(replies: [Heard], departure: Departure) -> Bool {
+  any index in departure.replies_before..replies.size {
+    replies[index].reply.receipt.seen.finding(departure.probe.number) is :missed
+      and departure.replies_before > 0
+      and replies[departure.replies_before - 1].reply.receipt.epoch
+        == replies[index].reply.receipt.epoch
+  }
+}
+
 // Returns what the reply at `index` proves about a probe that has no reply of its own.
 fn verdict_of(replies: [Heard], index: Int, departure: Departure) -> Fate {
   if index < departure.replies_before { return :lost_unassigned }
@@ -30,6 +48,10 @@ fn epoch_at(replies: [Heard], departure: Departure) -> u64? {
 type MapIndex = Map<u32, List<Int>>
 
 fn assign_loss(replies: [Heard], maps: MapIndex, departure: Departure) -> Fate {
+  claim result is not :answered
+  claim if result is :lost_returning { is_shown_to_arrive(replies, departure) }
+  claim if result is :lost_outbound { is_shown_to_be_missed(replies, departure) }
+
   var fate: Fate = :lost_unassigned
   for age in 0..map_size {
     for index in maps.get(departure.probe.number +% u32(age)) else continue {
@@ -46,6 +68,21 @@ fn assign_loss(replies: [Heard], maps: MapIndex, departure: Departure) -> Fate {
 
 // Returns the fate of each of the journal's departures.
 pub fn fates(run: Journal) -> List<Fate> {
+  claim result.size == run.departures.size
+  claim every index, departure in run.departures {
+    (result[index] is :answered)
+      == run.replies.any(heard => heard.reply.number == departure.probe.number)
+  }
+
+  // A loss is assigned to one direction only when a later reply proves it.
+  claim every index, departure in run.departures {
+    if result[index] is :lost_returning { is_shown_to_arrive(run.replies, departure) }
+  }
+
+  claim every index, departure in run.departures {
+    if result[index] is :lost_outbound { is_shown_to_be_missed(run.replies, departure) }
+  }
+
   answered = Set.of(run.replies.map(heard => heard.reply.number))
   var maps = MapIndex()
   for index, heard in run.replies {

@@ -5,6 +5,9 @@ import ./prober
 import ./report
 import ./server
 
+// The server's claims about what it sends cover every reply.
+claim never uses Udp.reply except [server.answer_probes]
+
 // Finds out in which direction a network path loses, delays or reorders UDP packets.
 type Action =
   | serve(Serve)                // answer probes

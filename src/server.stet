@@ -17,6 +17,7 @@ fn reply_size(ordered: u16, probe_size: DatagramSize) -> DatagramSize {
 // Returns the reply to a datagram that has just arrived, or none if it shouldn't get one.
 fn reflect(edit callers: Sessions<net.Peer>, sender: net.Peer, datagram: [u8]) -> List<u8>? {
   claim if result is some(reply) { reply.size <= datagram.size }
+  claim never panics
 
   arrived = Clock.now()
   started = Clock.monotonic()
@@ -40,15 +41,22 @@ fn reflect(edit callers: Sessions<net.Peer>, sender: net.Peer, datagram: [u8]) -
 
 // Returns true if it was canceled, and false if the socket failed.
 fn answer_probes(socket: net.Socket) -> Bool {
+  // Each reply goes to the sender of the latest datagram, and is no larger than that was.
+  claim before Udp.reply(_, to, reply) {
+    last Udp.receive returned :ok(size, sender) and to == sender and reply.size <= size
+  }
+
+  claim before Udp.reply(_, _, _) { Udp.reply.calls.size < Udp.receive.calls.size }
+
   var callers = Sessions<net.Peer>(max_sessions)
-  var datagram = List<u8>()
-  datagram.reserve(wire.max_datagram_size + 1)  // Receiving is faster with room to spare.
+  var buffer = List<u8>()
+  buffer.reserve(wire.max_datagram_size + 1)  // Receiving is faster with room to spare.
   loop {
-    datagram.clear()
-    match Udp.receive(socket, edit datagram, wire.max_datagram_size) {
-      :ok(_, sender) => {
+    buffer.clear()
+    match Udp.receive(socket, edit buffer, wire.max_datagram_size) {
+      :ok(size, sender) => {
         // A reply that can't be sent is a loss on the way back, which the next reply will show.
-        if reflect(edit callers, sender, datagram) is some(reply) {
+        if reflect(edit callers, sender, buffer[..size]) is some(reply) {
           _ = Udp.reply(socket, sender, reply)
         }
       }

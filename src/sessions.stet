@@ -13,6 +13,7 @@ data SessionKey<Sender> { sender: Sender, id: u64 }
 type Session { epoch: u64, tally: Tally, serial: u64 }
 
 pub type Sessions<Sender: Key + Plain> { table: Lru<SessionKey<Sender>, Session> }
+  claim lru.is_well_formed(@table)
 
 pub fn Sessions.new<Sender: Key + Plain>(limit: Int) -> Sessions<Sender> {
   Sessions { table: Lru.new(max_entries: limit, max_weight: 0) }
@@ -36,6 +37,11 @@ pub fn Sessions.record<Sender: Key + Plain>(
   id: u64,
   number: u32,
 ) -> Receipt? {
+  // Another session may be forgotten, but it's never changed.
+  claim every other: SessionKey<Sender> {
+    other == SessionKey { sender, id } or lru.keeps_or_loses(@table, old @table, other)
+  }
+
   key = SessionKey { sender, id }
   if edit @table.lookup(key) is some(session) {
     arrival = session.tally.record(number)

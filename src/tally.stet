@@ -44,6 +44,9 @@ pub fn Tally.record(edit self, number: u32) -> Arrival {
   // A probe that's too late stays too late.
   claim every other: u32 { @lag(other) >= (old self).lag(other) }
 
+  // The count can't overflow, since each counted number has a position of its own.
+  proof pigeonhole_in_range(@counted, each => position(@first, each), -reorder_limit, 1 << 31)
+
   lag = @lag(number)
   if lag >= reorder_limit { return :too_late }
   if @seen.finding(number) is :arrived { return :duplicate }

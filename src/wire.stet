@@ -62,6 +62,9 @@ pub fn decode_probe(bytes: [u8]) -> Probe? {
 pub fn Reply.encode(self, size: DatagramSize) -> List<u8> {
   claim result.size == size
 
+  // The caller reads the same count and map that the reflector wrote.
+  claim decode_reply(result) == self
+
   var bytes = copy reply_tag.bytes
   bytes.put_be32(@number)
   bytes.put_be64(@session)
@@ -75,8 +78,10 @@ pub fn Reply.encode(self, size: DatagramSize) -> List<u8> {
   bytes.put_be64(@receipt.serial)
   bytes.put_be32(@receipt.received)
   bytes.put_be32(@receipt.seen.newest)
-  for word in reverse @receipt.seen.words { bytes.put_be64(word) }
-
+  bytes.put_be64(@receipt.seen.words[3])
+  bytes.put_be64(@receipt.seen.words[2])
+  bytes.put_be64(@receipt.seen.words[1])
+  bytes.put_be64(@receipt.seen.words[0])
   pattern.pad(edit bytes, @number, u16(size))
   bytes
 }
