@@ -1,5 +1,4 @@
 // The compact map of recently seen probe numbers, and what a reader may conclude from one.
-import arrays
 
 pub const map_size = 256
 
@@ -52,8 +51,12 @@ pub fn SeenMap.advance_to(edit self, number: u32) {
   }
 
   steps = Int(number -% @newest)
-  shifted: [u64; 4] = arrays.filled_by(index => @word_from(64 * index - steps))
-  @words = shifted
+  @words = [
+    @word_from(-steps),
+    @word_from(64 - steps),
+    @word_from(128 - steps),
+    @word_from(192 - steps),
+  ]
   @newest = number
 }
 
