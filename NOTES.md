@@ -16,6 +16,23 @@
 ## Rules that must always hold
 1. A reply is never larger than its request, and goes only to the sender, once.
 2. Duplicate probes never inflate the received count, even when the numbers wrap around.
-3. The map tells the truth: it marks the probes that were counted, and no others.
+3. The map tells the truth: it marks the recent probes that were counted, and no others.
 4. A loss is assigned to one direction only when a later reply proves it.
 5. No datagram can crash the server, and no caller can change another's count.
+
+## Other rules
+- Anyone may probe. A session belongs to one address and port, so a caller whose address changes
+  gets a new epoch.
+- The reflector remembers 100,000 sessions, with no expiry. Beyond that it forgets the quietest.
+- Times are taken by the program, so time in a socket's queue counts as delay on the path, and a
+  packet that a full queue drops counts as lost on it.
+- `probe` repeats its opening and closing probes for 10 seconds. It fails if the opening one isn't
+  answered, and only warns if the closing one isn't. A reply that comes after the run has ended is
+  a loss on the way back.
+- A probe that the caller's own machine refuses, as when it's too large for the interface, is listed
+  apart and isn't a loss. A reply that the reflector's machine refuses is a loss on the way back.
+- Reordering, duplicates, damage and delay are counted only from replies that came back. A packet
+  is reordered if one that was sent after it arrived first. Jitter is the mean change in delay from
+  one answered probe to the next.
+- `report` holds the whole journal in memory, at about 300 MB for a million probes. It refuses one
+  that has a bad line, a number that's sent twice, replies from two sessions, or no probes.
