@@ -2,7 +2,8 @@
 import codec
 import tasks
 import server/scenarios {
-  CommandResult, checkpoint, run_command, send_sigterm, udp_connect_to, write_bytes, write_file,
+  CommandResult, checkpoint, run_command, send_sigterm, start_command, wait, udp_connect_to,
+  write_bytes, write_file,
 }
 import ./journal { Entry }
 import ./pattern { Damage }
@@ -192,5 +193,22 @@ test "a journal that can't be trusted gets no figures" {
     expect run_command("report", input: saved + other)
       == failure("error: line 5 is a reply from another run")
     expect run_command("report missing.txt").exit_code == 1
+  })
+}
+
+test "if the reflector stops partway through, the losses after that aren't assigned" {
+  with_server(() => {
+    reflector = start_command("serve --listen 127.0.0.1:8091")
+    wait(1s)
+    run = start_command("probe --to 127.0.0.1:8091 --count 10 --interval 1s")
+    wait(3500ms)
+    reflector.signal(:term)
+    expect run.wait_for_exit(60s) == 0
+    expect run.stderr()
+      == "the reflector has stopped answering, so the last losses can't be assigned\n"
+
+    figures = run_command("report", input: run.stdout()).stdout
+    expect figures.contains("answered                   4  40.00%")
+    expect figures.contains("lost, direction unproved   6  60.00%")
   })
 }
