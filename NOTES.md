@@ -11,7 +11,8 @@
   no reply, and the caller has to start a new session.
 - **How late is lost?** A gap in the map proves nothing while the probe could still turn up. So the
   server ignores a probe once it has seen a number 64 or more ahead of it, and only then does the
-  gap count as a loss on the way out.
+  gap count as a loss on the way out. That stands even if a reflector that has restarted takes the
+  late probe for a new one, unless a reply shows that it did.
 
 ## Rules that must always hold
 1. A reply is never larger than its request, and goes only to the sender, once.

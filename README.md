@@ -61,7 +61,7 @@ A probe that's 64 or more behind the newest is neither counted nor answered, so 
 final. An unanswered probe was lost:
 - **on the way back** if a later reply has its bit set.
 - **on the way out** if a later reply has its bit clear and final, in the same epoch as the last
-  reply that was heard before the probe left.
+  reply that was heard before the probe left. That includes a probe that came too late.
 
 So `probe` opens a run with an unmeasured probe, to learn the epoch. It closes with one that's 64
 ahead of the last, which makes the rest of the map final.

@@ -43,6 +43,16 @@ test "a reflector that has restarted can't say that an earlier probe never came"
   expect fates(path.run) == [:answered, :lost_unassigned, :lost_outbound]
 }
 
+test "a probe that came too late stays lost on the way out, though a restarted reflector takes it" {
+  var path = FakePath()
+  for number in [u32(190), 380] { path.send(number) }
+  path.exchange(380)
+  path.restart_reflector()
+  expect path.arrive(190) is not none
+  path.exchange(634)
+  expect fates(path.run) == [:lost_outbound, :answered]
+}
+
 // A step that picks a datagram leaves it in flight, so it can be duplicated, overtaken or lost.
 type Step = send(Skip) | deliver_probe(Back) | deliver_reply(Back) | restart
 type Skip = next | near_limit | near_edge
@@ -51,6 +61,7 @@ type Back = Int where 0 <= it <= 3
 test "no loss is ever blamed on the wrong direction" (start: i8, steps: List<Step>) {
   var number = u32.wrap(start), path = FakePath(number)
   var probes = List<u32>(), replies = List<Reply>(), heard = Set<u32>()
+  var arrived = Set<u32>(), on_time = Set<u32>()
   for step in steps {
     match step {
       :send(skip) => {
@@ -65,6 +76,8 @@ test "no loss is ever blamed on the wrong direction" (start: i8, steps: List<Ste
       }
       :deliver_probe(back) => {
         probe = probes.get(probes.size - 1 - back) else continue
+        if arrived.all(other => i32.wrap(other -% probe) < 64) { on_time.add(probe) }
+        arrived.add(probe)
         replies.push(path.arrive(probe) else continue)
       }
       :deliver_reply(back) => {
@@ -80,7 +93,11 @@ test "no loss is ever blamed on the wrong direction" (start: i8, steps: List<Ste
   for index, fate in fates(path.run) {
     probe = probes[index]
     expect (fate is :answered) == heard.has(probe)
-    if fate is :lost_outbound { expect not path.reflected.has(probe) }
+    if fate is :lost_outbound {
+      expect not on_time.has(probe)
+      expect steps.has(:restart) or not path.reflected.has(probe)
+    }
+
     if fate is :lost_returning { expect path.reflected.has(probe) }
     if fate is :lost_unassigned { expect steps.has(:restart) or number -% probe >= 192 }
   }
