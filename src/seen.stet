@@ -23,6 +23,11 @@ pub fn SeenMap.has_bit(self, bit: Int) -> Bool {
 }
 
 pub fn SeenMap.finding(self, number: u32) -> Finding {
+  // These are README.md's rules for reading a map, in its own figures.
+  spec behind = (Int(@newest) - Int(number)).floor_mod(1 << 32)
+  claim (result is :arrived) == (behind <= 255 and @has_bit(behind))
+  claim (result is :missed) == (64 <= behind <= 255 and not @has_bit(behind))
+
   age = @age(number)
   if @has_bit(age) {
     :arrived

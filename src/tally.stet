@@ -7,7 +7,7 @@ pub type Tally {
   first: u32,
   pub readonly received: u32,
   pub readonly seen: SeenMap,
-  counted: ProofOnly<List<u32>>,  // every number that has been counted
+  pub readonly counted: ProofOnly<List<u32>>,  // every number that has been counted, in order
 }
   // No number is ever counted twice.
   claim @received == @counted.size
@@ -18,6 +18,7 @@ pub type Tally {
   // The map marks the recent numbers that were counted, and no others.
   claim every bit in 0..map_size { @seen.has_bit(bit) == @counted.has(@seen.newest -% u32(bit)) }
 
+  claim @counted.first() == @first and @counted.has(@seen.newest)
   claim position(@first, @seen.newest) >= 0
   claim every number in @counted {
     -reorder_limit < position(@first, number) <= position(@first, @seen.newest)
@@ -25,19 +26,34 @@ pub type Tally {
 
 pub type Arrival = fresh | duplicate | too_late
 
+// How far a number is from a session's first one, going the shorter way around.
+spec fn distance(first: u32, number: u32) -> Int {
+  (Int(number) - Int(first) + (1 << 31)).floor_mod(1 << 32) - (1 << 31)
+}
+
+// README.md's rule, in its own figures: a number that's 64 or more ahead has been counted.
+pub spec fn is_too_late(counted: [u32], number: u32) -> Bool {
+  counted.first() is some(first)
+    and any other in counted { distance(first, other) - distance(first, number) >= 64 }
+}
+
 pub fn Tally.new(first: u32) -> Tally {
   claim result.counted == [first]
 
   Tally { first, received: 1, seen: SeenMap.only(first), counted: proof_only([first]) }
 }
 
-fn position(first: u32, number: u32) -> Int { i32.wrap(number -% first) }
+fn position(first: u32, number: u32) -> Int {
+  claim result == distance(first, number)
+
+  i32.wrap(number -% first)
+}
 
 // How far a number is behind the newest. It's negative for one that's ahead.
 fn Tally.lag(self, number: u32) -> Int { position(@first, @seen.newest) - position(@first, number) }
 
 pub fn Tally.record(edit self, number: u32) -> Arrival {
-  claim (result is :too_late) == ((old self).lag(number) >= reorder_limit)
+  claim (result is :too_late) == is_too_late(old @counted, number)
   claim if result is not :too_late { (result is :duplicate) == (old @counted).has(number) }
   claim @counted == if result is :fresh { old @counted + [number] } else { old @counted }
 
@@ -61,6 +77,6 @@ pub fn Tally.record(edit self, number: u32) -> Arrival {
 pub proof fn findings_are_true(tally: Tally, number: u32) {
   claim if tally.seen.finding(number) is :arrived { tally.counted.has(number) }
   claim if tally.seen.finding(number) is :missed {
-    not tally.counted.has(number) and tally.lag(number) >= reorder_limit
+    not tally.counted.has(number) and is_too_late(tally.counted, number)
   }
 }
