@@ -37,6 +37,12 @@ pub spec fn is_too_late(counted: [u32], number: u32) -> Bool {
     and any other in counted { distance(first, other) - distance(first, number) >= 64 }
 }
 
+pub spec fn is_newest(counted: [u32], number: u32) -> Bool {
+  counted.first() is some(first)
+    and counted.has(number)
+    and every other in counted { distance(first, other) <= distance(first, number) }
+}
+
 pub fn Tally.new(first: u32) -> Tally {
   claim result.counted == [first]
 
