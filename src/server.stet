@@ -5,19 +5,70 @@ import serving
 import sockets { Datagrams }
 import tasks
 import ./fragments
+import ./history { History }
 import ./pattern
 import ./sessions { Sessions, max_sessions }
-import ./wire { DatagramSize, Reply }
+import ./wire { DatagramSize, Probe, Receipt, Reply }
 
 // Returns the size nearest to the order that holds a header and is no larger than the probe.
 fn reply_size(ordered: u16, probe_size: DatagramSize) -> DatagramSize {
   Int(ordered).clamp(wire.reply_header_size, probe_size)
 }
 
+// README.md's description of a probe, in its own figures.
+spec fn probe_in(datagram: [u8]) -> Probe? {
+  if not (96 <= datagram.size <= 65_535 and datagram.starts_with("NPQ1")) { return none }
+  Probe {
+    number: try datagram.be32(4),
+    session: try datagram.be64(8),
+    reply_size: try datagram.be16(16),
+  }
+}
+
+spec fn receipt_in(answer: List<u8>?) -> Receipt? { (try wire.decode_reply(try answer)).receipt }
+
 // Returns the reply to a datagram that has just arrived, or none if it shouldn't get one.
 fn reflect(edit callers: Sessions<net.Peer>, sender: net.Peer, datagram: [u8]) -> List<u8>? {
   claim if result is some(reply) { reply.size <= datagram.size }
   claim never panics
+
+  // Anything but a probe is ignored.
+  claim if probe_in(datagram) is none { result is none and identical(callers, old callers) }
+
+  // A probe is answered unless it's too late, and its reply has its own session's count and map.
+  claim if probe_in(datagram) is some(probe) {
+    earlier = (old callers).history(sender, probe.session)
+    earlier.leads_to(callers.history(sender, probe.session), probe.number, receipt_in(result))
+  }
+
+  // A probe that its caller was told is lost is never answered.
+  claim if probe_in(datagram) is some(probe) and result is not none {
+    not (old callers).history(sender, probe.session).has_given_up_on(probe.number)
+  }
+
+  // A reply names its probe, and has the size that was ordered, as far as that's allowed.
+  claim if result is some(bytes) {
+    probe_in(datagram) is some(probe)
+      and wire.decode_reply(bytes) is some(reply)
+      and reply.number == probe.number
+      and reply.session == probe.session
+      and reply.probe_size == datagram.size
+      and bytes.size == min(max(Int(probe.reply_size), 96), datagram.size)
+  }
+
+  // A probe never changes another session, though a new one may push it out of a full table.
+  claim callers.limit() == (old callers).limit()
+  claim if probe_in(datagram) is some(probe) {
+    needs_room = (old callers).history(sender, probe.session) == History.empty()
+      and (old callers).size() == callers.limit()
+    every other: net.Peer {
+      every id: u64 {
+        (other == sender and id == probe.session)
+          or callers.history(other, id) == (old callers).history(other, id)
+          or (needs_room and callers.history(other, id) == History.empty())
+      }
+    }
+  }
 
   arrived = Clock.now()
   started = Clock.monotonic()
@@ -39,6 +90,8 @@ fn reflect(edit callers: Sessions<net.Peer>, sender: net.Peer, datagram: [u8]) -
   reply.encode(reply_size(probe.reply_size, probe_size))
 }
 
+fn host_miscounted() -> never { panic("a datagram's size is that of the bytes received") }
+
 // Returns true if it was canceled, and false if the socket failed.
 fn answer_probes(socket: net.Socket) -> Bool {
   // Each reply goes to the sender of the latest datagram, and is no larger than that was.
@@ -48,6 +101,25 @@ fn answer_probes(socket: net.Socket) -> Bool {
 
   claim before Udp.reply(_, _, _) { Udp.reply.calls.size < Udp.receive.calls.size }
 
+  // Every datagram is reflected whole, and what comes of it is sent, unchanged, before the next.
+  claim before reflect(_, caller, datagram) {
+    last Udp.receive returned :ok(size, sender) and caller == sender and datagram.size == size
+  }
+
+  claim before Udp.reply(_, _, reply) { last reflect returned some(bytes) and reply == bytes }
+  claim before Udp.receive(_, _, _) {
+    reflect.calls.size == Udp.receive.calls.count(call => call.result is :ok(_, _))
+      and Udp.reply.calls.size == reflect.calls.count(call => call.result is some(some(_)))
+  }
+
+  // One table serves for the whole run.
+  claim before Sessions.new(limit) { limit == 100_000 and reflect never called }
+
+  // No probe is too large to be read, and nothing that a caller sends can stop the server.
+  claim before Udp.receive(_, _, max_size) { max_size >= 65_535 }
+  claim not (last Udp.receive returned :ok(_, _)) and not (last Udp.receive returned :refused)
+  claim never panics except [host_miscounted]
+
   var callers = Sessions<net.Peer>(max_sessions)
   var buffer = List<u8>()
   buffer.reserve(wire.max_datagram_size + 1)  // Receiving is faster with room to spare.
@@ -55,8 +127,10 @@ fn answer_probes(socket: net.Socket) -> Bool {
     buffer.clear()
     match Udp.receive(socket, edit buffer, wire.max_datagram_size) {
       :ok(size, sender) => {
+        if size != buffer.size { host_miscounted() }
+
         // A reply that can't be sent is a loss on the way back, which the next reply will show.
-        if reflect(edit callers, sender, buffer[..size]) is some(reply) {
+        if reflect(edit callers, sender, buffer) is some(reply) {
           _ = Udp.reply(socket, sender, reply)
         }
       }
@@ -68,6 +142,9 @@ fn answer_probes(socket: net.Socket) -> Bool {
 
 // Serves until the process is told to stop, and returns the exit code.
 pub fn run(address: net.Address) -> u8 {
+  // A reply is the only thing that the server sends.
+  claim never uses Udp except [Udp.listen, Udp.receive, Udp.reply]
+
   _serving = serving.begin()
   socket = net.listen_udp(address.host, address.port)
   fragments.forbid(socket)

@@ -65,6 +65,15 @@ pub fn Reply.encode(self, size: DatagramSize) -> List<u8> {
   // The caller reads the same count and map that the reflector wrote.
   claim decode_reply(result) == self
 
+  // So does a caller that goes by README.md, and no reflector takes this for a probe.
+  claim result.starts_with("NPA1") and result.be32(4) == @number and result.be64(8) == @session
+  claim result.be64(40) == @receipt.epoch and result.be32(56) == @receipt.received
+  claim result.be32(60) == @receipt.seen.newest
+  claim every k in 0..256 {
+    result.be64(88 - 8 * (k / 64)) is some(word)
+      and ((word >> (k % 64)) & 1 == 1) == @receipt.seen.has_bit(k)
+  }
+
   var bytes = copy reply_tag.bytes
   bytes.put_be32(@number)
   bytes.put_be64(@session)
