@@ -26,6 +26,41 @@ pub type Journal {
   pub readonly unsent: List<Sent> = [],
   pub readonly replies: List<Heard> = [],
   numbers: Set<u32> = Set(),
+  pub readonly entries: ProofOnly<List<Entry>> = proof_only([]),  // all that was added, in order
+}
+  // No entry is lost, repeated or moved.
+  claim @departures.map(departure => departure.probe) == probes_in(@entries)
+  claim @unsent == unsent_in(@entries)
+  claim @replies == replies_in(@entries)
+
+  // A departure's `replies_before` counts just the replies that are on earlier lines.
+  claim every line, entry in @entries {
+    if entry is :sent(probe) {
+      @departures.get(probes_in(@entries[..line]).size) is some(departure)
+        and departure.probe == probe
+        and departure.replies_before == replies_in(@entries[..line]).size
+    }
+  }
+
+  claim every number: u32 {
+    @numbers.has(number) == @departures.any(each => each.probe.number == number)
+  }
+  claim every i in 0..@departures.size {
+    every j in 0..i { @departures[i].probe.number != @departures[j].probe.number }
+  }
+
+  claim every heard in @replies { heard.reply.session == @replies[0].reply.session }
+
+pub spec fn probes_in(entries: [Entry]) -> [Sent] {
+  entries.filter_map(entry => if entry is :sent(probe) { probe } else { none })
+}
+
+spec fn unsent_in(entries: [Entry]) -> [Sent] {
+  entries.filter_map(entry => if entry is :unsent(probe) { probe } else { none })
+}
+
+pub spec fn replies_in(entries: [Entry]) -> [Heard] {
+  entries.filter_map(entry => if entry is :heard(heard) { heard } else { none })
 }
 
 pub table Flaw    | message: Literal {
@@ -34,9 +69,22 @@ pub table Flaw    | message: Literal {
   other_session   | "is a reply from another run"
 }
 
-pub fn Journal.new() -> Journal { Journal {} }
+pub fn Journal.new() -> Journal {
+  claim result.entries == []
+
+  Journal {}
+}
 
 pub fn Journal.add(edit self, entry: Entry) fails Flaw {
+  claim @entries == if succeeds { old @entries + [entry] } else { old @entries }
+  claim fails == match entry {
+    :sent(probe) => (old @departures).any(earlier => earlier.probe.number == probe.number)
+    :unsent(_) => false
+    :heard(heard) => (old @replies).any(earlier => earlier.reply.session != heard.reply.session)
+  }
+
+  claim never panics
+
   match entry {
     :sent(probe) => {
       if not @numbers.add(probe.number) { fail :repeated_number }
@@ -51,6 +99,8 @@ pub fn Journal.add(edit self, entry: Entry) fails Flaw {
       @replies.push(heard)
     }
   }
+
+  @entries = proof_only(@entries + [entry])
 }
 
 fn Sent.fields(self) -> Text { "{@at.micros()} {@number} {@size} {@reply_size}" }
