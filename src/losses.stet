@@ -1,5 +1,5 @@
 // Decides in which direction each unanswered probe was lost.
-import ./journal { Departure, Heard, Journal }
+import ./journal { Departure, Entry, Heard, Journal, probes_in, replies_in }
 import ./seen { map_size }
 
 pub table Fate    | label: Str {
@@ -27,6 +27,13 @@ spec fn is_shown_to_be_missed(replies: [Heard], departure: Departure) -> Bool {
   }
 }
 
+// The fate that README.md's rules give a probe.
+pub spec fn fate_of(replies: [Heard], departure: Departure) -> Fate {
+  if replies.any(heard => heard.reply.number == departure.probe.number) { return :answered }
+  if is_shown_to_arrive(replies, departure) { return :lost_returning }
+  if is_shown_to_be_missed(replies, departure) { :lost_outbound } else { :lost_unassigned }
+}
+
 // Returns what the reply at `index` proves about a probe that has no reply of its own.
 fn verdict_of(replies: [Heard], index: Int, departure: Departure) -> Fate {
   if index < departure.replies_before { return :lost_unassigned }
@@ -47,14 +54,60 @@ fn epoch_at(replies: [Heard], departure: Departure) -> u64? {
 // The positions of a journal's replies, by the newest number in their maps.
 type MapIndex = Map<u32, List<Int>>
 
+// Whether the index lists all of these replies, and no position beyond them.
+spec fn is_index_of(maps: MapIndex, replies: [Heard]) -> Bool {
+  (every index, heard in replies {
+    maps.get(heard.reply.receipt.seen.newest) is some(listed) and listed.has(index)
+  })
+    and every _, listed in maps {
+      every index in listed { 0 <= index < replies.size }
+    }
+}
+
+fn index_maps(replies: [Heard]) -> MapIndex {
+  claim is_index_of(result, replies)
+
+  var maps = MapIndex()
+  for index, heard in replies {
+    invariant is_index_of(maps, replies[..index])
+
+    maps.get_or_insert(heard.reply.receipt.seen.newest, []).push(index)
+  }
+
+  maps
+}
+
+// Whether `fate` takes in all that the reply at `index` proves.
+spec fn allows_for(fate: Fate, replies: [Heard], index: Int, departure: Departure) -> Bool {
+  match verdict_of(replies, index, departure) {
+    :lost_returning => false
+    :lost_outbound => fate is :lost_outbound
+    :answered | :lost_unassigned => true
+  }
+}
+
 fn assign_loss(replies: [Heard], maps: MapIndex, departure: Departure) -> Fate {
+  proved require is_index_of(maps, replies)
   claim result is not :answered
-  claim if result is :lost_returning { is_shown_to_arrive(replies, departure) }
-  claim if result is :lost_outbound { is_shown_to_be_missed(replies, departure) }
+  claim (result is :lost_returning) == is_shown_to_arrive(replies, departure)
+  claim if result is not :lost_returning {
+    (result is :lost_outbound) == is_shown_to_be_missed(replies, departure)
+  }
 
   var fate: Fate = :lost_unassigned
   for age in 0..map_size {
-    for index in maps.get(departure.probe.number +% u32(age)) else continue {
+    invariant every index, heard in replies {
+      if heard.reply.receipt.seen.age(departure.probe.number) < age {
+        allows_for(fate, replies, index, departure)
+      }
+    }
+
+    listed = maps.get(departure.probe.number +% u32(age)) else continue
+    spec earlier = fate
+    for at, index in listed {
+      invariant if earlier is :lost_outbound { fate is :lost_outbound }
+      invariant every done in listed[..at] { allows_for(fate, replies, done, departure) }
+
       match verdict_of(replies, index, departure) {
         :lost_returning => return :lost_returning  // An arrival in any epoch outweighs a gap.
         :lost_outbound => fate = :lost_outbound
@@ -83,12 +136,11 @@ pub fn fates(run: Journal) -> List<Fate> {
     if result[index] is :lost_outbound { is_shown_to_be_missed(run.replies, departure) }
   }
 
-  answered = Set.of(run.replies.map(heard => heard.reply.number))
-  var maps = MapIndex()
-  for index, heard in run.replies {
-    maps.get_or_insert(heard.reply.receipt.seen.newest, []).push(index)
-  }
+  // Every loss that a later reply proves is assigned.
+  claim result == run.departures.map(departure => fate_of(run.replies, departure))
 
+  answered = Set.of(run.replies.map(heard => heard.reply.number))
+  maps = index_maps(run.replies)
   run.departures.map(departure => {
     if answered.has(departure.probe.number) {
       Fate.answered
@@ -96,4 +148,35 @@ pub fn fates(run: Journal) -> List<Fate> {
       assign_loss(run.replies, maps, departure)
     }
   })
+}
+
+// Whether a line below the probe's own has a reply whose map marks it.
+spec fn is_marked_later(entries: [Entry], line: Int, number: u32) -> Bool {
+  any later in line + 1..entries.size {
+    entries.get(later) is some(:heard(heard))
+      and heard.reply.receipt.seen.finding(number) is :arrived
+  }
+}
+
+// Whether a line below the probe's own has a reply whose map gives up on it, in the epoch of the
+// last reply above it.
+spec fn is_given_up_later(entries: [Entry], line: Int, number: u32) -> Bool {
+  0 <= line < entries.size
+    and replies_in(entries[..line]).last() is some(previous)
+    and any later in line + 1..entries.size {
+      entries[later] is :heard(heard)
+        and heard.reply.receipt.seen.finding(number) is :missed
+        and heard.reply.receipt.epoch == previous.reply.receipt.epoch
+    }
+}
+
+// The same rules, by the order of the journal's lines alone, so that "later" needs no trust.
+pub proof fn later_means_a_later_line(run: Journal, line: Int) {
+  require 0 <= line < run.entries.size
+  claim if run.entries[line] is :sent(probe) {
+    departure = run.departures[probes_in(run.entries[..line]).size]
+    is_shown_to_arrive(run.replies, departure) == is_marked_later(run.entries, line, probe.number)
+      and is_shown_to_be_missed(run.replies, departure)
+        == is_given_up_later(run.entries, line, probe.number)
+  }
 }

@@ -32,6 +32,16 @@ test "a map proves nothing beyond its edge" {
   expect fates(path.run) == [:lost_unassigned, :lost_outbound]
 }
 
+test "a reply that was heard before a probe left proves nothing about it" {
+  var path = FakePath()
+  _ = path.arrive(1)
+  path.exchange(100)
+  for number in [u32(1), 2] { path.send(number) }
+  expect fates(path.run) == [:lost_unassigned, :lost_unassigned]
+  path.exchange(101)
+  expect fates(path.run) == [:lost_returning, :lost_outbound]
+}
+
 test "a reflector that has restarted can't say that an earlier probe never came" {
   var path = FakePath()
   for number in [u32(1), 2] { path.send(number) }
