@@ -1,5 +1,7 @@
 // Splits the losses by packet size, to show where a direction's size limit lies.
-import ./journal { Journal }
+part proofs/sizes
+
+import ./journal { Departure, Journal, Sent }
 import ./losses { Fate }
 
 // What became of the packets of one size, in one direction.
@@ -14,11 +16,78 @@ pub data SizeRow {
 // Each list is in order of size.
 pub data BySize { outbound: List<SizeRow>, back: List<SizeRow> }
 
+// How many probes of this size met this fate.
+spec fn probes_with(departures: [Departure], fates: [Fate], size: Int, fate: Fate) -> Int {
+  range_list(0, min(departures.size, fates.size))
+    .count(i => departures[i].probe.size == size and fates[i] == fate)
+}
+
+// How many probes that ordered a reply of this size met this fate.
+spec fn orders_with(departures: [Departure], fates: [Fate], size: Int, fate: Fate) -> Int {
+  range_list(0, min(departures.size, fates.size))
+    .count(i => departures[i].probe.reply_size == size and fates[i] == fate)
+}
+
+// A probe whose reply was lost did arrive.
+spec fn is_outbound_row(
+  row: SizeRow,
+  departures: [Departure],
+  fates: [Fate],
+  unsent: [Sent],
+) -> Bool {
+  row.arrived
+      == probes_with(departures, fates, row.size, :answered)
+        + probes_with(departures, fates, row.size, :lost_returning)
+    and row.lost == probes_with(departures, fates, row.size, :lost_outbound)
+    and row.unproved == probes_with(departures, fates, row.size, :lost_unassigned)
+    and row.refused == unsent.count(sent => sent.size == row.size)
+}
+
+// A probe that was lost on the way out says nothing about the way back.
+spec fn is_back_row(row: SizeRow, departures: [Departure], fates: [Fate]) -> Bool {
+  row.arrived == orders_with(departures, fates, row.size, :answered)
+    and row.lost == orders_with(departures, fates, row.size, :lost_returning)
+    and row.unproved == orders_with(departures, fates, row.size, :lost_unassigned)
+    and row.refused == 0
+}
+
+spec fn is_in_order(rows: [SizeRow]) -> Bool {
+  every j in 0..rows.size {
+    every i in 0..j { rows[i].size < rows[j].size }
+  }
+}
+
+// Whether these are the right rows for a run: one for each size that it tried, in order.
+pub spec fn BySize.describes(self, run: Journal, fates: [Fate]) -> Bool {
+  is_in_order(@outbound)
+    and is_in_order(@back)
+    and @outbound.all(row => is_outbound_row(row, run.departures, fates, run.unsent))
+    and @back.all(row => is_back_row(row, run.departures, fates))
+    and run.departures.all(each => @outbound.any(row => row.size == each.probe.size))
+    and run.departures.all(each => @back.any(row => row.size == each.probe.reply_size))
+    and run.unsent.all(sent => @outbound.any(row => row.size == sent.size))
+}
+
+fn in_order(rows: Map<Int, SizeRow>) -> List<SizeRow> {
+  proved require every size, row in rows { row.size == size }
+  claim is_in_order(result) and every row in result { rows.get(row.size) == row }
+  claim every size, _ in rows { result.any(row => row.size == size) }
+
+  rows.values().sorted_by(row => row.size)
+}
+
 pub fn of(run: Journal, fates: [Fate]) -> BySize {
   require fates.size == run.departures.size
+  claim result.describes(run, fates)
+  claim never panics
 
   var outbound = Map<Int, SizeRow>(), back = Map<Int, SizeRow>()
   for index, departure in run.departures {
+    invariant counts_outbound(outbound, run.departures, fates[..index], [])
+    invariant counts_back(back, run.departures, fates[..index])
+
+    proof one_more_fate(run.departures, fates, index)
+
     sent = departure.probe
     edit probes = outbound.get_or_insert(sent.size, SizeRow { size: sent.size })
     edit replies = back.get_or_insert(sent.reply_size, SizeRow { size: sent.reply_size })
@@ -39,14 +108,13 @@ pub fn of(run: Journal, fates: [Fate]) -> BySize {
     }
   }
 
-  for sent in run.unsent {
+  for index, sent in run.unsent {
+    invariant counts_outbound(outbound, run.departures, fates, run.unsent[..index])
+
     outbound.get_or_insert(sent.size, SizeRow { size: sent.size }).refused += 1
   }
 
-  BySize {
-    outbound: outbound.values().sorted_by(row => row.size),
-    back: back.values().sorted_by(row => row.size),
-  }
+  BySize { outbound: in_order(outbound), back: in_order(back) }
 }
 
 // The largest size that got through, and the next that's known to have failed.
