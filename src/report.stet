@@ -90,6 +90,8 @@ fn delay_table(measured: [Delay]) -> Text? {
 }
 
 fn size_table(title: Str, by_size: [SizeRow]) -> Text {
+  proved require sizes.is_in_order(by_size)
+
   var rows: List<List<Text>> = [[title, "arrived", "lost", "unproved"]]
   for row in by_size {
     var cells: List<Text> = ["  {row.size}", "{row.arrived}", "{row.lost}", "{row.unproved}"]
@@ -98,8 +100,9 @@ fn size_table(title: Str, by_size: [SizeRow]) -> Text {
   }
 
   limit = sizes.apparent_limit(by_size) else return table_of(rows)
+  largest = if limit.is_in_doubt { "largest known" } else { "largest" }
   table_of(rows)
-    + "The largest to arrive had {limit.passed} bytes, and none of {limit.failed} did.\n"
+    + "The {largest} to arrive had {limit.passed} bytes, and none of {limit.failed} did.\n"
 }
 
 fn render(run: Journal) -> Text {

@@ -75,3 +75,20 @@ test "each direction's size limit is found" {
 
     """)
 }
+
+test "no size is called the largest to arrive while a larger one may have" {
+  var path = FakePath()
+  path.send(1, 1200)
+  path.exchange(1)
+  path.send(2, 1400)
+  expect path.arrive(2, 1400) is not none
+  path.run.add(:unsent(Sent { at: path.now, number: 3, size: 9000, reply_size: 96 }))
+  expect render(path.run).ends_with("""
+    Bytes on the way out  arrived  lost  unproved
+      1200                      1     0         0
+      1400                      0     0         1
+      9000                      0     0         0  1 refused by this machine
+    The largest known to arrive had 1200 bytes, and none of 9000 did.
+
+    """)
+}

@@ -51,7 +51,7 @@ spec fn is_back_row(row: SizeRow, departures: [Departure], fates: [Fate]) -> Boo
     and row.refused == 0
 }
 
-spec fn is_in_order(rows: [SizeRow]) -> Bool {
+pub spec fn is_in_order(rows: [SizeRow]) -> Bool {
   every j in 0..rows.size {
     every i in 0..j { rows[i].size < rows[j].size }
   }
@@ -118,13 +118,42 @@ pub fn of(run: Journal, fates: [Fate]) -> BySize {
 }
 
 // The largest size that got through, and the next that's known to have failed.
-pub data Limit { passed: Int, failed: Int }
+pub data Limit {
+  passed: Int,
+  failed: Int,
+  is_in_doubt: Bool = false,  // A larger size than `passed` may have got through too.
+}
+
+spec fn has_failed(row: SizeRow) -> Bool {
+  row.arrived <= 0 and row.unproved == 0 and (row.lost > 0 or row.refused > 0)
+}
 
 // Returns none unless some size got through and a larger one is known not to have.
 pub fn apparent_limit(rows: [SizeRow]) -> Limit? {
+  proved require is_in_order(rows)
+  claim (result is not none) == any small in rows {
+    small.arrived > 0
+      and rows.all(row => row.size <= small.size or row.arrived <= 0)
+      and rows.any(row => row.size > small.size and has_failed(row))
+  }
+
+  claim if result is some(limit) {
+    rows.any(row => row.size == limit.passed and row.arrived > 0)
+      and rows.any(row => row.size == limit.failed and has_failed(row))
+      and limit.passed < limit.failed
+  }
+
+  // A packet that arrived, or may have, is never said not to.
+  claim if result is some(limit) {
+    every row in rows {
+      row.size <= limit.passed or (row.arrived <= 0 and (row.unproved <= 0 or limit.is_in_doubt))
+    }
+  }
+
   passed = (try rows.last_where(row => row.arrived > 0)).size
   failed = try rows.first_where(
     row => row.size > passed and row.unproved == 0 and (row.lost > 0 or row.refused > 0)
   )
-  Limit { passed, failed: failed.size }
+  is_in_doubt = rows.any(row => row.size > passed and row.unproved > 0)
+  Limit { passed, failed: failed.size, is_in_doubt }
 }
