@@ -17,6 +17,15 @@ BadLine is Shown {
 }
 
 fn read_journal(path: Path?) -> Journal {
+  // Each line that's parsed is added before the next, and a bad one refuses the whole journal.
+  claim before Journal.add(_, entry) {
+    last journal.parse_line returned some(parsed) and entry == parsed
+  }
+
+  claim if succeeds {
+    Journal.add never failed and result.entries.size == journal.parse_line.calls.size
+  }
+
   var run = Journal(), number = 0
   io.reader_or_stdin(path).each_line(max_line_size, line => {
     number += 1
@@ -38,7 +47,21 @@ fn table_of(rows: [List<Text>]) -> Text {
   }))
 }
 
+spec fn shows_count(row: [Text], label: Str, count: Int) -> Bool {
+  row.size >= 2 and row[0] == label and row[1].bytes == signed_decimal(count)
+}
+
 fn loss_table(run: Journal, fates: [Fate]) -> Text {
+  claim last table_of(rows) returned text
+    and text == result
+    and rows.size == (if run.unsent.is_empty() { 5 } else { 6 })
+    and shows_count(rows[0], "Probes sent", fates.size)
+    and shows_count(rows[1], "  answered", fates.count_of(:answered))
+    and shows_count(rows[2], "  lost on the way out", fates.count_of(:lost_outbound))
+    and shows_count(rows[3], "  lost on the way back", fates.count_of(:lost_returning))
+    and shows_count(rows[4], "  lost, direction unproved", fates.count_of(:lost_unassigned))
+    and (rows.size == 5 or shows_count(rows[5], "Refused by this machine", run.unsent.size))
+
   var rows: List<List<Text>> = [["Probes sent", "{fates.size}"]]
   for fate in Fate.all {
     count = fates.count(each => each == fate)
@@ -89,11 +112,29 @@ fn delay_table(measured: [Delay]) -> Text? {
   ]) + "One-way delays include the difference between the two clocks. Their jitter doesn't.\n"
 }
 
+spec fn shows_row(cells: [Text], row: SizeRow) -> Bool {
+  cells.size == (if row.refused > 0 { 5 } else { 4 })
+    and cells[0].bytes == "  ".bytes + signed_decimal(row.size)
+    and cells[1].bytes == signed_decimal(row.arrived)
+    and cells[2].bytes == signed_decimal(row.lost)
+    and cells[3].bytes == signed_decimal(row.unproved)
+    and (cells.size == 4
+      or cells[4].bytes == signed_decimal(row.refused) + " refused by this machine".bytes)
+}
+
 fn size_table(title: Str, by_size: [SizeRow]) -> Text {
   proved require sizes.is_in_order(by_size)
+  claim last table_of(rows) returned text
+    and result.starts_with(text)
+    and rows.size == by_size.size + 1
+    and rows[0] == [title, "arrived", "lost", "unproved"]
+    and every index, row in by_size { shows_row(rows[index + 1], row) }
 
   var rows: List<List<Text>> = [[title, "arrived", "lost", "unproved"]]
-  for row in by_size {
+  for index, row in by_size {
+    invariant rows.size == index + 1
+    invariant every done in 0..index { shows_row(rows[done + 1], by_size[done]) }
+
     var cells: List<Text> = ["  {row.size}", "{row.arrived}", "{row.lost}", "{row.unproved}"]
     if row.refused > 0 { cells.push("{row.refused} refused by this machine") }
     rows.push(cells)
@@ -106,6 +147,25 @@ fn size_table(title: Str, by_size: [SizeRow]) -> Text {
 }
 
 fn render(run: Journal) -> Text {
+  // The report begins with the counts of the fates that the rules give.
+  claim last loss_table(shown, fates) returned text
+    and identical(shown, run)
+    and fates == run.departures.map(each => losses.fate_of(run.replies, each))
+    and result.starts_with(text)
+
+  // Those same fates are split by size, under the title of the right direction.
+  claim before sizes.of(split, fates) {
+    identical(split, run) and last loss_table(_, counted) returned _ and counted == fates
+  }
+
+  claim last sizes.of returned by_size
+    and (by_size.outbound.size <= 1 or any size_table(title, rows) returned text {
+      title == "Bytes on the way out" and rows == by_size.outbound and result.contains(text)
+    })
+    and (by_size.back.size <= 1 or any size_table(title, rows) returned text {
+      title == "Bytes on the way back" and rows == by_size.back and result.contains(text)
+    })
+
   fates = losses.fates(run)
   var sections: List<Text> = [loss_table(run, fates), mishap_table(mishaps.of(run))]
   if delay_table(delays.of(run)) is some(section) { sections.push(section) }
@@ -124,6 +184,15 @@ fn render(run: Journal) -> Text {
 
 // Reports on a file, or else on standard input, and returns the exit code.
 pub fn print(path: Path?) -> u8 {
+  claim before io.write_stdout(text) {
+    last read_journal returned saved
+      and last render(run) returned figures
+      and identical(run, saved)
+      and text == figures.bytes
+  }
+
+  claim if succeeds and result == 0 { io.write_stdout returned _ }
+
   saved = read_journal(path)
   if saved.departures.is_empty() and saved.unsent.is_empty() {
     return io.report(1, "the journal has no probes")
