@@ -16,6 +16,8 @@ BadLine is Shown {
   fn text(self) -> LogLine { "line {@number} {@flaw.message}" }
 }
 
+fn too_many_lines() -> never { panic("a journal has fewer than 2^63 lines") }
+
 fn read_journal(path: Path?) -> Journal {
   // Each line that's parsed is added before the next, and a bad one refuses the whole journal.
   claim before Journal.add(_, entry) {
@@ -28,7 +30,7 @@ fn read_journal(path: Path?) -> Journal {
 
   var run = Journal(), number = 0
   io.reader_or_stdin(path).each_line(max_line_size, line => {
-    number += 1
+    number = number.checked_add(1) else too_many_lines()
     if line.trim().is_empty() { return }
     entry = journal.parse_line(line) else fail BadLine { number, flaw: :unreadable }
     run.add(entry) catch flaw { fail BadLine { number, flaw } }
@@ -166,6 +168,8 @@ fn render(run: Journal) -> Text {
       title == "Bytes on the way back" and rows == by_size.back and result.contains(text)
     })
 
+  claim never panics
+
   fates = losses.fates(run)
   var sections: List<Text> = [loss_table(run, fates), mishap_table(mishaps.of(run))]
   if delay_table(delays.of(run)) is some(section) { sections.push(section) }
@@ -192,6 +196,7 @@ pub fn print(path: Path?) -> u8 {
   }
 
   claim if succeeds and result == 0 { io.write_stdout returned _ }
+  claim never panics except [too_many_lines]
 
   saved = read_journal(path)
   if saved.departures.is_empty() and saved.unsent.is_empty() {

@@ -92,3 +92,20 @@ test "no size is called the largest to arrive while a larger one may have" {
 
     """)
 }
+
+test "a journal of refused probes alone has no shares" (probe: Sent) {
+  var run = Journal()
+  run.add(:unsent(probe))
+  expect render(run)
+    .starts_with("Probes sent                 0\n  answered                  0  -\n")
+}
+
+test "times at the ends of the clock's range still give delays" {
+  (first, last) = each((-(1 << 59), 1 << 59), (1 << 59, -(1 << 59)))
+  var path = FakePath()
+  path.now = Moment.checked_from_micros(first) else panic("it's in range")
+  path.send(1)
+  path.now = Moment.checked_from_micros(last) else panic("it's in range")
+  path.exchange(1)
+  expect render(path.run).contains("1152921504606847.000")
+}
