@@ -62,6 +62,16 @@ type Prober { socket: net.Socket, session: u64, began: Moment, began_monotonic: 
 fn Prober.now(self) -> Moment { @began + (Clock.monotonic() - @began_monotonic) }
 
 fn Prober.send(self, number: u32, sizes: Sizes) -> Entry {
+  // A probe is put down as sent just if it was, and it's never sent twice.
+  claim before Udp.write(_, _) { not (Udp.write returned :sent) }
+  claim if succeeds { (result is :sent(_)) == (Udp.write returned :sent) }
+  claim if succeeds {
+    result is :sent(probe) | :unsent(probe)
+      and probe.number == number
+      and probe.size == sizes.outbound
+      and probe.reply_size == sizes.back
+  }
+
   datagram = Probe { number, session: @session, reply_size: u16(sizes.back) }.encode(sizes.outbound)
   probe = Sent { at: @now(), number, size: sizes.outbound, reply_size: sizes.back }
 
@@ -75,6 +85,14 @@ fn Prober.send(self, number: u32, sizes: Sizes) -> Entry {
   }
 
   :unsent(probe)
+}
+
+fn Prober.send_and_save(self, number: u32, sizes: Sizes) {
+  // No reply comes between the two, so one that's above a probe's line was heard before it left.
+  claim never uses Udp.receive
+  claim if succeeds { Console.print.calls.size == 1 }
+
+  Console.print(@send(number, sizes).line())
 }
 
 // Prints a datagram if it's a reply in this session, and returns the number that it answers.
@@ -128,7 +146,7 @@ fn Prober.measure(self, options: Options) {
   for index in 0..options.count {
     number +%= 1
     sizes = if options.size.is_empty() { smallest } else { options.size[index % options.size.size] }
-    Console.print(@send(number, sizes).line())
+    @send_and_save(number, sizes)
     @save_backlog()
 
     due = max(due + options.interval, Clock.monotonic() - max_catch_up)

@@ -1,0 +1,101 @@
+// These tests run the prober against a far end that's scripted, and so knows what it lost.
+import fake_net
+import system { FakeLog, FakeStdout }
+import ./journal { Journal }
+import ./losses { Fate }
+import ./path { FakePath }
+import ./wire { Reply }
+
+with fake_net
+with Stdout, Console = FakeStdout.new(), Log = FakeLog.new()
+
+// What the path does with one datagram that the prober sends.
+type Treatment = carry | lose_probe | lose_reply | answer_another_run
+
+// Treats the datagrams in turn by the script, and carries any that come after it.
+fn far_end(socket: net.Socket, first: u32, script: [Treatment]) {
+  var path = FakePath(first), index = 0
+  loop {
+    var datagram = List<u8>()
+    :ok(_, sender) = Udp.receive(socket, edit datagram, wire.max_datagram_size) else return
+    probe = wire.decode_probe(datagram) else panic("it only sends probes")
+    treatment = script.get(index) else :carry
+    index += 1
+    if treatment is :lose_probe { continue }
+    reply = path.arrive(probe.number) else panic("probes come in order")
+    if treatment is :lose_reply { continue }
+    session = if treatment is :answer_another_run { probe.session +% 1 } else { probe.session }
+    _ = Udp.reply(socket, sender, Reply { ..reply, session }.encode(wire.reply_header_size))
+  }
+}
+
+fn options_for(count: Count, first: u32 = 0) -> Options {
+  to = settings.parse_peer("127.0.0.1:8620") else panic("it's an address")
+  Options { to, count, size: [], first }
+}
+
+fn journal_of(options: Options, script: [Treatment]) -> Journal {
+  socket = net.listen_udp("127.0.0.1", 8620)
+  expect tasks.cancel_when(() => run(options), () => far_end(socket, options.first, script)) == 0
+
+  var saved = Journal()
+  for line in Stdout.out.utf8_lossy().lines() {
+    saved.add(journal.parse_line(line) else panic("a line can't be read"))
+  }
+
+  saved
+}
+
+table fate_after(treatment: Treatment) -> Fate {
+  :carry                             => :answered
+  :lose_probe                        => :lost_outbound
+  :lose_reply or :answer_another_run => :lost_returning
+}
+
+type Script = List<Treatment> where 1 <= it.size <= 30
+type Retries = Int where 0 <= it <= 3
+
+test "a run assigns every loss rightly, though its opening and closing probes are lost too" (
+  first: i8,
+  measured: Script,
+  opening: Retries,
+  closing: Retries,
+) {
+  script = List.filled(opening, Treatment.lose_probe)
+    + [:carry]
+    + measured
+    + List.filled(closing, Treatment.lose_reply)
+  saved = journal_of(options_for(measured.size, u32.wrap(first)), script)
+  expect losses.fates(saved) == measured.map(treatment => fate_after(treatment))
+}
+
+test "an outage that's longer than a map leaves just its oldest losses unproved" {
+  outage = List.filled(300, each(Treatment.lose_probe, :lose_reply))
+  fates = losses.fates(journal_of(options_for(301), [Treatment.carry] + outage))
+  expect fates[..45].all(fate => fate is :lost_unassigned) and fates[300] == :answered
+  expect fates[45..300].all(fate => fate == fate_after(outage[0]))
+}
+
+test "a probe that this machine refuses twice is listed apart, and isn't a loss" {
+  socket = net.listen_udp("127.0.0.1", 8621)
+  :ok(connected) = Udp.connect("127.0.0.1", 8621) else panic("the network is up")
+  prober = Prober {
+    socket: connected,
+    session: 7,
+    began: Clock.now(),
+    began_monotonic: Clock.monotonic(),
+  }
+
+  for _ in 0..3 { Udp.write.answer_next(:refused) }
+  expect prober.send(1, smallest) is :unsent(_)
+  expect prober.send(2, smallest) is :sent(_)
+
+  var datagram = List<u8>()
+  _ = Udp.receive(socket, edit datagram, wire.max_datagram_size)
+  expect wire.decode_probe(datagram)?.number == 2
+}
+
+test "a run fails if its socket does" {
+  if each(true, false) { Udp.write.answer_next(:closed) } else { Udp.receive.answer_next(:closed) }
+  expect run(options_for(1)) fails SocketFailed {}
+}
