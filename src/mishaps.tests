@@ -55,3 +55,42 @@ test "changed bytes and changed sizes are damage" {
   found = of(path.run)
   expect found.outbound == Mishaps { damaged: 2 } and found.back == Mishaps { damaged: 3 }
 }
+
+// A step leaves its datagram in flight, so a later one may deliver it again.
+type Step = deliver_probe(Pick) | deliver_reply(Pick)
+type Pick = Int where 0 <= it <= 2
+
+test "reordering and duplicates agree with what the path really did" (steps: List<Step>) {
+  var (path, numbers) = three_probes()
+  var expected = PathMishaps {}
+  var arrivals = List<Int>()
+  var replies = List<Reply>()
+  var heard = List<Int>()
+  for step in steps {
+    match step {
+      :deliver_probe(probe) => {
+        arrivals.push(probe)
+        replies.push(path.arrive(numbers[probe]) else panic("the probe is on time"))
+      }
+      :deliver_reply(back) => {
+        at = replies.size - 1 - back
+        path.hear(replies.get(at) else continue)
+        if heard.has(at) {
+          expected.back.duplicated += 1
+          continue
+        }
+
+        if heard.any(other => other > at) { expected.back.reordered += 1 }
+        heard.push(at)
+        if arrivals[..at].has(arrivals[at]) {
+          expected.outbound.duplicated += 1
+        } else if arrivals[..at].any(other => other > arrivals[at]) {
+          expected.outbound.reordered += 1
+        }
+      }
+    }
+  }
+
+  found = of(path.run)
+  expect found.outbound == expected.outbound and found.back == expected.back
+}
