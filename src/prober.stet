@@ -163,6 +163,11 @@ fn Prober.measure(self, options: Options) {
 
 // Returns the exit code.
 pub fn run(options: Options) -> u8 {
+  claim before Udp.write(_, _) { fragments.forbid returned _ }
+
+  // No measured probe leaves until the opening one has been answered.
+  claim before Prober.measure(_, _) { Prober.exchange returned true }
+
   :ok(socket) = Udp.connect(options.to.host, options.to.port)
     else return io.report(1, "the reflector's address can't be found or reached")
   fragments.forbid(socket)

@@ -1,5 +1,6 @@
 // These tests run the prober against a far end that's scripted, and so knows what it lost.
 import fake_net
+import sim
 import system { FakeLog, FakeStdout }
 import ./journal { Journal }
 import ./losses { Fate }
@@ -10,7 +11,7 @@ with fake_net
 with Stdout, Console = FakeStdout.new(), Log = FakeLog.new()
 
 // What the path does with one datagram that the prober sends.
-type Treatment = carry | lose_probe | lose_reply | answer_another_run
+type Treatment = carry | lose_probe | lose_reply | answer_another_run | hold_up | damage_reply
 
 // Treats the datagrams in turn by the script, and carries any that come after it.
 fn far_end(socket: net.Socket, first: u32, script: [Treatment]) {
@@ -22,10 +23,14 @@ fn far_end(socket: net.Socket, first: u32, script: [Treatment]) {
     treatment = script.get(index) else :carry
     index += 1
     if treatment is :lose_probe { continue }
+    path.now = Clock.now()
     reply = path.arrive(probe.number) else panic("probes come in order")
     if treatment is :lose_reply { continue }
     session = if treatment is :answer_another_run { probe.session +% 1 } else { probe.session }
-    _ = Udp.reply(socket, sender, Reply { ..reply, session }.encode(wire.reply_header_size))
+    var bytes = Reply { ..reply, session }.encode(100)
+    if treatment is :damage_reply { bytes[99] ^= 1 }
+    if treatment is :hold_up { _ = tasks.sleep(50ms) }
+    _ = Udp.reply(socket, sender, bytes)
   }
 }
 
@@ -47,9 +52,9 @@ fn journal_of(options: Options, script: [Treatment]) -> Journal {
 }
 
 table fate_after(treatment: Treatment) -> Fate {
-  :carry                             => :answered
-  :lose_probe                        => :lost_outbound
-  :lose_reply or :answer_another_run => :lost_returning
+  :carry or :hold_up or :damage_reply => :answered
+  :lose_probe                         => :lost_outbound
+  :lose_reply or :answer_another_run  => :lost_returning
 }
 
 type Script = List<Treatment> where 1 <= it.size <= 30
@@ -74,6 +79,41 @@ test "an outage that's longer than a map leaves just its oldest losses unproved"
   fates = losses.fates(journal_of(options_for(301), [Treatment.carry] + outage))
   expect fates[..45].all(fate => fate is :lost_unassigned) and fates[300] == :answered
   expect fates[45..300].all(fate => fate == fate_after(outage[0]))
+}
+
+test "damage to a reply's padding is saved" {
+  saved = journal_of(options_for(2), [:carry, :damage_reply])
+  expect saved.replies.map(heard => heard.damaged_bytes) == [0, 1, 0, 0]
+}
+
+test "the closing probe waits, so that it doesn't make a slow probe too late" {
+  saved = journal_of(Options { ..options_for(1), wait: 3s }, [])
+  expect saved.replies[2].reply.arrived - saved.departures[0].probe.at >= 3s
+}
+
+test "a run with no pauses reads the replies that are waiting" {
+  _ = journal_of(Options { ..options_for(3), interval: 0s }, [])
+  expect Udp.receive_now.calls.size >= 3
+}
+
+test "a run doesn't make up for a stall with a burst" with Console = SlowOutput {} {
+  socket = net.listen_udp("127.0.0.1", 8620)
+  expect tasks.cancel_when(() => run(options_for(5)), () => far_end(socket, 0, [])) == 0
+  times = Console.sent_at
+  expect times[1] - times[0] >= 1s and times[2] - times[1] >= 18ms and times[3] - times[2] == 20ms
+}
+
+// Standard output, with a reader that stalls at the first probe's line.
+shared type SlowOutput { sent_at: List<Moment> = [] }
+
+SlowOutput is Console {
+  fn print(edit self, text: Str) {
+    some(:sent(probe)) = journal.parse_line(text) else return
+    if @sent_at.is_empty() { Sim.delay(1000) }
+    @sent_at.push(probe.at)
+  }
+
+  fn line(self, _line: LogLine) {}
 }
 
 test "a probe that this machine refuses twice is listed apart, and isn't a loss" {

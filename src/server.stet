@@ -144,6 +144,7 @@ fn answer_probes(socket: net.Socket) -> Bool {
 pub fn run(address: net.Address) -> u8 {
   // A reply is the only thing that the server sends.
   claim never uses Udp except [Udp.listen, Udp.receive, Udp.reply]
+  claim before answer_probes(_) { fragments.forbid returned _ }
 
   _serving = serving.begin()
   socket = net.listen_udp(address.host, address.port)
