@@ -13,13 +13,19 @@
   server ignores a probe once it has seen a number 64 or more ahead of it, and only then does the
   gap count as a loss on the way out. That stands even if a reflector that has restarted takes the
   late probe for a new one, unless a reply shows that it did.
+- **Should a session follow its caller to a new address?** It doesn't, so that no caller can change
+  another's count. But if a caller's address changes and then changes back, as behind some NATs, the
+  old epoch resumes with a gap for the probes between. If the reply to one of those was lost, and no
+  reply that was heard marks it, it's called lost on the way out. The journal can't show otherwise.
 
 ## Rules that must always hold
 1. A reply is never larger than its request, and goes only to the sender, once.
 2. Duplicate probes never inflate the received count, even when the numbers wrap around.
 3. The map tells the truth: it marks the recent probes that were counted, and no others.
 4. A loss is assigned to one direction only when a later reply proves it.
-5. No datagram can crash the server, and no caller can change another's count.
+5. A probe is answered unless it's too late, and one that a map has given up on is too late for the
+   rest of the epoch.
+6. No datagram can crash the server, and no caller can change another's count.
 
 ## Other rules
 - Anyone may probe. A session belongs to one address and port, so a caller whose address changes
@@ -35,5 +41,7 @@
 - Reordering, duplicates, damage and delay are counted only from replies that came back. A packet
   is reordered if one that was sent after it arrived first. Jitter is the mean change in delay from
   one answered probe to the next.
+- The tables by size go by the size that was sent or ordered, even if a packet was cut short. A limit
+  names "the largest known to arrive" if a larger size has losses whose direction is unproved.
 - `report` holds the whole journal in memory, at about 300 MB for a million probes. It refuses one
   that has a bad line, a number that's sent twice, replies from two sessions, or no probes.

@@ -74,20 +74,49 @@ the wrong bytes in the reply's padding, and HEADER is its first 96 bytes in hex.
     reply TIME SIZE DAMAGED HEADER
 
 ## What's proved, and what's tested
-Proved:
+**Proved of the reflector,** from the datagram that it receives to the bytes that it sends:
 - A reply is never larger than the datagram that was just received, and goes to its sender. There
-  are never more replies than datagrams.
-- Within an epoch, no number is counted twice, whatever the order of the probes and wherever their
-  numbers wrap. A new number is counted unless it's too late.
-- The map marks the recent numbers that were counted, and no others. A number whose bit is clear
-  and final will never be counted in that epoch.
-- A probe never changes another session's count, though it may push one out of a full table.
-- A reply's header reads back as it was written, and working out a reply never panics.
-- A probe is called lost only if the journal has no reply to it, and a direction is assigned only
-  if a later reply in the journal shows it, by the two rules above. That the reflector is honest is
-  assumed, since nothing is signed.
+  are never more replies than datagrams, and the server sends nothing else.
+- Every probe that isn't too late is answered before the next is read. The reply names the probe,
+  and has the size that was ordered, as far as that's allowed. Anything but a probe is ignored.
+- A reply's count is the number of different probes that its own session has had answered in the
+  epoch, whatever their order and wherever their numbers wrap. Its map marks the recent ones among
+  those, and no others. Its serial and duplicate flag are right, and its epoch stays the same.
+- A probe that's too late gets no reply. That includes each one whose bit was clear and final in
+  any earlier reply of the epoch.
+- A probe never changes another session. A session is only forgotten when a new one finds the
+  table full, at 100,000.
+- A reply's header reads back as it was written. Its tag, number, session id, epoch, count and map
+  are at the offsets above.
+- No datagram can stop the server, or make it panic.
 
-Only tested: that probes are answered at all and late ones aren't, that each reply carries its own
-session's count, and that every loss that could be assigned is. So are the time stamps, the padding
-check, the `probe` command, reading a journal, and the report's counts and other figures.
+**Proved of `report`,** from the lines that it has parsed to the cells of its tables:
+- The journal keeps every entry, in order, and a "later" reply is one on a later line. An entry is
+  refused just if it sends a number again, or is another session's reply.
+- A probe is called lost just if the journal has no reply to it. A loss is assigned a direction just
+  if a later reply shows it, by the two rules above. If both apply, it's on the way back.
+- The counts of probes and losses, in total and by size, are the counts of those verdicts. Each
+  stands by its own label, under its own direction.
+- A size limit is only found between a size that arrived and a larger one of which none did. It's
+  marked as in doubt if any larger packet may have arrived.
+- No input makes it panic, short of 2^63 lines.
+
+**Proved of `probe`:** it measures nothing until an opening exchange has succeeded. A probe is put
+down as sent just if the system took it, and no reply is read between sending it and saving its line.
+
+**Where the proofs stop.** They don't cover running out of memory. The reflector and the report are
+proved apart, and nothing is signed, so a verdict assumes an honest reflector, headers that arrive
+as they were sent, and a caller that doesn't leave an address and come back to it (see NOTES.md).
+That the system gives a datagram's true size is checked at run time, on every one.
+
+**Only tested:**
+- that the two ends together blame the right direction, on generated paths that lose, repeat and
+  reorder packets, and restart the reflector
+- that the session which is forgotten is the quietest, and that its next epoch differs, which rests
+  on a random 64-bit number
+- the time stamps, the padding and its check, the other fields' offsets, and "don't fragment"
+- the rest of `probe`, and writing and parsing a journal's lines
+- the report's percentages, reordering, duplicates, damage and delay, the layout of its tables, and
+  its sentence on a size limit
+
 test/run.py runs the built program through a faulty relay and under a flood.
