@@ -195,7 +195,13 @@ pub fn print(path: Path?) -> u8 {
       and text == figures.bytes
   }
 
+  // Any journal that has a probe gets its report.
   claim if succeeds and result == 0 { io.write_stdout returned _ }
+  claim if succeeds {
+    last read_journal returned saved
+      and (result == 0) == (saved.departures.size + saved.unsent.size > 0)
+  }
+
   claim never panics except [too_many_lines]
 
   saved = read_journal(path)

@@ -117,7 +117,7 @@ fn answer_probes(socket: net.Socket) -> Bool {
 
   // No probe is too large to be read, and nothing that a caller sends can stop the server.
   claim before Udp.receive(_, _, max_size) { max_size >= 65_535 }
-  claim not (last Udp.receive returned :ok(_, _)) and not (last Udp.receive returned :refused)
+  claim last Udp.receive returned :closed | :canceled | :malformed
   claim never panics except [host_miscounted]
 
   var callers = Sessions<net.Peer>(max_sessions)
