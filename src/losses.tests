@@ -63,6 +63,22 @@ test "a probe that came too late stays lost on the way out, though a restarted r
   expect fates(path.run) == [:lost_outbound, :answered]
 }
 
+test "a probe that was answered at another address isn't lost on the way out" {
+  var path = FakePath()
+  for number in [u32(1), 2] { path.send(number) }
+  _ = path.arrive(1)
+  path.address = 1
+  _ = path.arrive(2)
+  path.address = 0
+  path.exchange(66)
+  expect fates(path.run) == [:lost_returning, :lost_unassigned]
+
+  // Once the caller has heard from its old address again, gaps prove losses as before.
+  path.send(67)
+  path.exchange(131)
+  expect fates(path.run) == [:lost_returning, :lost_unassigned, :lost_outbound]
+}
+
 // A step that picks a datagram leaves it in flight, so it can be duplicated, overtaken or lost.
 type Step = send(Skip) | deliver_probe(Back) | deliver_reply(Back) | restart
 type Skip = next | near_limit | near_edge

@@ -2,14 +2,15 @@
 // session table, and knows what really became of each.
 import ./journal { Heard, Journal, Sent }
 import ./pattern { Damage }
-import ./sessions { Sessions }
+import ./sessions { Sessions, max_sessions }
 import ./wire { DatagramSize, Reply }
 
 pub type FakePath {
   pub run: Journal = Journal.new(),
   pub now: Moment = Moment.epoch(),
   pub reflected: Set<u32> = Set(),  // the probes that the reflector has answered
-  sessions: Sessions<u8> = Sessions.new(1),
+  pub address: u8 = 0,              // the caller's, as the reflector sees it
+  sessions: Sessions<u8> = Sessions.new(max_sessions),
 }
 
 // Returns a path whose run has been opened by the probe `first`.
@@ -31,7 +32,7 @@ pub fn FakePath.send(
 }
 
 pub fn FakePath.arrive(edit self, number: u32, size: DatagramSize = 96) -> Reply? {
-  receipt = try @sessions.record(0, 7, number)
+  receipt = try @sessions.record(@address, 7, number)
   @reflected.add(number)
   Reply {
     number,
@@ -55,4 +56,4 @@ pub fn FakePath.exchange(edit self, number: u32) {
   @hear(reply)
 }
 
-pub fn FakePath.restart_reflector(edit self) { @sessions = Sessions.new(1) }
+pub fn FakePath.restart_reflector(edit self) { @sessions = Sessions.new(max_sessions) }
