@@ -80,7 +80,8 @@ test "a probe that was answered at another address isn't lost on the way out" {
 }
 
 // A step that picks a datagram leaves it in flight, so it can be duplicated, overtaken or lost.
-type Step = send(Skip) | deliver_probe(Back) | deliver_reply(Back) | restart
+type Step = send(Skip) | deliver_probe(Back) | deliver_reply(Back) | restart | move_to(Address)
+type Address = u8 where it <= 2
 type Skip = next | near_limit | near_edge
 type Back = Int where 0 <= it <= 3
 
@@ -112,8 +113,11 @@ test "no loss is ever blamed on the wrong direction" (start: i8, steps: List<Ste
         heard.add(reply.number)
       }
       :restart => path.restart_reflector()
+      :move_to(address) => path.address = address
     }
   }
+
+  has_one_epoch = not steps.any(step => step is :restart | :move_to(1..=2))
 
   path.exchange(number +% 64)
   for index, fate in fates(path.run) {
@@ -121,10 +125,10 @@ test "no loss is ever blamed on the wrong direction" (start: i8, steps: List<Ste
     expect (fate is :answered) == heard.has(probe)
     if fate is :lost_outbound {
       expect not on_time.has(probe)
-      expect steps.has(:restart) or not path.reflected.has(probe)
+      expect not has_one_epoch or not path.reflected.has(probe)
     }
 
     if fate is :lost_returning { expect path.reflected.has(probe) }
-    if fate is :lost_unassigned { expect steps.has(:restart) or number -% probe >= 192 }
+    if fate is :lost_unassigned { expect not has_one_epoch or number -% probe >= 192 }
   }
 }
