@@ -13,10 +13,6 @@
   server ignores a probe once it has seen a number 64 or more ahead of it, and only then does the
   gap count as a loss on the way out. That stands even if a reflector that has restarted takes the
   late probe for a new one, unless a reply shows that it did.
-- **Should a session follow its caller to a new address?** It doesn't, so that no caller can change
-  another's count. But if a caller's address changes and then changes back, as behind some NATs, the
-  old epoch resumes with a gap for the probes between. If the reply to one of those was lost, and no
-  reply that was heard marks it, it's called lost on the way out. The journal can't show otherwise.
 
 ## Rules that must always hold
 1. A reply is never larger than its request, and goes only to the sender, once.
@@ -24,12 +20,13 @@
 3. The map tells the truth: it marks the recent probes that were counted, and no others.
 4. A loss is assigned to one direction only when a later reply proves it.
 5. A probe is answered unless it's too late, and one that a map has given up on is too late for the
-   rest of the epoch.
+   rest of the session.
 6. No datagram can crash the server, and no caller can change another's count.
 
 ## Other rules
-- Anyone may probe. A session belongs to one address and port, so a caller whose address changes
-  gets a new epoch.
+- Anyone may probe. A session doesn't follow its caller to a new address, so that no caller can
+  change another's count. Around each move, losses on the way out go unproved and reordering isn't
+  seen. Two callers that use one id at once look like one that keeps moving.
 - The reflector remembers 100,000 sessions, with no expiry. Beyond that it forgets the quietest.
 - Times are taken by the program, so time in a socket's queue counts as delay on the path, and a
   packet that a full queue drops counts as lost on it.

@@ -50,12 +50,16 @@ the padding, the byte at offset i of the datagram is (the probe's number + i) mo
 | 34 | 2 | how many bytes of the probe's padding were wrong |
 | 36 | 2 | the offset of the first of those, or 0 |
 | 38 | 2 | flags: 1 if the probe was a duplicate |
-| 40 | 8 | the epoch, which changes if the reflector forgets the session and counts afresh |
-| 48 | 8 | how many replies came before this one in the epoch |
-| 56 | 4 | the received count: how many different probes were counted in the epoch |
+| 40 | 8 | the epoch |
+| 48 | 8 | how many replies came before this one in the session |
+| 56 | 4 | the received count: how many different probes were counted in the session |
 | 60 | 4 | the newest number seen |
 | 64 | 32 | the map, as one 256-bit number, whose bit k is set if (newest - k) was counted |
 | 96 | | padding |
+
+A session is one id at one address and port. Its epoch changes whenever its map may have a gap for a
+probe that did arrive: when the reflector has forgotten it and counts afresh, and when its id has
+been answered at another address since its last reply.
 
 A probe that's 64 or more behind the newest is neither counted nor answered, so bits 64 to 255 are
 final. An unanswered probe was lost:
@@ -79,13 +83,15 @@ the wrong bytes in the reply's padding, and HEADER is its first 96 bytes in hex.
   are never more replies than datagrams, and the server sends nothing else.
 - Every probe that isn't too late is answered before the next is read. The reply names the probe,
   and has the size that was ordered, as far as that's allowed. Anything but a probe is ignored.
-- A reply's count is the number of different probes that its own session has had answered in the
-  epoch, whatever their order and wherever their numbers wrap. Its map marks the recent ones among
-  those, and no others. Its serial and duplicate flag are right, and its epoch stays the same.
+- A reply's count is the number of different probes that its own session has had answered,
+  whatever their order and wherever their numbers wrap. Its map marks the recent ones among those,
+  and no others. Its serial and duplicate flag are right.
+- A session's epoch changes if its id has been answered at another address since its last reply.
+  Otherwise it stays the same, as long as the reflector remembers where that id was last answered.
 - A probe that's too late gets no reply. That includes each one whose bit was clear and final in
-  any earlier reply of the epoch.
-- A probe never changes another session. A session is only forgotten when a new one finds the
-  table full, at 100,000.
+  any earlier reply of the session.
+- A probe never changes another session's count or map. A session is only forgotten when a new one
+  finds the table full, at 100,000.
 - A reply's header reads back as it was written. Its tag, number, session id, epoch, count and map
   are at the offsets above.
 - No datagram can stop the server, or make it panic.
@@ -105,15 +111,16 @@ the wrong bytes in the reply's padding, and HEADER is its first 96 bytes in hex.
 down as sent just if the system took it, and no reply is read between sending it and saving its line.
 
 **Where the proofs stop.** They don't cover running out of memory. The reflector and the report are
-proved apart, and nothing is signed, so a verdict assumes an honest reflector, headers that arrive
-as they were sent, and a caller that doesn't leave an address and come back to it (see NOTES.md).
+proved apart, and nothing is signed, so a verdict assumes one honest reflector, and headers that
+arrive as they were sent.
 That the system gives a datagram's true size is checked at run time, on every one.
 
 **Only tested:**
 - that the two ends together blame the right direction, on generated paths that lose, repeat and
-  reorder packets, and restart the reflector
+  reorder packets, change the caller's address, and restart the reflector
 - that the session which is forgotten is the quietest, and that its next epoch differs, which rests
   on a random 64-bit number
+- that an id's last address is remembered for as long as any of its sessions
 - the time stamps, the padding and its check, the other fields' offsets, and "don't fragment"
 - the rest of `probe`, and writing and parsing a journal's lines
 - the report's percentages, reordering, duplicates, damage and delay, the layout of its tables, and

@@ -3,14 +3,21 @@ import ./seen { SeenMap }
 import ./tally { is_newest, is_too_late }
 import ./wire { Receipt }
 
-// The different numbers that a session has answered in one epoch, and every receipt that it gave.
+// The different numbers that a session has answered, and every receipt that it gave.
 pub spec data History { counted: List<u32>, receipts: List<Receipt> }
 
 // The history of a session that's new, or has been forgotten.
 pub spec fn History.empty() -> History { History { counted: [], receipts: [] } }
 
 // Whether a probe got the answer that it's owed, and left the session with the history `next`.
-pub spec fn History.leads_to(self, next: History, number: u32, answer: Receipt?) -> Bool {
+// `has_moved` says that the id may have been answered at another address since the last receipt.
+pub spec fn History.leads_to(
+  self,
+  next: History,
+  number: u32,
+  has_moved: Bool,
+  answer: Receipt?,
+) -> Bool {
   if is_too_late(@counted, number) { return answer is none and next == self }
   receipt = answer else return false
   is_duplicate = @counted.has(number)
@@ -20,7 +27,9 @@ pub spec fn History.leads_to(self, next: History, number: u32, answer: Receipt?)
     and receipt.received == next.counted.size
     and receipt.serial == @receipts.size % (1 << 64)
     and is_map_of(receipt.seen, next.counted)
-    and every earlier in @receipts { earlier.epoch == receipt.epoch }
+    and if @receipts.last() is some(previous) {
+      receipt.epoch == if has_moved { previous.epoch +% 1 } else { previous.epoch }
+    }
 }
 
 // Whether a map marks the recent numbers that were counted, and no others.

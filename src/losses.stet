@@ -16,8 +16,8 @@ spec fn is_shown_to_arrive(replies: [Heard], departure: Departure) -> Bool {
   }
 }
 
-// Whether a reply that came after the probe left shows that it was missed, by a count that was
-// already being kept before it left.
+// Whether a reply that came after the probe left shows that it was missed, in an epoch that had
+// already begun before it left.
 spec fn is_shown_to_be_missed(replies: [Heard], departure: Departure) -> Bool {
   any index in departure.replies_before..replies.size {
     replies[index].reply.receipt.seen.finding(departure.probe.number) is :missed
@@ -40,7 +40,7 @@ fn verdict_of(replies: [Heard], index: Int, departure: Departure) -> Fate {
   receipt = replies[index].reply.receipt
   match receipt.seen.finding(departure.probe.number) {
     :arrived => :lost_returning
-    // A reflector that has restarted since the probe left may have answered it, and forgotten.
+    // In another epoch, the probe may have been answered before a restart, or at another address.
     :missed if receipt.epoch == epoch_at(replies, departure) => :lost_outbound
     :missed | :unsettled => :lost_unassigned
   }

@@ -105,6 +105,16 @@ test "callers that probe at once have separate counts, even with one session id"
   })
 }
 
+test "a caller that comes back to an address keeps its count, in a new epoch" {
+  with_server(() => {
+    before = reply_to("home", probe(1)).receipt
+    _ = reply_to("away", probe(2))
+    after = reply_to("home", probe(3)).receipt
+    expect after.epoch != before.epoch and after.received == 2
+    expect reply_to("home", probe(4)).receipt.epoch == after.epoch
+  })
+}
+
 test "anything but a probe that's large enough gets no reply" {
   with_server(() => {
     reply = send("ann", probe(1, 200, 200))

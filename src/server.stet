@@ -38,7 +38,15 @@ fn reflect(edit callers: Sessions<net.Peer>, sender: net.Peer, datagram: [u8]) -
   // A probe is answered unless it's too late, and its reply has its own session's count and map.
   claim if probe_in(datagram) is some(probe) {
     earlier = (old callers).history(sender, probe.session)
-    earlier.leads_to(callers.history(sender, probe.session), probe.number, receipt_in(result))
+    next = callers.history(sender, probe.session)
+    has_moved = (old callers).senders.last(probe.session) != sender
+    earlier.leads_to(next, probe.number, has_moved, receipt_in(result))
+  }
+
+  // No answer goes unnoted, so a caller that comes back to an address can't resume its old epoch.
+  claim if probe_in(datagram) is some(probe) {
+    noted = if result is none { (old callers).senders.last(probe.session) } else { sender }
+    (old callers).senders.leads_to(callers.senders, probe.session, noted)
   }
 
   // A probe that its caller was told is lost is never answered.

@@ -1,6 +1,7 @@
 // What the reflector remembers about its callers.
 import lru { Lru }
 import ./history { History }
+import ./senders { Senders }
 import ./tally { Tally }
 import ./wire { Receipt }
 
@@ -18,7 +19,7 @@ type Session {
   receipts: ProofOnly<List<Receipt>>,  // every one that has been given out, in order
 }
   claim @receipts.size > 0 and @serial == (@receipts.size - 1) % (1 << 64)
-  claim every receipt in @receipts { receipt.epoch == @epoch }
+  claim @receipts.last()?.epoch == @epoch
 
   // Nothing that a map has told the caller is ever made false.
   claim every receipt in @receipts { history.is_true(receipt.seen, @tally.counted) }
@@ -32,7 +33,7 @@ fn receipt_for(count: Tally, epoch: u64, serial: u64, is_duplicate: Bool) -> Rec
 }
 
 fn Session.open(number: u32) -> (Session, Receipt) {
-  claim History.empty().leads_to(result.0.history(), number, result.1)
+  claim History.empty().leads_to(result.0.history(), number, has_moved: false, result.1)
 
   epoch = wire.random_id()
   count = Tally.new(number)
@@ -40,20 +41,27 @@ fn Session.open(number: u32) -> (Session, Receipt) {
   (Session { epoch, tally: count, serial: 0, receipts: proof_only([receipt]) }, receipt)
 }
 
-fn Session.record(edit self, number: u32) -> Receipt? {
-  claim (old self).history().leads_to(@history(), number, result)
+fn Session.record(edit self, number: u32, has_moved: Bool) -> Receipt? {
+  claim (old self).history().leads_to(@history(), number, has_moved, result)
 
   arrival = @tally.record(number)
   if arrival is :too_late { return none }
+
+  // Probes that went by another address left gaps in this map, which mustn't pass for losses.
+  if has_moved { @epoch +%= 1 }
   @serial +%= 1
   receipt = receipt_for(@tally, @epoch, @serial, is_duplicate: arrival is :duplicate)
   @receipts = proof_only(@receipts + [receipt])
   receipt
 }
 
-pub type Sessions<Sender: Key + Plain> { table: Lru<SessionKey<Sender>, Session> }
+pub type Sessions<Sender: Key + Plain> {
+  table: Lru<SessionKey<Sender>, Session>,
+  pub readonly senders: Senders<Sender>,  // Every probe uses both, so an id outlasts its sessions.
+}
   claim lru.is_well_formed(@table) and lru.is_within_limits(@table) and @table.max_weight == 0
   claim every entry in @table.entries { lru.never_expires(entry) }
+  claim @senders.limit() == @table.max_entries
 
 pub spec fn Sessions.history<Sender: Key + Plain>(self, sender: Sender, id: u64) -> History {
   session = lru.value_of(@table, SessionKey { sender, id }) else return History.empty()
@@ -66,7 +74,7 @@ pub spec fn Sessions.limit<Sender: Key + Plain>(self) -> Int { @table.max_entrie
 pub fn Sessions.new<Sender: Key + Plain>(limit: Int) -> Sessions<Sender> {
   claim result.size() == 0 and result.limit() == max(limit, 1)
 
-  Sessions { table: Lru.new(max_entries: limit, max_weight: 0) }
+  Sessions { table: Lru.new(max_entries: limit, max_weight: 0), senders: Senders.new(limit) }
 }
 
 // Returns none for a probe that's too late. It mustn't be answered, since a map may already have
@@ -78,7 +86,9 @@ pub fn Sessions.record<Sender: Key + Plain>(
   number: u32,
 ) -> Receipt? {
   spec earlier = (old self).history(sender, id)
-  claim earlier.leads_to(@history(sender, id), number, result)
+  spec last_sender = (old @senders).last(id)
+  claim earlier.leads_to(@history(sender, id), number, has_moved: last_sender != sender, result)
+  claim (old @senders).leads_to(@senders, id, if result is none { last_sender } else { sender })
   claim if earlier.has_given_up_on(number) { result is none }
 
   // Another session may be forgotten, but it's never changed.
@@ -94,15 +104,18 @@ pub fn Sessions.record<Sender: Key + Plain>(
     }
   }
 
+  has_moved = @senders.has_moved(id, sender)
   key = SessionKey { sender, id }
   if @table.find_index(key) is some(index) {
     spec found = @table
-    receipt = @table.value(index).record(number)
+    receipt = @table.value(index).record(number, has_moved)
     proof lru.value_of_after_update(@table, found, index, key)
+    if has_moved and receipt is not none { @senders.note(id, sender) }
     return receipt
   }
 
   (session, receipt) = Session.open(number)
   _ = @table.put(key, session, weight: 0)
+  if has_moved { @senders.note(id, sender) }
   receipt
 }

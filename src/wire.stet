@@ -34,9 +34,9 @@ pub data Reply {
 // The reflector's record of a session, just after one of its probes arrived.
 pub data Receipt {
   is_duplicate: Bool,
-  epoch: u64,     // changes if the reflector forgets the session, and so starts to count again
-  serial: u64,    // how many replies came before this one in the epoch
-  received: u32,  // how many different probes have been counted in the epoch
+  epoch: u64,     // changes if the session is forgotten, or its id is answered at another address
+  serial: u64,    // how many replies came before this one in the session
+  received: u32,  // how many different probes have been counted in the session
   seen: SeenMap,
 }
 
