@@ -13,6 +13,10 @@
   server ignores a probe once it has seen a number 64 or more ahead of it, and only then does the
   gap count as a loss on the way out. That stands even if a reflector that has restarted takes the
   late probe for a new one, unless a reply shows that it did.
+- **Should one reflector serve both families properly?** On `[::]` it can't set "don't fragment" for
+  IPv4, so an IPv4 caller may miss a size limit on the way back. It only warns its operator. A second
+  socket would mend that, but package.stet would have to allow listening on any port of `0.0.0.0`.
+  The other way is for `[::]` to turn IPv4 callers away.
 
 ## Rules that must always hold
 1. A reply is never larger than its request, and goes only to the sender, once.

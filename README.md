@@ -25,8 +25,11 @@ replies get through to say what became of the rest.
     tmp/main probe --to 127.0.0.1:8620 --size 96 --size 1400 --size 1472:96 --size 1473:96 | tmp/main report
 
 On Linux, packets are sent with "don't fragment". The exception is a reply to an IPv4 caller from a
-reflector that listens on `[::]`, so run a reflector for each family. `tmp/main probe --help` has
-the other options. The exit code is 2 for a bad option, and 1 for any other failure. Loss isn't one.
+reflector that listens on `[::]`, which warns of that as it starts. To serve both families on one
+port, run one reflector on `:8620`, and another on the machine's own IPv6 address.
+
+`tmp/main probe --help` has the other options. The exit code is 2 for a bad option, and 1 for any
+other failure. Loss isn't one.
 
 ## The protocol
 Numbers are big-endian. A datagram has 96 bytes or more, and anything but a probe is ignored. In
