@@ -129,6 +129,14 @@ def check_largest_datagram(port):
     assert reply[96:] == padding(9, 96, LARGEST)
 
 
+def check_full_disk(port):
+    """A run of half an hour stops at once if its journal can't be saved."""
+    command = [PROGRAM, "probe", "--to", f"127.0.0.1:{port}", "--count", "100000"]
+    with open("/dev/full", "wb") as full:
+        run = subprocess.run(command, stdout=full, stderr=subprocess.PIPE, timeout=10)
+    assert run.returncode == 1 and b"the journal can't be written" in run.stderr, run
+
+
 def check_flood(port):
     """More sessions than the reflector keeps, and some junk, don't disturb a caller that's active."""
     regular, flood, rng = connect(port), connect(port), random.Random(1)
@@ -150,6 +158,7 @@ def main():
         check_faults_across_the_wrap(port)
         check_size_limits(port)
         check_largest_datagram(port)
+        check_full_disk(port)
         check_flood(port)
         server.terminate()
         assert server.wait(10) == 0
