@@ -116,6 +116,38 @@ SlowOutput is Console {
   fn line(self, _line: LogLine) {}
 }
 
+// Standard output, on a disk that has room for so many lines.
+shared type FillingOutput { room: Int, lost_lines: Int = 0 }
+
+FillingOutput is Console {
+  fn print(edit self, _text: Str) {
+    if @room > 0 { @room -= 1 } else { @lost_lines += 1 }
+  }
+
+  fn line(self, _line: LogLine) {}
+}
+
+FillingOutput is Stdout {
+  fn write(self, _data: [u8]) { panic("a journal is printed") }
+
+  fn write_unbuffered(self, _data: [u8], _more_ms: Int) -> Stdout.write_unbuffered {
+    panic("a journal is printed")
+  }
+
+  fn flush(self) -> Stdout.flush {
+    if @lost_lines > 0 { :failed(:full) } else { :done }
+  }
+}
+
+// The whole journal has 12 lines.
+test "a run fails soon after any line is lost, and succeeds if none is"
+    with Stdout, Console = FillingOutput { room: each(0..=12) } {
+  socket = net.listen_udp("127.0.0.1", 8620)
+  code = tasks.cancel_when(() => run(options_for(5)), () => far_end(socket, 0, [])) catch _ { 1 }
+  expect code == if Stdout.lost_lines > 0 { 1 } else { 0 }
+  expect Stdout.lost_lines <= 2
+}
+
 test "a probe that this machine refuses twice is listed apart, and isn't a loss" {
   socket = net.listen_udp("127.0.0.1", 8621)
   :ok(connected) = Udp.connect("127.0.0.1", 8621) else panic("the network is up")
