@@ -37,6 +37,8 @@
 - `probe` repeats its opening and closing probes for 10 seconds. It fails if the opening one isn't
   answered, and only warns if the closing one isn't. A reply that comes after the run has ended is
   a loss on the way back.
+- `probe` fails before its next probe if a line of its journal can't be written. A closed pipe ends
+  it by SIGPIPE, as it does any filter.
 - A probe that the caller's own machine refuses, as when it's too large for the interface, is listed
   apart and isn't a loss. A reply that the reflector's machine refuses is a loss on the way back.
 - Reordering, duplicates, damage and delay are counted only from replies that came back. A packet

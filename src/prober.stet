@@ -55,6 +55,7 @@ pub data Options {
 pub Options is cli.Cli { size as "--size OUT[:BACK]" }
 
 type SocketFailed {}
+type JournalLost {}
 
 type Prober { socket: net.Socket, session: u64, began: Moment, began_monotonic: MonotonicTime }
 
@@ -108,7 +109,7 @@ fn Prober.save(self, datagram: [u8]) -> u32? {
 
 // Saves replies until the deadline. Returns true, early, if one of them answers `awaited`.
 fn Prober.listen(self, deadline: MonotonicTime, awaited: u32? = none) -> Bool {
-  tasks.limit_waits(deadline - Clock.monotonic(), () => {
+  is_answered = tasks.limit_waits(deadline - Clock.monotonic(), () => {
     loop {
       var datagram = List<u8>()
       match Udp.receive(@socket, edit datagram, wire.max_datagram_size) {
@@ -119,6 +120,11 @@ fn Prober.listen(self, deadline: MonotonicTime, awaited: u32? = none) -> Bool {
       }
     }
   })
+
+  // Printing can't fail, so this is where a full disk shows. A reader that's only slow loses
+  // nothing.
+  if Stdout.flush() is :failed(reason) and reason is not :busy { fail JournalLost {} }
+  is_answered
 }
 
 // A run with no time to wait between probes still has to read its replies, or this machine would
@@ -186,4 +192,8 @@ pub fn run(options: Options) -> u8 {
 
 SocketFailed is Shown {
   fn text(self) -> LogLine { "the socket failed" }
+}
+
+JournalLost is Shown {
+  fn text(self) -> LogLine { "the journal can't be written" }
 }
