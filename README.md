@@ -110,8 +110,9 @@ the wrong bytes in the reply's padding, and HEADER is its first 96 bytes in hex.
   marked as in doubt if any larger packet may have arrived.
 - No input makes it panic, short of 2^63 lines.
 
-**Proved of `probe`:** it measures nothing until an opening exchange has succeeded. A probe is put
-down as sent just if the system took it, and no reply is read between sending it and saving its line.
+**Proved of `probe`:** it measures nothing until it has printed a reply to its opening probe. A probe
+is put down as sent just if the system took it, and no reply is read between sending a measured probe
+and printing its line.
 
 **Where the proofs stop.** They don't cover running out of memory. The reflector and the report are
 proved apart, and nothing is signed, so a verdict assumes one honest reflector, and headers that

@@ -92,12 +92,20 @@ fn Prober.send_and_save(self, number: u32, sizes: Sizes) {
   // No reply comes between the two, so one that's above a probe's line was heard before it left.
   claim never uses Udp.receive
   claim if succeeds { Console.print.calls.size == 1 }
+  claim before Console.print(text) { last Prober.send returned entry and text == entry.line() }
 
   Console.print(@send(number, sizes).line())
 }
 
 // Prints a datagram if it's a reply in this session, and returns the number that it answers.
 fn Prober.save(self, datagram: [u8]) -> u32? {
+  claim if result is some(number) {
+    wire.decode_reply(datagram) is some(reply)
+      and reply.session == @session
+      and reply.number == number
+      and Console.print called
+  }
+
   at = @now()
   size = try DatagramSize.of(datagram.size)
   reply = try wire.decode_reply(datagram)
@@ -109,6 +117,8 @@ fn Prober.save(self, datagram: [u8]) -> u32? {
 
 // Saves replies until the deadline. Returns true, early, if one of them answers `awaited`.
 fn Prober.listen(self, deadline: MonotonicTime, awaited: u32? = none) -> Bool {
+  claim if succeeds and result { last Prober.save returned some(number) and number == awaited }
+
   is_answered = tasks.limit_waits(deadline - Clock.monotonic(), () => {
     loop {
       var datagram = List<u8>()
@@ -139,6 +149,10 @@ fn Prober.save_backlog(self) {
 
 // Gets a reply to a probe that isn't part of the measurement, and returns false if none comes.
 fn Prober.exchange(self, number: u32) -> Bool {
+  claim if succeeds and result {
+    last Prober.save returned some(answered) and answered == number
+  }
+
   for _ in 0..max_attempts {
     _ = @send(number, smallest)
     if @listen(Clock.monotonic() + retry_interval, awaited: number) { return true }
@@ -148,6 +162,9 @@ fn Prober.exchange(self, number: u32) -> Bool {
 }
 
 fn Prober.measure(self, options: Options) {
+  // Every probe but the closing one is saved as it leaves.
+  claim never uses Udp.write except [Prober.send_and_save, Prober.exchange]
+
   var number = options.first, due = Clock.monotonic()
   for index in 0..options.count {
     number +%= 1
@@ -172,7 +189,7 @@ pub fn run(options: Options) -> u8 {
   claim before Udp.write(_, _) { fragments.forbid returned _ }
 
   // No measured probe leaves until the opening one has been answered.
-  claim before Prober.measure(_, _) { Prober.exchange returned true }
+  claim before Prober.measure(_, _) { Prober.exchange(_, options.first) returned true }
 
   :ok(socket) = Udp.connect(options.to.host, options.to.port)
     else return io.report(1, "the reflector's address can't be found or reached")

@@ -111,7 +111,10 @@ fn answer_probes(socket: net.Socket) -> Bool {
 
   // Every datagram is reflected whole, and what comes of it is sent, unchanged, before the next.
   claim before reflect(_, caller, datagram) {
-    last Udp.receive returned :ok(size, sender) and caller == sender and datagram.size == size
+    last Udp.receive(_, received, _) returned :ok(size, sender)
+      and caller == sender
+      and datagram == received
+      and datagram.size == size
   }
 
   claim before Udp.reply(_, _, reply) { last reflect returned some(bytes) and reply == bytes }
@@ -120,8 +123,11 @@ fn answer_probes(socket: net.Socket) -> Bool {
       and Udp.reply.calls.size == reflect.calls.count(call => call.result is some(some(_)))
   }
 
-  // One table serves for the whole run.
+  // One table serves for the whole run, and only `reflect` changes it.
   claim before Sessions.new(limit) { limit == 100_000 and reflect never called }
+  claim before reflect(table, _, _) {
+    reflect never called or (last reflect(left, _, _) returned _ and identical(table, left))
+  }
 
   // No probe is too large to be read, and nothing that a caller sends can stop the server.
   claim before Udp.receive(_, _, max_size) { max_size >= 65_535 }
