@@ -190,6 +190,19 @@ test "a run's journal is reported on from a file or from standard input" {
   })
 }
 
+// The built program saved this, with `--count 3 --size 200:100 --size 65535`.
+const sample_journal: [u8] = embed "sample_journal.txt"
+
+test "a journal that an earlier version saved is still read" {
+  with_server(() => {
+    result = run_command("report", input: sample_journal.utf8_lossy())
+    expect result.exit_code == 0 and result.stdout.contains("answered                  2  100.00%")
+    expect result.stdout.contains("on the way out   0.015   0.049  0.081  0.082   0.067")
+    expect result.stdout.contains("on the way back  0.010   0.028  0.045  0.045   0.035")
+    expect result.stdout.ends_with("The largest to arrive had 200 bytes, and none of 65535 did.\n")
+  })
+}
+
 fn failure(message: Str) -> CommandResult { CommandResult { exit_code: 1, stderr: "{message}\n" } }
 
 test "a journal that can't be trusted gets no figures" {
