@@ -11,12 +11,29 @@
   no reply, and the caller has to start a new session.
 - **How late is lost?** A gap in the map proves nothing while the probe could still turn up. So the
   server ignores a probe once it has seen a number 64 or more ahead of it, and only then does the
-  gap count as a loss on the way out. That stands even if a reflector that has restarted takes the
-  late probe for a new one, unless a reply shows that it did.
+  gap count as a loss on the way out. That stands even if the reflector takes the late probe for a
+  new one, after a restart or at another address, unless a reply shows that it did.
 - **Should one reflector serve both families properly?** On `[::]` it can't set "don't fragment" for
   IPv4, so an IPv4 caller may miss a size limit on the way back. It only warns its operator. A second
   socket would mend that, but package.stet would have to allow listening on any port of `0.0.0.0`.
   The other way is for `[::]` to turn IPv4 callers away.
+- **Has a packet that was cut short "arrived"?** The tables by size count it at the size that was sent
+  or ordered, and only the damage count shows the cut. So a relay that cuts probes to 1200 bytes can
+  get "The largest to arrive had 1400 bytes". A column for cut packets would mend that, except for
+  probes whose replies were lost.
+- **Should headers have a checksum?** Only the padding is checked, so damage that gets past UDP's
+  checksum is believed. One flipped bit in a probe's number can make the reflector ignore the next
+  ones as too late, and they're called lost on the way out. A checksum would change the protocol.
+- **Should the report set apart what the two ends drop?** A full socket queue counts against the path,
+  so `--interval 0s` can show heavy loss even on loopback. Linux counts such drops, and `probe` could
+  warn of its own, but the reflector's would need a new field in the reply.
+- **Should one sender be able to fill the table?** 100,000 new ids, which take under a second on
+  loopback, make the reflector forget any caller that was quiet meanwhile. Its count starts again,
+  and its losses around then go unproved. A quota by address wouldn't stop forged addresses, and would
+  limit callers behind one NAT.
+- **Should a long outage be assigned?** A map covers 256 numbers, which is 5 seconds at the default
+  pace, so the earlier losses of a longer outage are unproved. The received counts on each side of
+  it could often settle them, but the report doesn't use those.
 
 ## Rules that must always hold
 1. A reply is never larger than its request, and goes only to the sender, once.
@@ -25,7 +42,8 @@
 4. A loss is assigned to one direction only when a later reply proves it.
 5. A probe is answered unless it's too late, and one that a map has given up on is too late for the
    rest of the session.
-6. No datagram can crash the server, and no caller can change another's count.
+6. No datagram can crash the server, and no caller can change another's count, short of filling the
+   table.
 
 ## Other rules
 - Anyone may probe. A session doesn't follow its caller to a new address, so that no caller can

@@ -61,7 +61,7 @@ the padding, the byte at offset i of the datagram is (the probe's number + i) mo
 | 96 | | padding |
 
 A session is one id at one address and port. Its epoch changes whenever its map may have a gap for a
-probe that did arrive: when the reflector has forgotten it and counts afresh, and when its id has
+probe that was answered: when the reflector has forgotten it and counts afresh, and when its id has
 been answered at another address since its last reply.
 
 A probe that's 64 or more behind the newest is neither counted nor answered, so bits 64 to 255 are
