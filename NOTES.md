@@ -1,18 +1,6 @@
 # Notes
 
 ## Open questions about the spec
-- **Should a caller be able to test a return path with packets larger than it can send?** The spec
-  asks for padding that varies in each direction, and also that a reply is never larger than its
-  request. The second wins: an order for a larger reply is cut to the size of the probe. So a size
-  limit on the way back can only be found if it's below the limit on the way out.
-- **Must one session go around the numbers more than once?** A second lap's probe couldn't be told
-  from a duplicate of the first lap's. So a session may start at any 32-bit number and wrap through
-  zero, but it covers 2^31 numbers from its first (24 days at 1,000 probes a second). Later ones get
-  no reply, and the caller has to start a new session.
-- **How late is lost?** A gap in the map proves nothing while the probe could still turn up. So the
-  server ignores a probe once it has seen a number 64 or more ahead of it, and only then does the
-  gap count as a loss on the way out. That stands even if the reflector takes the late probe for a
-  new one, after a restart or at another address, unless a reply shows that it did.
 - **Should one reflector serve both families properly?** On `[::]` it can't set "don't fragment" for
   IPv4, so an IPv4 caller may miss a size limit on the way back. It only warns its operator. A second
   socket would mend that, but package.stet would have to allow listening on any port of `0.0.0.0`.
@@ -21,19 +9,6 @@
   or ordered, and only the damage count shows the cut. So a relay that cuts probes to 1200 bytes can
   get "The largest to arrive had 1400 bytes". A column for cut packets would mend that, except for
   probes whose replies were lost.
-- **Should headers have a checksum?** Only the padding is checked, so damage that gets past UDP's
-  checksum is believed. One flipped bit in a probe's number can make the reflector ignore the next
-  ones as too late, and they're called lost on the way out. A checksum would change the protocol.
-- **Should the report set apart what the two ends drop?** A full socket queue counts against the path,
-  so `--interval 0s` can show heavy loss even on loopback. Linux counts such drops, and `probe` could
-  warn of its own, but the reflector's would need a new field in the reply.
-- **Should one sender be able to fill the table?** 100,000 new ids, which take under a second on
-  loopback, make the reflector forget any caller that was quiet meanwhile. Its count starts again,
-  and its losses around then go unproved. A quota by address wouldn't stop forged addresses, and would
-  limit callers behind one NAT.
-- **Should a long outage be assigned?** A map covers 256 numbers, which is 5 seconds at the default
-  pace, so the earlier losses of a longer outage are unproved. The received counts on each side of
-  it could often settle them, but the report doesn't use those.
 
 ## Rules that must always hold
 1. A reply is never larger than its request, and goes only to the sender, once.
@@ -50,6 +25,10 @@
   change another's count. Around each move, losses on the way out go unproved and reordering isn't
   seen. Two callers that use one id at once look like one that keeps moving.
 - The reflector remembers 100,000 sessions, with no expiry. Beyond that it forgets the quietest.
+  There's no quota, so one sender's new ids can make it forget any caller that was quiet meanwhile.
+  That caller's count starts again, and its losses around then go unproved.
+- A probe that came too late stays lost on the way out, even if the reflector takes it for a new one,
+  after a restart or at another address, unless a reply shows that it did.
 - Times are taken by the program, so time in a socket's queue counts as delay on the path, and a
   packet that a full queue drops counts as lost on it.
 - `probe` repeats its opening and closing probes for 10 seconds. It fails if the opening one isn't

@@ -31,6 +31,16 @@ port, run one reflector on `:8620`, and another on the machine's own IPv6 addres
 `tmp/main probe --help` has the other options. The exit code is 2 for a bad option, and 1 for any
 other failure. Loss isn't one.
 
+## Limits
+- A reply is cut to its probe's size, so a size limit on the way back can only be found if it's below
+  the limit on the way out.
+- A packet that a full socket queue drops, at either end, counts against the path. **A very short
+  `--interval` can cause such loss,** even on loopback.
+- A map covers 256 numbers, which is 5 seconds at the default pace. The earlier losses of a longer
+  outage stay unproved.
+- Headers have no checksum, so damage to one that gets past UDP's checksum is believed. One flipped
+  bit in a probe's number can make the next ones too late, and they're called lost on the way out.
+
 ## The protocol
 Numbers are big-endian. A datagram has 96 bytes or more, and anything but a probe is ignored. In
 the padding, the byte at offset i of the datagram is (the probe's number + i) mod 251.
@@ -63,6 +73,9 @@ the padding, the byte at offset i of the datagram is (the probe's number + i) mo
 A session is one id at one address and port. Its epoch changes whenever its map may have a gap for a
 probe that was answered: when the reflector has forgotten it and counts afresh, and when its id has
 been answered at another address since its last reply.
+
+A session may start at any number and wrap through zero, but it covers 2^31 numbers from its first
+(24 days at 1,000 probes a second). Later ones get no reply, so the caller has to start a new session.
 
 A probe that's 64 or more behind the newest is neither counted nor answered, so bits 64 to 255 are
 final. An unanswered probe was lost:
