@@ -120,7 +120,7 @@ the wrong bytes in the reply's padding, and HEADER is its first 96 bytes in hex.
 - The counts of probes and losses, in total and by size, are the counts of those verdicts. Each
   stands by its own label, under its own direction.
 - A size limit is only found between a size that arrived and a larger one of which none did. It's
-  marked as in doubt if any larger packet may have arrived.
+  marked as in doubt just if a larger size than the one that arrived has unproved packets.
 - No input makes it panic, short of 2^63 lines.
 
 **Proved of `probe`:** it measures nothing until it has printed a reply to its opening probe. A probe

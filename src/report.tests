@@ -93,6 +93,18 @@ test "no size is called the largest to arrive while a larger one may have" {
     """)
 }
 
+test "unproved packets that are no larger than the largest to arrive leave it in no doubt" {
+  (small, largest) = each((1, 0), (0, 1))
+  rows = [
+    SizeRow { size: 96, arrived: 10 - small, unproved: small },
+    SizeRow { size: 1200, arrived: 10 - largest, unproved: largest },
+    SizeRow { size: 1400, lost: 10 },
+  ]
+
+  expect size_table("Bytes on the way out", rows)
+    .ends_with("\nThe largest to arrive had 1200 bytes, and none of 1400 did.\n")
+}
+
 test "a journal of refused probes alone has no shares" (probe: Sent) {
   var run = Journal()
   run.add(:unsent(probe))

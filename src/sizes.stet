@@ -150,6 +150,11 @@ pub fn apparent_limit(rows: [SizeRow]) -> Limit? {
     }
   }
 
+  // Nothing else puts a limit in doubt.
+  claim if result is some(limit) and limit.is_in_doubt {
+    rows.any(row => row.size > limit.passed and row.unproved > 0)
+  }
+
   passed = (try rows.last_where(row => row.arrived > 0)).size
   failed = try rows.first_where(
     row => row.size > passed and row.unproved == 0 and (row.lost > 0 or row.refused > 0)
