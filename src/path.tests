@@ -56,4 +56,16 @@ pub fn FakePath.exchange(edit self, number: u32) {
   @hear(reply)
 }
 
+// Carries a probe there and back, and cuts it and its reply to these sizes if they're larger.
+pub fn FakePath.exchange_cut(
+  edit self,
+  probe: Sent,
+  outbound: DatagramSize = wire.max_datagram_size,
+  back: DatagramSize = wire.max_datagram_size,
+) {
+  arrived_size = min(probe.size, outbound)
+  reply = @arrive(probe.number, arrived_size)
+  @hear(reply, min(min(probe.reply_size, arrived_size), back))
+}
+
 pub fn FakePath.restart_reflector(edit self) { @sessions = Sessions.new(max_sessions) }

@@ -1,5 +1,7 @@
 import ./journal { Sent }
 import ./path { FakePath }
+import ./pattern { Damage }
+import ./wire { DatagramSize, Reply }
 
 test "losses are counted by direction" {
   var path = FakePath()
@@ -120,4 +122,112 @@ test "times at the ends of the clock's range still give delays" {
   path.now = Moment.checked_from_micros(last) else panic("it's in range")
   path.exchange(1)
   expect render(path.run).contains("1152921504606847.000")
+}
+
+// Returns the report on probes of 96, 1200 and 1400 bytes in turn, so number 3 is the first of
+// 1400.
+fn report_on_thirty(carry: fn(edit FakePath, Sent), max_reply_size: DatagramSize = 1400) -> Text {
+  sizes_in_turn: List<DatagramSize> = [96, 1200, 1400]
+  var path = FakePath()
+  for index in 0..30 {
+    size = sizes_in_turn[index % 3]
+    path.send(u32(index + 1), size, min(size, max_reply_size))
+    probe = path.run.departures[index].probe
+    carry(edit path, probe)
+  }
+
+  path.exchange(94)
+  render(path.run)
+}
+
+test "a probe that was cut short hasn't arrived, and its shortened reply is left out" {
+  figures = report_on_thirty((edit path, probe) => path.exchange_cut(probe, outbound: 1200))
+  expect figures.contains("  answered                  30  100.00%\n")
+  expect figures.contains("  on the way out           0           0       10\n")
+  expect figures.ends_with("""
+    Bytes on the way out  arrived  lost  unproved
+      96                       10     0         0
+      1200                     10     0         0
+      1400                      0     0         0  10 cut short
+    The largest to arrive had 1200 bytes, and none of 1400 did.
+
+    Bytes on the way back  arrived  lost  unproved
+      96                        10     0         0
+      1200                      10     0         0
+      1400                       0     0         0
+
+    """)
+}
+
+test "a reply that was cut short hasn't arrived" {
+  expect report_on_thirty((edit path, probe) => path.exchange_cut(probe, back: 1200)).ends_with("""
+    Bytes on the way out  arrived  lost  unproved
+      96                       10     0         0
+      1200                     10     0         0
+      1400                     10     0         0
+
+    Bytes on the way back  arrived  lost  unproved
+      96                        10     0         0
+      1200                      10     0         0
+      1400                       0     0         0  10 cut short
+    The largest to arrive had 1200 bytes, and none of 1400 did.
+
+    """)
+}
+
+test "a probe whose reply was lost is unproved if another of its size was cut short" {
+  figures = report_on_thirty((edit path, probe) => {
+    if probe.number == 3 { _ = path.arrive(3, 1200) } else { path.exchange_cut(probe, 1200) }
+  }, max_reply_size: 96)
+
+  expect figures.contains("  lost on the way back       1   3.33%\n")
+  expect figures.ends_with("""
+    Bytes on the way out  arrived  lost  unproved
+      96                       10     0         0
+      1200                     10     0         0
+      1400                      0     0         1  9 cut short
+
+    """)
+}
+
+test "a probe has arrived if one of its copies was whole" {
+  figures = report_on_thirty((edit path, probe) => {
+    path.exchange_cut(probe, outbound: 1200)
+    if probe.number == 3 { path.exchange_cut(probe) }
+  })
+
+  expect figures.ends_with("""
+    Bytes on the way out  arrived  lost  unproved
+      96                       10     0         0
+      1200                     10     0         0
+      1400                      1     0         0  9 cut short
+
+    Bytes on the way back  arrived  lost  unproved
+      96                        10     0         0
+      1200                      10     0         0
+      1400                       1     0         0
+
+    """)
+}
+
+test "a probe with a changed byte is damaged, but isn't cut short" {
+  figures = report_on_thirty((edit path, probe) => {
+    reply = path.arrive(probe.number, probe.size) else panic("the probe is on time")
+    damage = if probe.size == 1400 { Damage { count: 1, first_offset: 20 } } else { Damage {} }
+    path.hear(Reply { ..reply, damage }, probe.size)
+  })
+
+  expect figures.contains("  on the way out           0           0       10\n")
+  expect figures.ends_with("""
+    Bytes on the way out  arrived  lost  unproved
+      96                       10     0         0
+      1200                     10     0         0
+      1400                     10     0         0
+
+    Bytes on the way back  arrived  lost  unproved
+      96                        10     0         0
+      1200                      10     0         0
+      1400                      10     0         0
+
+    """)
 }

@@ -121,6 +121,16 @@ def check_size_limits(port):
     )
 
 
+def check_cut_packets(port):
+    options = ["--count", "30", "--size=96", "--size=1200", "--size=1400"]
+    cut, whole = (lambda _, datagram: [datagram[:1200]]), (lambda _, datagram: [datagram])
+    limit = "1400 0 0 0 10 cut short\nThe largest to arrive had 1200 bytes, and none of 1400 did.\n"
+    report = report_through_relay(port, options, cut, whole)
+    assert limit + "\nBytes on the way back" in report and report.endswith("1400 0 0 0\n"), report
+    report = report_through_relay(port, options, whole, cut)
+    assert "1400 10 0 0\n\nBytes on the way back" in report and report.endswith(limit), report
+
+
 def check_largest_datagram(port):
     caller = connect(port)
     caller.send(probe(9, 1, LARGEST, 65535))
@@ -157,6 +167,7 @@ def main():
         port = int(server.stdout.readline().rsplit(b":", 1)[1])
         check_faults_across_the_wrap(port)
         check_size_limits(port)
+        check_cut_packets(port)
         check_largest_datagram(port)
         check_full_disk(port)
         check_flood(port)
