@@ -76,9 +76,29 @@ fn in_order(rows: Map<Int, SizeRow>) -> List<SizeRow> {
   rows.values().sorted_by(row => row.size)
 }
 
+spec fn has_answered_probe(run: Journal, size: Int) -> Bool {
+  any departure in run.departures {
+    departure.probe.size == size
+      and run.replies.any(heard => heard.reply.number == departure.probe.number)
+  }
+}
+
 pub fn of(run: Journal, fates: [Fate]) -> BySize {
-  require fates.size == run.departures.size
+  proved require fates == run.departures.map(each => losses.fate_of(run.replies, each))
   claim result.describes(run, fates)
+
+  // A size only gets through if that many bytes were seen to cross, unless no probe of that size
+  // has a reply that could tell.
+  claim every row in result.outbound {
+    if row.arrived > 0 and has_answered_probe(run, row.size) {
+      run.replies.any(heard => heard.reply.probe_size >= row.size)
+    }
+  }
+
+  claim every row in result.back {
+    if row.arrived > 0 { run.replies.any(heard => heard.size >= row.size) }
+  }
+
   claim never panics
 
   var outbound = Map<Int, SizeRow>(), back = Map<Int, SizeRow>()
