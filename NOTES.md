@@ -5,10 +5,11 @@
   IPv4, so an IPv4 caller may miss a size limit on the way back. It only warns its operator. A second
   socket would mend that, but package.stet would have to allow listening on any port of `0.0.0.0`.
   The other way is for `[::]` to turn IPv4 callers away.
-- **Has a packet that was cut short "arrived"?** The tables by size count it at the size that was sent
-  or ordered, and only the damage count shows the cut. So a relay that cuts probes to 1200 bytes can
-  get "The largest to arrive had 1400 bytes". A column for cut packets would mend that, except for
-  probes whose replies were lost.
+- **Should a lost reply count against its size on the way back, if probes of that size are being
+  cut?** It does, since nothing shows that the reflector shortened it. So on a path that cuts probes
+  to 1200 bytes, one lost reply to an order for 1400 makes the way back's table say "none of 1400
+  did", though the way back may never have been given one. It could be unproved there, as its probe
+  is on the way out.
 
 ## Rules that must always hold
 1. A reply is never larger than its request, and goes only to the sender, once.
@@ -19,6 +20,8 @@
    rest of the session.
 6. No datagram can crash the server, and no caller can change another's count, short of filling the
    table.
+7. A size is never said to have got through on the strength of a packet that's known to have been
+   cut short.
 
 ## Other rules
 - Anyone may probe. A session doesn't follow its caller to a new address, so that no caller can
@@ -41,7 +44,7 @@
 - Reordering, duplicates, damage and delay are counted only from replies that came back. A packet
   is reordered if one that was sent after it arrived first. Jitter is the mean change in delay from
   one answered probe to the next.
-- The tables by size go by the size that was sent or ordered, even if a packet was cut short. A limit
-  names "the largest known to arrive" if a larger size has losses whose direction is unproved.
+- A packet's row in the tables by size is that of the size that was sent or ordered. A limit names
+  "the largest known to arrive" just if a larger size has unproved packets.
 - `report` holds the whole journal in memory, at about 300 MB for a million probes. It refuses one
   that has a bad line, a number that's sent twice, replies from two sessions, or no probes.

@@ -24,6 +24,12 @@ replies get through to say what became of the rest.
 
     tmp/main probe --to 127.0.0.1:8620 --size 96 --size 1400 --size 1472:96 --size 1473:96 | tmp/main report
 
+A packet that was cut short isn't counted as arrived, lost or unproved in the tables by size. Its row
+ends with "N cut short", and it counts towards a size limit as a lost one does.
+- An answered probe was cut short if every reply to it shows fewer bytes than were sent.
+- A reply that the reflector had to shorten, because its probe was cut, is left out of the way back's
+  table. Of the rest, a probe's reply was cut short if every copy had fewer bytes than were ordered.
+
 On Linux, packets are sent with "don't fragment". The exception is a reply to an IPv4 caller from a
 reflector that listens on `[::]`, which warns of that as it starts. To serve both families on one
 port, run one reflector on `:8620`, and another on the machine's own IPv6 address.
@@ -34,6 +40,10 @@ other failure. Loss isn't one.
 ## Limits
 - A reply is cut to its probe's size, so a size limit on the way back can only be found if it's below
   the limit on the way out.
+- Only a probe's own reply can show that it was cut short. So a probe whose reply was lost counts as
+  arrived on the way out, unless another of its size was cut short. Then it's unproved in that table.
+  Either way, its reply counts as lost at the size that was ordered.
+- A packet that's cut to less than 96 bytes is ignored, and so counts as lost.
 - A packet that a full socket queue drops, at either end, counts against the path. **A very short
   `--interval` can cause such loss,** even on loopback.
 - A map covers 256 numbers, which is 5 seconds at the default pace. The earlier losses of a longer
@@ -117,8 +127,11 @@ the wrong bytes in the reply's padding, and HEADER is its first 96 bytes in hex.
   refused just if it sends a number again, or is another session's reply.
 - A probe is called lost just if the journal has no reply to it. A loss is assigned a direction just
   if a later reply shows it, by the two rules above. If both apply, it's on the way back.
-- The counts of probes and losses, in total and by size, are the counts of those verdicts. Each
-  stands by its own label, under its own direction.
+- The counts of probes and losses are the counts of those verdicts. So are the counts by size, with
+  the rules above for packets that were cut short. Each stands by its own label, under its own
+  direction.
+- A size only counts as arrived on the way back if a reply came with that many bytes. On the way
+  out, a reply has to show that many, unless no probe of that size was answered.
 - A size limit is only found between a size that arrived and a larger one of which none did. It's
   marked as in doubt just if a larger size than the one that arrived has unproved packets.
 - No input makes it panic, short of 2^63 lines.

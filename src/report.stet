@@ -115,13 +115,15 @@ fn delay_table(measured: [Delay]) -> Text? {
 }
 
 spec fn shows_row(cells: [Text], row: SizeRow) -> Bool {
-  cells.size == (if row.refused > 0 { 5 } else { 4 })
+  cells.size == 4 + (if row.refused > 0 { 1 } else { 0 }) + (if row.cut_short > 0 { 1 } else { 0 })
     and cells[0].bytes == "  ".bytes + signed_decimal(row.size)
     and cells[1].bytes == signed_decimal(row.arrived)
     and cells[2].bytes == signed_decimal(row.lost)
     and cells[3].bytes == signed_decimal(row.unproved)
-    and (cells.size == 4
+    and (row.refused <= 0
       or cells[4].bytes == signed_decimal(row.refused) + " refused by this machine".bytes)
+    and (row.cut_short <= 0
+      or cells[cells.size - 1].bytes == signed_decimal(row.cut_short) + " cut short".bytes)
 }
 
 fn size_table(title: Str, by_size: [SizeRow]) -> Text {
@@ -139,6 +141,7 @@ fn size_table(title: Str, by_size: [SizeRow]) -> Text {
 
     var cells: List<Text> = ["  {row.size}", "{row.arrived}", "{row.lost}", "{row.unproved}"]
     if row.refused > 0 { cells.push("{row.refused} refused by this machine") }
+    if row.cut_short > 0 { cells.push("{row.cut_short} cut short") }
     rows.push(cells)
   }
 

@@ -81,7 +81,8 @@ test "each direction's size limit is found" {
 test "no size is called the largest to arrive while a larger one may have" {
   var path = FakePath()
   path.send(1, 1200)
-  path.exchange(1)
+  reply = path.arrive(1, 1200)
+  path.hear(reply)
   path.send(2, 1400)
   expect path.arrive(2, 1400) is not none
   path.run.add(:unsent(Sent { at: path.now, number: 3, size: 9000, reply_size: 96 }))
@@ -228,6 +229,15 @@ test "a probe with a changed byte is damaged, but isn't cut short" {
       96                        10     0         0
       1200                      10     0         0
       1400                      10     0         0
+
+    """)
+}
+
+test "a row gives its cut packets after its refused ones" {
+  rows = [SizeRow { size: 96, arrived: 1 }, SizeRow { size: 1400, refused: 2, cut_short: 3 }]
+  expect size_table("Bytes on the way out", rows).ends_with("""
+      1400                      0     0         0  2 refused by this machine  3 cut short
+    The largest to arrive had 96 bytes, and none of 1400 did.
 
     """)
 }

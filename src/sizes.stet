@@ -3,6 +3,7 @@ part proofs/sizes
 
 import ./journal { Departure, Journal, Sent }
 import ./losses { Fate }
+import ./passages { Passage, Passages }
 
 // What became of the packets of one size, in one direction.
 pub data SizeRow {
@@ -11,44 +12,58 @@ pub data SizeRow {
   lost: Int = 0,
   unproved: Int = 0,
   refused: Int = 0,  // by the caller's own machine
+  cut_short: Int = 0,
+}
+
+fn SizeRow.count(edit self, passage: Passage) {
+  match passage {
+    :arrived => @arrived += 1
+    :cut_short => @cut_short += 1
+    :lost => @lost += 1
+    :unproved => @unproved += 1
+    :left_out => {}
+  }
 }
 
 // Each list is in order of size.
 pub data BySize { outbound: List<SizeRow>, back: List<SizeRow> }
 
-// How many probes of this size met this fate.
-spec fn probes_with(departures: [Departure], fates: [Fate], size: Int, fate: Fate) -> Int {
-  range_list(0, min(departures.size, fates.size))
-    .count(i => departures[i].probe.size == size and fates[i] == fate)
+// How many probes of this size had this passage.
+spec fn probes_with(
+  departures: [Departure],
+  outbound: [Passage],
+  size: Int,
+  passage: Passage,
+) -> Int {
+  range_list(0, min(departures.size, outbound.size))
+    .count(i => departures[i].probe.size == size and outbound[i] == passage)
 }
 
-// How many probes that ordered a reply of this size met this fate.
-spec fn orders_with(departures: [Departure], fates: [Fate], size: Int, fate: Fate) -> Int {
-  range_list(0, min(departures.size, fates.size))
-    .count(i => departures[i].probe.reply_size == size and fates[i] == fate)
+// How many replies that were ordered at this size had this passage.
+spec fn orders_with(departures: [Departure], back: [Passage], size: Int, passage: Passage) -> Int {
+  range_list(0, min(departures.size, back.size))
+    .count(i => departures[i].probe.reply_size == size and back[i] == passage)
 }
 
-// A probe whose reply was lost did arrive.
 spec fn is_outbound_row(
   row: SizeRow,
   departures: [Departure],
-  fates: [Fate],
+  outbound: [Passage],
   unsent: [Sent],
 ) -> Bool {
-  row.arrived
-      == probes_with(departures, fates, row.size, :answered)
-        + probes_with(departures, fates, row.size, :lost_returning)
-    and row.lost == probes_with(departures, fates, row.size, :lost_outbound)
-    and row.unproved == probes_with(departures, fates, row.size, :lost_unassigned)
+  row.arrived == probes_with(departures, outbound, row.size, :arrived)
+    and row.lost == probes_with(departures, outbound, row.size, :lost)
+    and row.unproved == probes_with(departures, outbound, row.size, :unproved)
     and row.refused == unsent.count(sent => sent.size == row.size)
+    and row.cut_short == probes_with(departures, outbound, row.size, :cut_short)
 }
 
-// A probe that was lost on the way out says nothing about the way back.
-spec fn is_back_row(row: SizeRow, departures: [Departure], fates: [Fate]) -> Bool {
-  row.arrived == orders_with(departures, fates, row.size, :answered)
-    and row.lost == orders_with(departures, fates, row.size, :lost_returning)
-    and row.unproved == orders_with(departures, fates, row.size, :lost_unassigned)
+spec fn is_back_row(row: SizeRow, departures: [Departure], back: [Passage]) -> Bool {
+  row.arrived == orders_with(departures, back, row.size, :arrived)
+    and row.lost == orders_with(departures, back, row.size, :lost)
+    and row.unproved == orders_with(departures, back, row.size, :unproved)
     and row.refused == 0
+    and row.cut_short == orders_with(departures, back, row.size, :cut_short)
 }
 
 pub spec fn is_in_order(rows: [SizeRow]) -> Bool {
@@ -58,11 +73,11 @@ pub spec fn is_in_order(rows: [SizeRow]) -> Bool {
 }
 
 // Whether these are the right rows for a run: one for each size that it tried, in order.
-pub spec fn BySize.describes(self, run: Journal, fates: [Fate]) -> Bool {
+pub spec fn BySize.describes(self, run: Journal, found: Passages) -> Bool {
   is_in_order(@outbound)
     and is_in_order(@back)
-    and @outbound.all(row => is_outbound_row(row, run.departures, fates, run.unsent))
-    and @back.all(row => is_back_row(row, run.departures, fates))
+    and @outbound.all(row => is_outbound_row(row, run.departures, found.outbound, run.unsent))
+    and @back.all(row => is_back_row(row, run.departures, found.back))
     and run.departures.all(each => @outbound.any(row => row.size == each.probe.size))
     and run.departures.all(each => @back.any(row => row.size == each.probe.reply_size))
     and run.unsent.all(sent => @outbound.any(row => row.size == sent.size))
@@ -85,7 +100,7 @@ spec fn has_answered_probe(run: Journal, size: Int) -> Bool {
 
 pub fn of(run: Journal, fates: [Fate]) -> BySize {
   proved require fates == run.departures.map(each => losses.fate_of(run.replies, each))
-  claim result.describes(run, fates)
+  claim result.describes(run, passages.of(run, fates))
 
   // A size only gets through if that many bytes were seen to cross, unless no probe of that size
   // has a reply that could tell.
@@ -101,35 +116,24 @@ pub fn of(run: Journal, fates: [Fate]) -> BySize {
 
   claim never panics
 
+  found = passages.of(run, fates)
+  proof arrivals_were_seen(run, fates, found)
+
   var outbound = Map<Int, SizeRow>(), back = Map<Int, SizeRow>()
   for index, departure in run.departures {
-    invariant counts_outbound(outbound, run.departures, fates[..index], [])
-    invariant counts_back(back, run.departures, fates[..index])
+    invariant counts_outbound(outbound, run.departures, found.outbound[..index], [])
+    invariant counts_back(back, run.departures, found.back[..index])
 
-    proof one_more_fate(run.departures, fates, index)
+    proof one_more_passage(run.departures, found.outbound, index)
+    proof one_more_passage(run.departures, found.back, index)
 
     sent = departure.probe
-    edit probes = outbound.get_or_insert(sent.size, SizeRow { size: sent.size })
-    edit replies = back.get_or_insert(sent.reply_size, SizeRow { size: sent.reply_size })
-    match fates[index] {
-      :answered => {
-        probes.arrived += 1
-        replies.arrived += 1
-      }
-      :lost_returning => {
-        probes.arrived += 1
-        replies.lost += 1
-      }
-      :lost_outbound => probes.lost += 1  // There was no reply to lose.
-      :lost_unassigned => {
-        probes.unproved += 1
-        replies.unproved += 1
-      }
-    }
+    outbound.get_or_insert(sent.size, SizeRow { size: sent.size }).count(found.outbound[index])
+    back.get_or_insert(sent.reply_size, SizeRow { size: sent.reply_size }).count(found.back[index])
   }
 
   for index, sent in run.unsent {
-    invariant counts_outbound(outbound, run.departures, fates, run.unsent[..index])
+    invariant counts_outbound(outbound, run.departures, found.outbound, run.unsent[..index])
 
     outbound.get_or_insert(sent.size, SizeRow { size: sent.size }).refused += 1
   }
@@ -145,7 +149,7 @@ pub data Limit {
 }
 
 spec fn has_failed(row: SizeRow) -> Bool {
-  row.arrived <= 0 and row.unproved == 0 and (row.lost > 0 or row.refused > 0)
+  row.arrived <= 0 and row.unproved == 0 and (row.lost > 0 or row.refused > 0 or row.cut_short > 0)
 }
 
 // Returns none unless some size got through and a larger one is known not to have.
@@ -176,9 +180,12 @@ pub fn apparent_limit(rows: [SizeRow]) -> Limit? {
   }
 
   passed = (try rows.last_where(row => row.arrived > 0)).size
-  failed = try rows.first_where(
-    row => row.size > passed and row.unproved == 0 and (row.lost > 0 or row.refused > 0)
-  )
+  failed = try rows.first_where(row => {
+    row.size > passed
+      and row.unproved == 0
+      and (row.lost > 0 or row.refused > 0 or row.cut_short > 0)
+  })
+
   is_in_doubt = rows.any(row => row.size > passed and row.unproved > 0)
   Limit { passed, failed: failed.size, is_in_doubt }
 }

@@ -1,0 +1,156 @@
+// Decides whether each probe, and each reply, got through at its full size.
+import ./journal { Heard, Journal, Sent }
+import ./losses { Fate }
+import ./wire { DatagramSize }
+
+// What became of a packet in one direction. One that's left out says nothing about that direction.
+pub type Passage = arrived | cut_short | lost | unproved | left_out
+
+// Each list has a passage for each of a journal's departures.
+pub data Passages { outbound: List<Passage>, back: List<Passage> }
+
+// Whether a reply to a probe shows that at least `size` of its bytes reached the reflector.
+spec fn has_reached(replies: [Heard], number: u32, size: Int) -> Bool {
+  replies.any(heard => heard.reply.number == number and heard.reply.probe_size >= size)
+}
+
+// Whether such a reply also came back with that many bytes.
+spec fn has_returned(replies: [Heard], number: u32, size: Int) -> Bool {
+  replies.any(heard => {
+    heard.reply.number == number and heard.reply.probe_size >= size and heard.size >= size
+  })
+}
+
+spec fn has_cut_probe(run: Journal, fates: [Fate], size: Int) -> Bool {
+  any index, departure in run.departures {
+    departure.probe.size == size
+      and fates.get(index) == :answered
+      and not has_reached(run.replies, departure.probe.number, size)
+  }
+}
+
+// The passages that README.md's rules give a probe and its reply.
+spec fn outbound_passage(run: Journal, fates: [Fate], probe: Sent, fate: Fate) -> Passage {
+  match fate {
+    :answered if has_reached(run.replies, probe.number, probe.size) => :arrived
+    :answered => :cut_short
+    :lost_returning => if has_cut_probe(run, fates, probe.size) { :unproved } else { :arrived }
+    :lost_outbound => :lost
+    :lost_unassigned => :unproved
+  }
+}
+
+spec fn back_passage(replies: [Heard], probe: Sent, fate: Fate) -> Passage {
+  match fate {
+    :answered if has_returned(replies, probe.number, probe.reply_size) => :arrived
+    :answered if has_reached(replies, probe.number, probe.reply_size) => :cut_short
+    :answered | :lost_outbound => :left_out
+    :lost_returning => :lost
+    :lost_unassigned => :unproved
+  }
+}
+
+pub spec fn Passages.describes(self, run: Journal, fates: [Fate]) -> Bool {
+  @outbound.size == @back.size == fates.size == run.departures.size
+    and every index, departure in run.departures {
+      @outbound[index] == outbound_passage(run, fates, departure.probe, fates[index])
+        and @back[index] == back_passage(run.replies, departure.probe, fates[index])
+    }
+}
+
+// The most bytes that any one reply to a probe shows to have crossed.
+data Reach { outbound: u16 = 0, both_ways: u16 = 0 }
+
+spec fn summarizes(reaches: Map<u32, Reach>, replies: [Heard]) -> Bool {
+  every number: u32 {
+    every size: DatagramSize {
+      reach = reaches.get(number) else Reach {}
+      (reach.outbound >= size) == has_reached(replies, number, size)
+        and (reach.both_ways >= size) == has_returned(replies, number, size)
+    }
+  }
+}
+
+fn reach_by_number(replies: [Heard]) -> Map<u32, Reach> {
+  claim summarizes(result, replies)
+
+  var reaches = Map<u32, Reach>()
+  reaches.reserve(replies.size)
+  for index, heard in replies {
+    invariant summarizes(reaches, replies[..index])
+
+    edit reach = reaches.get_or_insert(heard.reply.number, Reach {})
+    reach.outbound = max(reach.outbound, heard.reply.probe_size)
+    reach.both_ways = max(reach.both_ways, min(heard.reply.probe_size, u16(heard.size)))
+  }
+
+  reaches
+}
+
+// Returns the passages of a probe and of its reply, going by that probe alone.
+fn judge(probe: Sent, fate: Fate, reach: Reach) -> (Passage, Passage) {
+  match fate {
+    // The reflector had to shorten every reply.
+    :answered if reach.outbound < probe.reply_size => (:cut_short, :left_out)
+    :answered =>
+      (whole_or_cut(reach.outbound, probe.size), whole_or_cut(reach.both_ways, probe.reply_size))
+    :lost_returning => (:arrived, :lost)
+    :lost_outbound => (:lost, :left_out)  // There was no reply to lose.
+    :lost_unassigned => (:unproved, :unproved)
+  }
+}
+
+fn whole_or_cut(crossed: Int, size: Int) -> Passage {
+  if crossed >= size { :arrived } else { :cut_short }
+}
+
+pub fn of(run: Journal, fates: [Fate]) -> Passages {
+  require fates.size == run.departures.size
+  claim result.describes(run, fates)
+  claim never panics
+
+  reaches = reach_by_number(run.replies)
+  var outbound = List<Passage>(), back = List<Passage>(), cut_sizes = Set<Int>()
+  for index, departure in run.departures {
+    invariant outbound.size == back.size == index
+    invariant every done in 0..index {
+      earlier = run.departures[done].probe
+      back[done] == back_passage(run.replies, earlier, fates[done])
+        and outbound[done]
+          == if fates[done] is :lost_returning {
+            :arrived
+          } else {
+            outbound_passage(run, fates, earlier, fates[done])
+          }
+    }
+
+    invariant every size: Int {
+      cut_sizes.has(size) == has_cut_probe(run, fates[..index], size)
+    }
+
+    probe = departure.probe
+    (there, home) = judge(probe, fates[index], reaches.get(probe.number) else Reach {})
+    if there is :cut_short { cut_sizes.add(probe.size) }
+    outbound.push(there)
+    back.push(home)
+  }
+
+  // Only a probe's own reply could have shown that it was cut as others of its size were.
+  for index, departure in run.departures {
+    invariant outbound.size == fates.size
+    invariant every at, each in run.departures {
+      outbound[at]
+        == if at >= index and fates[at] is :lost_returning {
+          :arrived
+        } else {
+          outbound_passage(run, fates, each.probe, fates[at])
+        }
+    }
+
+    if fates[index] is :lost_returning and cut_sizes.has(departure.probe.size) {
+      outbound[index] = :unproved
+    }
+  }
+
+  Passages { outbound, back }
+}
