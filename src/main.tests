@@ -1,5 +1,6 @@
 // These tests run the real main on a simulated network and clock.
 import codec
+import net
 import tasks
 import server/scenarios {
   CommandResult, checkpoint, run_command, send_sigterm, start_command, wait, udp_connect_to,
@@ -7,7 +8,7 @@ import server/scenarios {
 }
 import ./journal { Entry }
 import ./pattern { Damage }
-import ./wire { DatagramSize, Probe, Reply }
+import ./wire { DatagramSize, Probe, Receipt, Reply }
 
 with scenarios
 
@@ -132,6 +133,35 @@ test "the server stops cleanly when it's told to" {
     since = checkpoint()
     send_sigterm()
     expect since.exit_codes() == [0] and checkpoint().at - since.at < 1000
+  })
+}
+
+// Returns the receipt for a probe that's sent to port 8620 of `host`, if there's a reply.
+fn receipt_from(host: Str, number: u32) -> Receipt? {
+  :ok(caller) = Udp.connect(net.any_host(host), 8620) else panic("the network is up")
+  _ = Udp.write(caller, probe(number))
+  var datagram = List<u8>()
+  _ = tasks.limit_waits(1s, () => Udp.receive(caller, edit datagram, wire.max_datagram_size))
+  wire.decode_reply(datagram)?.receipt
+}
+
+test "a reflector on [::] answers IPv6 callers only, and says so" {
+  with_server(() => {
+    reflector =
+      start_command("serve --listen [{each("::", "0::0", "0:0:0:0:0:0:0:0", "::0.0.0.0")}]:8620")
+    wait(1s)
+    expect receipt_from("127.0.0.1", 1) is none
+    expect receipt_from("::1", 2)?.received == 1
+    expect reflector.stderr() == "on [::], only IPv6 callers are answered\n"
+  })
+}
+
+test "a reflector on any other address answers its own family, and logs nothing" {
+  with_server(() => {
+    (listen, host) = each(("127.0.0.1", "127.0.0.1"), ("", "127.0.0.1"), ("[::1]", "::1"))
+    reflector = start_command("serve --listen {listen}:8620")
+    wait(1s)
+    expect receipt_from(host, 1)?.received == 1 and reflector.stderr() == ""
   })
 }
 
