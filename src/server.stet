@@ -160,6 +160,12 @@ pub fn run(address: net.Address) -> u8 {
   claim never uses Udp except [Udp.listen, Udp.receive, Udp.reply]
   claim before answer_probes(_) { fragments.forbid returned _ }
 
+  // "Don't fragment" only covers the socket's own family, so an IPv6 socket answers no IPv4 caller.
+  claim before Udp.reply(_, caller, _) {
+    last Datagrams.local_address returned some(:ip(own, _))
+      and not (own.address is :v6(_, _) and caller.endpoint()?.address is some(:v4(_)))
+  }
+
   _serving = serving.begin()
   socket = net.listen_udp(address.host, address.port)
   fragments.forbid(socket)
