@@ -1,10 +1,6 @@
 # Notes
 
 ## Open questions about the spec
-- **Should one reflector serve both families properly?** On `[::]` it can't set "don't fragment" for
-  IPv4, so an IPv4 caller may miss a size limit on the way back. It only warns its operator. A second
-  socket would mend that, but package.stet would have to allow listening on any port of `0.0.0.0`.
-  The other way is for `[::]` to turn IPv4 callers away.
 - **Should a lost reply count against its size on the way back, if probes of that size are being
   cut?** It does, since nothing shows that the reflector shortened it. So on a path that cuts probes
   to 1200 bytes, one lost reply to an order for 1400 makes the way back's table say "none of 1400
@@ -16,12 +12,14 @@
 2. Duplicate probes never inflate the received count, even when the numbers wrap around.
 3. The map tells the truth: it marks the recent probes that were counted, and no others.
 4. A loss is assigned to one direction only when a later reply proves it.
-5. A probe is answered unless it's too late, and one that a map has given up on is too late for the
-   rest of the session.
+5. A probe is answered unless it's too late or rule 8 forbids it, and one that a map has given up on
+   is too late for the rest of the session.
 6. No datagram can crash the server, and no caller can change another's count, short of filling the
    table.
 7. A size is never said to have got through on the strength of a packet that's known to have been
    cut short.
+8. Wherever the system lets packets be sent whole, a reflector answers no caller whose replies it may
+   split.
 
 ## Other rules
 - Anyone may probe. A session doesn't follow its caller to a new address, so that no caller can

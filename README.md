@@ -30,9 +30,10 @@ ends with "N cut short", and it counts towards a size limit as a lost one does.
 - A reply that the reflector had to shorten, because its probe was cut, is left out of the way back's
   table. Of the rest, a probe's reply was cut short if every copy had fewer bytes than were ordered.
 
-On Linux, packets are sent with "don't fragment". The exception is a reply to an IPv4 caller from a
-reflector that listens on `[::]`, which warns of that as it starts. To serve both families on one
-port, run one reflector on `:8620`, and another on the machine's own IPv6 address.
+On Linux, packets are sent with "don't fragment". That covers one family for each socket, so a
+reflector on `[::]` answers IPv6 callers only, and says so as it starts. It still takes the port for
+IPv4. To serve both families on one port, run one reflector on `:8620`, and another on the machine's
+own IPv6 address.
 
 `tmp/main probe --help` has the other options. The exit code is 2 for a bad option, and 1 for any
 other failure. Loss isn't one.
@@ -107,8 +108,9 @@ the wrong bytes in the reply's padding, and HEADER is its first 96 bytes in hex.
 **Proved of the reflector,** from the datagram that it receives to the bytes that it sends:
 - A reply is never larger than the datagram that was just received, and goes to its sender. There
   are never more replies than datagrams, and the server sends nothing else.
-- Every probe that isn't too late is answered before the next is read. The reply names the probe,
-  and has the size that was ordered, as far as that's allowed. Anything but a probe is ignored.
+- If the reflector's address is an IPv6 one, an IPv4 caller gets no reply and starts no session.
+- Every other probe that isn't too late is answered before the next is read. The reply names the
+  probe, and has the size that was ordered, as far as that's allowed. Anything but a probe is ignored.
 - A reply's count is the number of different probes that its own session has had answered,
   whatever their order and wherever their numbers wrap. Its map marks the recent ones among those,
   and no others. Its serial and duplicate flag are right.

@@ -1,4 +1,5 @@
 // A packet that's split to fit the path would hide the path's size limit.
+import addr { Addr }
 import net
 import sockets { Datagrams }
 
@@ -9,10 +10,11 @@ const probe_path_mtu = 3
 pub fn forbid(socket: net.Socket) {
   if Datagrams.set_option(socket, :mtu_discover, :number(probe_path_mtu)) is not :done {
     Log.line("this system may split large packets, which can hide a size limit")
-  } else if Datagrams.local_address(socket)?.endpoint()?.address is some(:v6(0, 0)) {
-    // This socket serves both families, and the option only covers IPv6.
-    Log.line(
-      "on [::], this system may split large replies to IPv4 callers, which can hide a size limit"
-    )
   }
+}
+
+// Whether `forbid` covers what a socket at `own` sends to this caller. One on [::] also hears IPv4
+// callers, but Linux keeps the option apart for each family.
+pub fn covers(own: Addr, caller: net.Peer) -> Bool {
+  own is :v4(_) or caller.endpoint()?.address is some(:v6(_, _))
 }

@@ -165,6 +165,17 @@ test "a reflector on any other address answers its own family, and logs nothing"
   })
 }
 
+test "two reflectors serve both families on one port, as README.md says" {
+  with_server(() => {
+    _reflectors = [
+      start_command("serve --listen :8620"),
+      start_command("serve --listen [::1]:8620"),
+    ]
+    wait(1s)
+    for host in ["127.0.0.1", "::1"] { expect receipt_from(host, 1)?.received == 1 }
+  })
+}
+
 fn entries_in(output: Str) -> List<Entry> {
   output.lines().map(line => journal.parse_line(line) else panic("a line can't be read"))
 }

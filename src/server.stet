@@ -1,4 +1,5 @@
 // The reflector: it answers each probe in turn, so replies leave in the order that probes arrive.
+import addr { Addr }
 import io
 import net
 import serving
@@ -100,8 +101,13 @@ fn reflect(edit callers: Sessions<net.Peer>, sender: net.Peer, datagram: [u8]) -
 
 fn host_miscounted() -> never { panic("a datagram's size is that of the bytes received") }
 
+// An IPv6 socket serves only IPv6 callers, and an IPv4 one hears no others.
+spec fn is_served(own: Addr, caller: net.Peer) -> Bool {
+  own is :v4(_) or caller.endpoint()?.address is some(:v6(_, _))
+}
+
 // Returns true if it was canceled, and false if the socket failed.
-fn answer_probes(socket: net.Socket) -> Bool {
+fn answer_probes(socket: net.Socket, own: Addr) -> Bool {
   // Each reply goes to the sender of the latest datagram, and is no larger than that was.
   claim before Udp.reply(_, to, reply) {
     last Udp.receive returned :ok(size, sender) and to == sender and reply.size <= size
@@ -109,7 +115,12 @@ fn answer_probes(socket: net.Socket) -> Bool {
 
   claim before Udp.reply(_, _, _) { Udp.reply.calls.size < Udp.receive.calls.size }
 
-  // Every datagram is reflected whole, and what comes of it is sent, unchanged, before the next.
+  // An IPv4 caller of an IPv6 socket gets no reply, and starts no session.
+  claim before Udp.reply(_, caller, _) { is_served(own, caller) }
+  claim before reflect(_, caller, _) { is_served(own, caller) }
+
+  // Every other datagram is reflected whole, and what comes of it is sent, unchanged, before the
+  // next.
   claim before reflect(_, caller, datagram) {
     last Udp.receive(_, received, _) returned :ok(size, sender)
       and caller == sender
@@ -119,7 +130,8 @@ fn answer_probes(socket: net.Socket) -> Bool {
 
   claim before Udp.reply(_, _, reply) { last reflect returned some(bytes) and reply == bytes }
   claim before Udp.receive(_, _, _) {
-    reflect.calls.size == Udp.receive.calls.count(call => call.result is :ok(_, _))
+    reflect.calls.size
+        == Udp.receive.calls.count(call => call.result is :ok(_, sender) and is_served(own, sender))
       and Udp.reply.calls.size == reflect.calls.count(call => call.result is some(some(_)))
   }
 
@@ -142,6 +154,7 @@ fn answer_probes(socket: net.Socket) -> Bool {
     match Udp.receive(socket, edit buffer, wire.max_datagram_size) {
       :ok(size, sender) => {
         if size != buffer.size { host_miscounted() }
+        if not fragments.covers(own, sender) { continue }
 
         // A reply that can't be sent is a loss on the way back, which the next reply will show.
         if reflect(edit callers, sender, buffer) is some(reply) {
@@ -158,7 +171,11 @@ fn answer_probes(socket: net.Socket) -> Bool {
 pub fn run(address: net.Address) -> u8 {
   // A reply is the only thing that the server sends.
   claim never uses Udp except [Udp.listen, Udp.receive, Udp.reply]
-  claim before answer_probes(_) { fragments.forbid returned _ }
+  claim before answer_probes(_, own) {
+    fragments.forbid returned _
+      and last Datagrams.local_address returned some(:ip(local, _))
+      and own == local.address
+  }
 
   // "Don't fragment" only covers the socket's own family, so an IPv6 socket answers no IPv4 caller.
   claim before Udp.reply(_, caller, _) {
@@ -170,8 +187,11 @@ pub fn run(address: net.Address) -> u8 {
   socket = net.listen_udp(address.host, address.port)
   fragments.forbid(socket)
   bound = Datagrams.local_address(socket)?.endpoint() else return io.report(1, "the socket failed")
+  if bound.address is :v6(0, 0) { Log.line("on [::], only IPv6 callers are answered") }
   Console.line("listening on {address.line_with_port(bound.port)}")
-  was_told_to_stop =
-    tasks.cancel_when(() => answer_probes(socket), () => { _ = Signal.wait_for_term() })
+  was_told_to_stop = tasks.cancel_when(
+    () => answer_probes(socket, bound.address),
+    () => { _ = Signal.wait_for_term() },
+  )
   if was_told_to_stop { 0 } else { io.report(1, "the socket failed") }
 }
