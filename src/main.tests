@@ -221,6 +221,16 @@ test "a run's options are checked" {
   })
 }
 
+test "an IPv4 address in IPv6 form is a bad option, however it's spelled" {
+  with_server(() => {
+    option = each("serve --listen", "probe --to")
+    host = each("::ffff:127.0.0.1", "::FFFF:7f00:1", "0:0:0:0:0:ffff:127.0.0.1", "::ffff:0.0.0.0")
+    run = start_command("{option} [{host}]:8620")
+    expect run.wait_for_exit(60s) == 2 and run.stdout() == ""
+    expect run.stderr().contains("give the plain IPv4 address")
+  })
+}
+
 test "a run's journal is reported on from a file or from standard input" {
   with_server(() => {
     saved = run_command("probe --to 127.0.0.1:8090 --count 5").stdout
