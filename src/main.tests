@@ -231,6 +231,27 @@ test "an IPv4 address in IPv6 form is a bad option, however it's spelled" {
   })
 }
 
+test "an address is refused just if it would make an IPv6 socket send IPv4 packets" (
+  bytes: [u8; 4],
+) {
+  dotted = bytes.map(byte => "{byte}").join(".")
+  digits = codec.hex(bytes)
+  with_server(() => {
+    expect run_command("probe --to {dotted}:9").exit_code == 1
+    for ending in [dotted, "{digits[..4]}:{digits[4..]}"] {
+      for prefix in ["::ffff:", "0000:0::0:FFFF:"] {
+        expect run_command("probe --to [{prefix}{ending}]:9").exit_code == 2
+        expect start_command("serve --listen [{prefix}{ending}]:9").wait_for_exit(1s) == 2
+      }
+
+      // These only look alike, and their packets are IPv6 ones.
+      for prefix in ["64:ff9b::", "2001:db8::ffff:"] {
+        expect run_command("probe --to [{prefix}{ending}]:9").exit_code == 1
+      }
+    }
+  })
+}
+
 test "a run's journal is reported on from a file or from standard input" {
   with_server(() => {
     saved = run_command("probe --to 127.0.0.1:8090 --count 5").stdout
