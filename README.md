@@ -33,7 +33,8 @@ ends with "N cut short", and it counts towards a size limit as a lost one does.
 On Linux, packets are sent with "don't fragment". That covers one family for each socket, so a
 reflector on `[::]` answers IPv6 callers only, and says so as it starts. It still takes the port for
 IPv4. To serve both families on one port, run one reflector on `:8620`, and another on the machine's
-own IPv6 address.
+own IPv6 address. For the same reason, `--listen` and `--to` refuse an IPv4 address in IPv6 form, such
+as `[::ffff:127.0.0.1]:8620`. Give the plain IPv4 address.
 
 `tmp/main probe --help` has the other options. The exit code is 2 for a bad option, and 1 for any
 other failure. Loss isn't one.
@@ -154,6 +155,7 @@ That the system gives a datagram's true size is checked at run time, on every on
   on a random 64-bit number
 - that an id's last address is remembered for as long as any of its sessions
 - the time stamps, the padding and its check, the other fields' offsets, and "don't fragment"
+- that an IPv4 address in IPv6 form is refused
 - the rest of `probe`, and writing and parsing a journal's lines
 - the report's percentages, reordering, duplicates, damage and delay, the layout of its tables, and
   its sentence on a size limit

@@ -18,3 +18,9 @@ pub fn forbid(socket: net.Socket) {
 pub fn covers(own: Addr, caller: net.Peer) -> Bool {
   own is :v4(_) or caller.endpoint()?.address is some(:v6(_, _))
 }
+
+// Whether a host is an IPv4 address in IPv6 form, such as ::ffff:127.0.0.1. Its socket would be an
+// IPv6 one that sends IPv4 packets, which `forbid` doesn't cover.
+pub fn is_ipv4_mapped(host: Str) -> Bool {
+  addr.parse_with_zone(host) is some((address, _)) and address.unmapped() != address
+}

@@ -1,6 +1,7 @@
 // The command line. The exit code is 2 for a bad option, and 1 for any other failure.
 import cli
 import net
+import ./fragments
 import ./prober
 import ./report
 import ./server
@@ -19,6 +20,8 @@ Action is cli.Cli
 data Serve {
   listen: net.Address,  // where probes are sent
 }
+  where not fragments.is_ipv4_mapped(listen.host),
+    "--listen has an IPv4 address in IPv6 form, so give the plain IPv4 address"
 
 fn main() -> u8 {
   action = cli.read<Action>("reflector") catch e { return cli.report(e) }

@@ -51,6 +51,8 @@ pub data Options {
   wait: Pause = 2s,        // how long to wait for the last replies
   first: u32 = 0,          // the number that opens the run
 }
+  where not fragments.is_ipv4_mapped(to.host),
+    "--to has an IPv4 address in IPv6 form, so give the plain IPv4 address"
 
 pub Options is cli.Cli { size as "--size OUT[:BACK]" }
 

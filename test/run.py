@@ -139,6 +139,13 @@ def check_largest_datagram(port):
     assert reply[96:] == padding(9, 96, LARGEST)
 
 
+def check_ipv4_in_ipv6_form(port):
+    for option in (["serve", "--listen"], ["probe", "--to"]):
+        command = [PROGRAM, *option, f"[::ffff:127.0.0.1]:{port}"]
+        run = subprocess.run(command, capture_output=True, timeout=10)
+        assert run.returncode == 2 and not run.stdout and b"plain IPv4 address" in run.stderr, run
+
+
 def check_full_disk(port):
     """A run of half an hour stops at once if its journal can't be saved."""
     command = [PROGRAM, "probe", "--to", f"127.0.0.1:{port}", "--count", "100000"]
@@ -169,6 +176,7 @@ def main():
         check_size_limits(port)
         check_cut_packets(port)
         check_largest_datagram(port)
+        check_ipv4_in_ipv6_form(port)
         check_full_disk(port)
         check_flood(port)
         server.terminate()
