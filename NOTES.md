@@ -1,11 +1,13 @@
 # Notes
 
 ## Open questions about the spec
-- **Should a lost reply count against its size on the way back, if probes of that size are being
-  cut?** It does, since nothing shows that the reflector shortened it. So on a path that cuts probes
-  to 1200 bytes, one lost reply to an order for 1400 makes the way back's table say "none of 1400
-  did", though the way back may never have been given one. It could be unproved there, as its probe
-  is on the way out.
+- **Should counts settle losses where the ticket's three conditions hold, but no later reply proves
+  them?** They don't, since rules 4 and 9 come first. There are two such cases:
+  - The run's opening probe has no line, so it's never hidden, but a late copy of it can be counted
+    after a restart or a move. If it lies where a hidden probe would, and K isn't 0, nothing is
+    settled. That takes a new epoch and then an outage, both within a run's first 64 probes.
+  - If B was heard before a hidden probe left, nothing is settled. That takes a damaged number, or a
+    journal that's out of order.
 
 ## Rules that must always hold
 1. A reply is never larger than its request, and goes only to the sender, once.
@@ -20,6 +22,10 @@
    cut short.
 8. Wherever the system lets packets be sent whole, a reflector answers no caller whose replies it may
    split.
+9. No total or outage gives a direction more losses than later replies prove, whichever hidden probes
+   really arrived.
+10. Every unanswered probe belongs to exactly one outage, and no answered probe does.
+11. Counts never change a verdict that a map gave.
 
 ## Other rules
 - Anyone may probe. A session doesn't follow its caller to a new address, so that no caller can
@@ -44,5 +50,10 @@
   one answered probe to the next.
 - A packet's row in the tables by size is that of the size that was sent or ordered. A limit names
   "the largest known to arrive" just if a larger size has unproved packets.
-- `report` holds the whole journal in memory, at about 300 MB for a million probes. It refuses one
-  that has a bad line, a number that's sent twice, replies from two sessions, or no probes.
+- If damage makes an epoch's maps run backward, two pairs of replies can hide the same probe. At most
+  one of them settles it.
+- A refused probe never has a reply, even if the journal has one with its number.
+- `--min` and the outages' total go by exact times, which are only rounded to be shown. If a journal's
+  times run backward, an outage can last less than no time, and then it's never listed.
+- `report` and `outages` hold the whole journal in memory, at about 300 MB for a million probes. They
+  refuse one that has a bad line, a number that's sent twice, replies from two sessions, or no probes.
