@@ -43,8 +43,8 @@ other failure. Loss isn't one.
 - A reply is cut to its probe's size, so a size limit on the way back can only be found if it's below
   the limit on the way out.
 - Only a probe's own reply can show that it was cut short. So a probe whose reply was lost counts as
-  arrived on the way out, unless another of its size was cut short. Then it's unproved in that table.
-  Either way, its reply counts as lost at the size that was ordered.
+  arrived on the way out, and its reply as lost at the size that was ordered, unless another probe of
+  its size was cut short. Then it's unproved in both tables.
 - A packet that's cut to less than 96 bytes is ignored, and so counts as lost.
 - A packet that a full socket queue drops, at either end, counts against the path. **A very short
   `--interval` can cause such loss,** even on loopback.

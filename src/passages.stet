@@ -40,12 +40,12 @@ spec fn outbound_passage(run: Journal, fates: [Fate], probe: Sent, fate: Fate) -
   }
 }
 
-spec fn back_passage(replies: [Heard], probe: Sent, fate: Fate) -> Passage {
+spec fn back_passage(run: Journal, fates: [Fate], probe: Sent, fate: Fate) -> Passage {
   match fate {
-    :answered if has_returned(replies, probe.number, probe.reply_size) => :arrived
-    :answered if has_reached(replies, probe.number, probe.reply_size) => :cut_short
+    :answered if has_returned(run.replies, probe.number, probe.reply_size) => :arrived
+    :answered if has_reached(run.replies, probe.number, probe.reply_size) => :cut_short
     :answered | :lost_outbound => :left_out
-    :lost_returning => :lost
+    :lost_returning => if has_cut_probe(run, fates, probe.size) { :unproved } else { :lost }
     :lost_unassigned => :unproved
   }
 }
@@ -54,7 +54,7 @@ pub spec fn Passages.describes(self, run: Journal, fates: [Fate]) -> Bool {
   @outbound.size == @back.size == fates.size == run.departures.size
     and every index, departure in run.departures {
       @outbound[index] == outbound_passage(run, fates, departure.probe, fates[index])
-        and @back[index] == back_passage(run.replies, departure.probe, fates[index])
+        and @back[index] == back_passage(run, fates, departure.probe, fates[index])
     }
 }
 
@@ -115,13 +115,12 @@ pub fn of(run: Journal, fates: [Fate]) -> Passages {
     invariant outbound.size == back.size == index
     invariant every done in 0..index {
       earlier = run.departures[done].probe
-      back[done] == back_passage(run.replies, earlier, fates[done])
-        and outbound[done]
-          == if fates[done] is :lost_returning {
-            :arrived
-          } else {
-            outbound_passage(run, fates, earlier, fates[done])
-          }
+      if fates[done] is :lost_returning {
+        outbound[done] is :arrived and back[done] is :lost
+      } else {
+        outbound[done] == outbound_passage(run, fates, earlier, fates[done])
+          and back[done] == back_passage(run, fates, earlier, fates[done])
+      }
     }
 
     invariant every size: Int {
@@ -135,20 +134,22 @@ pub fn of(run: Journal, fates: [Fate]) -> Passages {
     back.push(home)
   }
 
-  // Only a probe's own reply could have shown that it was cut as others of its size were.
+  // Only a probe's own reply could have shown that it was cut as others of its size were. If it
+  // was, the way back may never have been given a reply of the size that was ordered.
   for index, departure in run.departures {
-    invariant outbound.size == fates.size
+    invariant outbound.size == back.size == fates.size
     invariant every at, each in run.departures {
-      outbound[at]
-        == if at >= index and fates[at] is :lost_returning {
-          :arrived
-        } else {
-          outbound_passage(run, fates, each.probe, fates[at])
-        }
+      if at >= index and fates[at] is :lost_returning {
+        outbound[at] is :arrived and back[at] is :lost
+      } else {
+        outbound[at] == outbound_passage(run, fates, each.probe, fates[at])
+          and back[at] == back_passage(run, fates, each.probe, fates[at])
+      }
     }
 
     if fates[index] is :lost_returning and cut_sizes.has(departure.probe.size) {
       outbound[index] = :unproved
+      back[index] = :unproved
     }
   }
 

@@ -42,6 +42,6 @@ test "a cut probe puts in doubt the lost replies' probes of its own size, earlie
   path.exchange(68)
   expect passages_of(path) == Passages {
     outbound: [:unproved, :cut_short, :unproved, :arrived],
-    back: [:lost, :left_out, :lost, :lost],
+    back: [:unproved, :left_out, :unproved, :lost],
   }
 }

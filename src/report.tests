@@ -191,6 +191,30 @@ test "a probe whose reply was lost is unproved if another of its size was cut sh
     """)
 }
 
+test "such a probe's reply is unproved too, so the way back isn't given a size limit" {
+  figures = report_on_thirty((edit path, probe) => {
+    if probe.number == 3 { _ = path.arrive(3, 1200) } else { path.exchange_cut(probe, 1200) }
+  })
+
+  expect figures.contains("""
+      lost on the way out        0   0.00%
+      lost on the way back       1   3.33%
+      lost, direction unproved   0   0.00%
+    """)
+  expect figures.ends_with("""
+    Bytes on the way out  arrived  lost  unproved
+      96                       10     0         0
+      1200                     10     0         0
+      1400                      0     0         1  9 cut short
+
+    Bytes on the way back  arrived  lost  unproved
+      96                        10     0         0
+      1200                      10     0         0
+      1400                       0     0         1
+
+    """)
+}
+
 test "a probe has arrived if one of its copies was whole" {
   figures = report_on_thirty((edit path, probe) => {
     path.exchange_cut(probe, outbound: 1200)
