@@ -49,7 +49,11 @@ other failure. Loss isn't one.
 - A packet that a full socket queue drops, at either end, counts against the path. **A very short
   `--interval` can cause such loss,** even on loopback.
 - A map covers 256 numbers, which is 5 seconds at the default pace. The earlier losses of a longer
-  outage stay unproved.
+  outage are settled by the received counts, which say how many arrived, but not which.
+- Counts assume a whole journal. Most missing lines keep them from settling anything, but one just
+  before an outage can go unnoticed, and put a loss in the wrong direction.
+- Counts settle nothing across a change of epoch, so an outage in which the reflector restarts, or the
+  caller's address changes, stays unproved.
 - Headers have no checksum, so damage to one that gets past UDP's checksum is believed. One flipped
   bit in a probe's number can make the next ones too late, and they're called lost on the way out.
 
@@ -97,6 +101,17 @@ final. An unanswered probe was lost:
 
 So `probe` opens a run with an unmeasured probe, to learn the epoch. It closes with one that's 64
 ahead of the last, which makes the rest of the map final.
+
+Counts settle what's too old for any map. Take two replies, A and then B, that are neighbors by serial
+among one epoch's heard replies. A sent probe is *hidden* between them if it's newer than A's newest
+minus 64, unmarked in A's map, and too old for B's map. Say N are hidden, and K is the rise in the
+received count, less the numbers that B marks and A doesn't. Then K were lost on the way back, and
+N - K on the way out, as long as:
+- K is from 0 to N.
+- Every number after A's newest that's too old for B's map has a `probe` or `unsent` line.
+- Every hidden probe is unproved by the maps. It left when the last reply heard was of that epoch, and
+  before B was heard.
+- K is 0, or the opening probe isn't where a hidden one would be. A late copy of it would add to K.
 
 A journal has one session's events in order, with times in microseconds since 1970. DAMAGED counts
 the wrong bytes in the reply's padding, and HEADER is its first 96 bytes in hex.

@@ -25,7 +25,7 @@ pub type Journal {
   pub readonly departures: List<Departure> = [],
   pub readonly unsent: List<Sent> = [],
   pub readonly replies: List<Heard> = [],
-  numbers: Set<u32> = Set(),
+  pub readonly positions: Map<u32, Size> = Map(),                 // of the departures, by number
   pub readonly entries: ProofOnly<List<Entry>> = proof_only([]),  // all that was added, in order
 }
   // No entry is lost, repeated or moved.
@@ -42,9 +42,8 @@ pub type Journal {
     }
   }
 
-  claim every number: u32 {
-    @numbers.has(number) == @departures.any(each => each.probe.number == number)
-  }
+  claim every index, each in @departures { @positions.get(each.probe.number) == index }
+  claim every number, index in @positions { @departures.get(index)?.probe.number == number }
   claim every i in 0..@departures.size {
     every j in 0..i { @departures[i].probe.number != @departures[j].probe.number }
   }
@@ -87,7 +86,8 @@ pub fn Journal.add(edit self, entry: Entry) fails Flaw {
 
   match entry {
     :sent(probe) => {
-      if not @numbers.add(probe.number) { fail :repeated_number }
+      if @positions.has(probe.number) { fail :repeated_number }
+      @positions[probe.number] = @departures.size
       @departures.push(Departure { probe, replies_before: @replies.size })
     }
     :unsent(probe) => @unsent.push(probe)

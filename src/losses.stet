@@ -47,7 +47,7 @@ fn verdict_of(replies: [Heard], index: Int, departure: Departure) -> Fate {
 }
 
 // Returns the reflector's epoch, as the caller last heard it before the probe left.
-fn epoch_at(replies: [Heard], departure: Departure) -> u64? {
+pub fn epoch_at(replies: [Heard], departure: Departure) -> u64? {
   replies.get(departure.replies_before - 1)?.reply.receipt.epoch
 }
 

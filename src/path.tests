@@ -1,12 +1,13 @@
 // A network path for tests, which carries one datagram at a time between a caller and the real
 // session table, and knows what really became of each.
-import ./journal { Heard, Journal, Sent }
+import ./journal { Entry, Heard, Journal, Sent }
 import ./pattern { Damage }
 import ./sessions { Sessions, max_sessions }
 import ./wire { DatagramSize, Reply }
 
 pub type FakePath {
   pub run: Journal = Journal.new(),
+  pub entries: List<Entry> = [],  // all that the run holds, in order
   pub now: Moment = Moment.epoch(),
   pub reflected: Set<u32> = Set(),  // the probes that the reflector has answered
   pub address: u8 = 0,              // the caller's, as the reflector sees it
@@ -20,15 +21,18 @@ pub fn FakePath.new(first: u32 = 0) -> FakePath {
   path
 }
 
+pub fn FakePath.save(edit self, entry: Entry) {
+  @run.add(entry) catch _ { panic("there's only one session, and no number is reused") }
+  @entries.push(entry)
+}
+
 pub fn FakePath.send(
   edit self,
   number: u32,
   size: DatagramSize = 96,
   reply_size: DatagramSize = 96,
 ) {
-  @run.add(:sent(Sent { at: @now, number, size, reply_size })) catch _ {
-    panic("a number was reused")
-  }
+  @save(:sent(Sent { at: @now, number, size, reply_size }))
 }
 
 pub fn FakePath.arrive(edit self, number: u32, size: DatagramSize = 96) -> Reply? {
@@ -47,7 +51,7 @@ pub fn FakePath.arrive(edit self, number: u32, size: DatagramSize = 96) -> Reply
 
 pub fn FakePath.hear(edit self, reply: Reply?, size: DatagramSize = 96, damaged_bytes: u16 = 0) {
   heard = Heard { at: @now, size, damaged_bytes, reply: reply else return }
-  @run.add(:heard(heard)) catch _ { panic("there's only one session") }
+  @save(:heard(heard))
 }
 
 // Carries a probe there and back, without saving that it was sent.

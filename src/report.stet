@@ -1,6 +1,7 @@
 // Turns a saved journal into figures that a person can read.
 import io
 import unicode
+import ./counts { Totals }
 import ./delays { Delay }
 import ./journal { Flaw, Journal }
 import ./losses { Fate }
@@ -53,26 +54,22 @@ spec fn shows_count(row: [Text], label: Str, count: Int) -> Bool {
   row.size >= 2 and row[0] == label and row[1].bytes == signed_decimal(count)
 }
 
-fn loss_table(run: Journal, fates: [Fate]) -> Text {
+fn loss_table(run: Journal, totals: Totals) -> Text {
   claim last table_of(rows) returned text
     and text == result
     and rows.size == (if run.unsent.is_empty() { 5 } else { 6 })
-    and shows_count(rows[0], "Probes sent", fates.size)
-    and shows_count(rows[1], "  answered", fates.count_of(:answered))
-    and shows_count(rows[2], "  lost on the way out", fates.count_of(:lost_outbound))
-    and shows_count(rows[3], "  lost on the way back", fates.count_of(:lost_returning))
-    and shows_count(rows[4], "  lost, direction unproved", fates.count_of(:lost_unassigned))
+    and shows_count(rows[0], "Probes sent", run.departures.size)
+    and shows_count(rows[1], "  answered", totals.answered)
+    and shows_count(rows[2], "  lost on the way out", totals.outbound)
+    and shows_count(rows[3], "  lost on the way back", totals.returning)
+    and shows_count(rows[4], "  lost, direction unproved", totals.unproved)
     and (rows.size == 5 or shows_count(rows[5], "Refused by this machine", run.unsent.size))
 
-  var rows: List<List<Text>> = [["Probes sent", "{fates.size}"]]
+  sent = run.departures.size
+  var rows: List<List<Text>> = [["Probes sent", "{sent}"]]
   for fate in Fate.all {
-    count = fates.count(each => each == fate)
-    share = if fates.is_empty() {
-      "-"
-    } else {
-      "{(100.0 * F64(count) / F64(fates.size)).to_fixed(2)}%"
-    }
-
+    count = totals.of(fate)
+    share = if sent == 0 { "-" } else { "{(100.0 * F64(count) / F64(sent)).to_fixed(2)}%" }
     rows.push(["  {fate.label}", "{count}", share])
   }
 
@@ -152,15 +149,15 @@ fn size_table(title: Str, by_size: [SizeRow]) -> Text {
 }
 
 fn render(run: Journal) -> Text {
-  // The report begins with the counts of the fates that the rules give.
-  claim last loss_table(shown, fates) returned text
+  // The report begins with the totals of the verdicts that the rules give.
+  claim last loss_table(shown, totals) returned text
     and identical(shown, run)
-    and fates == run.departures.map(each => losses.fate_of(run.replies, each))
+    and totals == counts.settle(run).totals()
     and result.starts_with(text)
 
   // Those same fates are split by size, under the title of the right direction.
   claim before sizes.of(split, fates) {
-    identical(split, run) and last loss_table(_, counted) returned _ and counted == fates
+    identical(split, run) and fates == counts.settle(run).fates
   }
 
   claim last sizes.of returned by_size
@@ -173,11 +170,11 @@ fn render(run: Journal) -> Text {
 
   claim never panics
 
-  fates = losses.fates(run)
-  var sections: List<Text> = [loss_table(run, fates), mishap_table(mishaps.of(run))]
+  verdicts = counts.settle(run)
+  var sections: List<Text> = [loss_table(run, verdicts.totals()), mishap_table(mishaps.of(run))]
   if delay_table(delays.of(run)) is some(section) { sections.push(section) }
 
-  by_size = sizes.of(run, fates)
+  by_size = sizes.of(run, verdicts.fates)
   if by_size.outbound.size > 1 {
     sections.push(size_table("Bytes on the way out", by_size.outbound))
   }

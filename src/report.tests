@@ -1,6 +1,7 @@
 import ./journal { Sent }
 import ./path { FakePath }
 import ./pattern { Damage }
+import ./runs
 import ./wire { DatagramSize, Reply }
 
 test "losses are counted by direction" {
@@ -9,7 +10,7 @@ test "losses are counted by direction" {
   for number in [u32(2), 3] { _ = path.arrive(number) }
   for number in [u32(4), 5, 6, 7, 71] { path.exchange(number) }
 
-  expect loss_table(path.run, losses.fates(path.run)) == """
+  expect loss_table(path.run, counts.settle(path.run).totals()) == """
     Probes sent                 8
       answered                  4  50.00%
       lost on the way out       1  12.50%
@@ -17,6 +18,17 @@ test "losses are counted by direction" {
       lost, direction unproved  1  12.50%
 
     """
+}
+
+test "the totals take in what the counts settle" {
+  expect render(runs.mixed_outage().run).starts_with("""
+    Probes sent                 1000
+      answered                   499  49.90%
+      lost on the way out        498  49.80%
+      lost on the way back         3   0.30%
+      lost, direction unproved     0   0.00%
+
+    """)
 }
 
 test "mishaps are listed by direction" {

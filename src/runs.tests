@@ -1,0 +1,77 @@
+// Runs of 1,000 probes that have long outages, for the tests of both commands that read a journal.
+import ./journal { Sent }
+import ./path { FakePath }
+import ./wire { DatagramSize }
+
+pub type Route = answered | lost_out | lost_back | doubled_and_lost_back | refused | restart
+
+// The probes leave 20 ms apart. `route` is given each one's place, from 1.
+pub fn thousand_probes(
+  route: fn(Int) -> Route,
+  sizes: [DatagramSize] = [96],
+  first: u32 = 0,
+) -> FakePath {
+  var path = FakePath(first)
+  path.now = Moment.from_seconds(1_799_226_000)  // 2027-01-06 09:00:00 UTC
+  for place in 1..=1000 {
+    size = sizes[(place - 1) % sizes.size]
+    probe = Sent { at: path.now, number: first +% u32(place), size, reply_size: size }
+    carry(edit path, probe, route(place))
+    path.now += 20ms
+  }
+
+  path.exchange(first +% 1064)
+  path
+}
+
+pub fn carry(edit path: FakePath, probe: Sent, route: Route) {
+  path.save(if route is :refused { :unsent(probe) } else { :sent(probe) })
+  match route {
+    :answered => path.exchange_cut(probe)
+    :lost_out | :refused => {}
+    :lost_back => _ = path.arrive(probe.number)
+    :doubled_and_lost_back => for _ in 0..2 { _ = path.arrive(probe.number) }
+    :restart => path.restart_reflector()  // and the probe is lost
+  }
+}
+
+pub fn outbound_outage() -> FakePath {
+  thousand_probes(place => if place is 101..=600 { :lost_out } else { :answered }, [96, 1400])
+}
+
+pub fn returning_outage_across_the_wrap() -> FakePath {
+  thousand_probes(
+    place => if place is 101..=600 { :doubled_and_lost_back } else { :answered },
+    first: 4_294_967_096,
+  )
+}
+
+pub fn mixed_outage() -> FakePath {
+  thousand_probes(
+    place => match place {
+      90 | 104..=600 => :lost_out
+      101..=103 => :lost_back
+      else => :answered
+    },
+    [96, 1400],
+  )
+}
+
+pub fn outage_with_a_restart() -> FakePath {
+  thousand_probes(place => match place {
+    300 => :restart
+    101..=600 => :lost_out
+    else => :answered
+  })
+}
+
+pub fn outage_with_refusals() -> FakePath {
+  thousand_probes(place => match place {
+    101..=200 => :refused
+    201..=600 => :lost_out
+    951..=1000 => :lost_back
+    else => :answered
+  })
+}
+
+pub fn every_reply_lost() -> FakePath { thousand_probes(_ => :lost_back) }
