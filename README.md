@@ -49,7 +49,8 @@ other failure. Loss isn't one.
 - A packet that a full socket queue drops, at either end, counts against the path. **A very short
   `--interval` can cause such loss,** even on loopback.
 - A map covers 256 numbers, which is 5 seconds at the default pace. The earlier losses of a longer
-  outage are settled by the received counts, which say how many arrived, but not which.
+  outage are settled by the received counts, which say how many arrived, but not which. So in the
+  tables by size, those losses only take a direction if all of them had the same one.
 - Counts assume a whole journal. Most missing lines keep them from settling anything, but one just
   before an outage can go unnoticed, and put a loss in the wrong direction.
 - Counts settle nothing across a change of epoch, so an outage in which the reflector restarts, or the

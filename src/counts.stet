@@ -140,3 +140,21 @@ pub fn Verdicts.totals(self) -> Totals {
     unproved: @fates.count(fate => fate is :lost_unassigned) - outbound - returning,
   }
 }
+
+// Returns the fate that all of a gap's probes share. If they differ, nobody knows which had which.
+fn Gap.fate(self) -> Fate {
+  if @arrived == 0 {
+    :lost_outbound
+  } else if @arrived == @hidden {
+    :lost_returning
+  } else {
+    :lost_unassigned
+  }
+}
+
+// Returns each departure's fate, as far as the maps and the counts prove it of that very probe.
+pub fn Verdicts.known_fates(self) -> List<Fate> {
+  List.filled_by(@fates.size, index => {
+    if @gap_of[index] is some(gap) { @gaps[gap].fate() } else { @fates[index] }
+  })
+}

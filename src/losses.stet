@@ -34,6 +34,15 @@ pub spec fn fate_of(replies: [Heard], departure: Departure) -> Fate {
   if is_shown_to_be_missed(replies, departure) { :lost_outbound } else { :lost_unassigned }
 }
 
+// Whether there's a fate for each departure, which is `answered` just if the journal has a reply to
+// it.
+pub spec fn tells_answered(found: [Fate], run: Journal) -> Bool {
+  found.size == run.departures.size and every index, departure in run.departures {
+    (found[index] is :answered)
+      == run.replies.any(heard => heard.reply.number == departure.probe.number)
+  }
+}
+
 // Returns what the reply at `index` proves about a probe that has no reply of its own.
 fn verdict_of(replies: [Heard], index: Int, departure: Departure) -> Fate {
   if index < departure.replies_before { return :lost_unassigned }
@@ -121,11 +130,7 @@ fn assign_loss(replies: [Heard], maps: MapIndex, departure: Departure) -> Fate {
 
 // Returns the fate of each of the journal's departures.
 pub fn fates(run: Journal) -> List<Fate> {
-  claim result.size == run.departures.size
-  claim every index, departure in run.departures {
-    (result[index] is :answered)
-      == run.replies.any(heard => heard.reply.number == departure.probe.number)
-  }
+  claim tells_answered(result, run)
 
   // A loss is assigned to one direction only when a later reply proves it.
   claim every index, departure in run.departures {

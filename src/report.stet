@@ -155,9 +155,9 @@ fn render(run: Journal) -> Text {
     and totals == counts.settle(run).totals()
     and result.starts_with(text)
 
-  // Those same fates are split by size, under the title of the right direction.
+  // Those same verdicts are split by size, under the title of the right direction.
   claim before sizes.of(split, fates) {
-    identical(split, run) and fates == counts.settle(run).fates
+    identical(split, run) and fates == counts.settle(run).known_fates()
   }
 
   claim last sizes.of returned by_size
@@ -174,7 +174,7 @@ fn render(run: Journal) -> Text {
   var sections: List<Text> = [loss_table(run, verdicts.totals()), mishap_table(mishaps.of(run))]
   if delay_table(delays.of(run)) is some(section) { sections.push(section) }
 
-  by_size = sizes.of(run, verdicts.fates)
+  by_size = sizes.of(run, verdicts.known_fates())
   if by_size.outbound.size > 1 {
     sections.push(size_table("Bytes on the way out", by_size.outbound))
   }

@@ -90,6 +90,46 @@ test "each direction's size limit is found" {
     """)
 }
 
+test "hidden probes that were all lost on the way out take that direction by size" {
+  expect render(runs.outbound_outage().run).ends_with("""
+    Bytes on the way out  arrived  lost  unproved
+      96                      250   250         0
+      1400                    250   250         0
+
+    Bytes on the way back  arrived  lost  unproved
+      96                       250     0         0
+      1400                     250     0         0
+
+    """)
+}
+
+test "hidden probes that all arrived have lost their replies by size" {
+  path = runs.thousand_probes(place => if place > 500 { :lost_back } else { :answered }, [96, 1400])
+  expect render(path.run).ends_with("""
+    Bytes on the way out  arrived  lost  unproved
+      96                      500     0         0
+      1400                    500     0         0
+
+    Bytes on the way back  arrived  lost  unproved
+      96                       250   250         0
+      1400                     250   250         0
+
+    """)
+}
+
+test "hidden probes stay unproved by size if only some of them arrived" {
+  expect render(runs.mixed_outage().run).ends_with("""
+    Bytes on the way out  arrived  lost  unproved
+      96                      250   127       123
+      1400                    249   128       123
+
+    Bytes on the way back  arrived  lost  unproved
+      96                       250     0       123
+      1400                     249     0       123
+
+    """)
+}
+
 test "no size is called the largest to arrive while a larger one may have" {
   var path = FakePath()
   path.send(1, 1200)

@@ -99,7 +99,7 @@ spec fn has_answered_probe(run: Journal, size: Int) -> Bool {
 }
 
 pub fn of(run: Journal, fates: [Fate]) -> BySize {
-  proved require fates == run.departures.map(each => losses.fate_of(run.replies, each))
+  proved require losses.tells_answered(fates, run)
   claim result.describes(run, passages.of(run, fates))
 
   // A size only gets through if that many bytes were seen to cross, unless no probe of that size

@@ -48,7 +48,7 @@ proof fn one_more_passage(departures: [Departure], found: [Passage], index: Int)
 }
 
 proof fn arrivals_were_seen(run: Journal, fates: [Fate], found: Passages) {
-  require fates == run.departures.map(each => losses.fate_of(run.replies, each))
+  require losses.tells_answered(fates, run)
   require found.describes(run, fates)
   claim every size: Int {
     if probes_with(run.departures, found.outbound, size, :arrived) > 0
