@@ -130,15 +130,36 @@ pub fn Totals.of(self, fate: Fate) -> Int {
   }
 }
 
-pub fn Verdicts.totals(self) -> Totals {
-  outbound = @gaps.sum(gap => gap.hidden - gap.arrived)
-  returning = @gaps.sum(gap => gap.arrived)
+// Counts the maps' verdicts, and then gives a direction to this many of the unproved ones.
+fn totals_of(fates: [Fate], outbound: Int, returning: Int) -> Totals {
   Totals {
-    answered: @fates.count(fate => fate is :answered),
-    outbound: @fates.count(fate => fate is :lost_outbound) + outbound,
-    returning: @fates.count(fate => fate is :lost_returning) + returning,
-    unproved: @fates.count(fate => fate is :lost_unassigned) - outbound - returning,
+    answered: fates.count(fate => fate is :answered),
+    outbound: fates.count(fate => fate is :lost_outbound) + outbound,
+    returning: fates.count(fate => fate is :lost_returning) + returning,
+    unproved: fates.count(fate => fate is :lost_unassigned) - outbound - returning,
   }
+}
+
+pub fn Verdicts.totals(self) -> Totals {
+  totals_of(@fates, @gaps.sum(gap => gap.hidden - gap.arrived), @gaps.sum(gap => gap.arrived))
+}
+
+// Returns the totals of the departures from `start` up to `end`, which may hold just part of a gap.
+pub fn Verdicts.totals_among(self, start: Int, end: Int) -> Totals {
+  var held = Map<Size, Int>(), outbound = 0, returning = 0
+  for index in start..end {
+    at = @gap_of[index] else continue
+    edit count = held.get_or_insert(at, 0)
+    count += 1
+
+    // Once they outnumber the probes that went one way, each further one proves a loss the other
+    // way.
+    gap = @gaps[at]
+    if count > gap.arrived { outbound += 1 }
+    if count > gap.hidden - gap.arrived { returning += 1 }
+  }
+
+  totals_of(@fates[start..end], outbound, returning)
 }
 
 // Returns the fate that all of a gap's probes share. If they differ, nobody knows which had which.

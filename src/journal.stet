@@ -24,6 +24,7 @@ pub data Departure { probe: Sent, replies_before: Size }
 pub type Journal {
   pub readonly departures: List<Departure> = [],
   pub readonly unsent: List<Sent> = [],
+  pub readonly was_sent: List<Bool> = [],  // for each probe in order, whether sent or refused
   pub readonly replies: List<Heard> = [],
   pub readonly positions: Map<u32, Size> = Map(),                 // of the departures, by number
   pub readonly entries: ProofOnly<List<Entry>> = proof_only([]),  // all that was added, in order
@@ -89,8 +90,12 @@ pub fn Journal.add(edit self, entry: Entry) fails Flaw {
       if @positions.has(probe.number) { fail :repeated_number }
       @positions[probe.number] = @departures.size
       @departures.push(Departure { probe, replies_before: @replies.size })
+      @was_sent.push(true)
     }
-    :unsent(probe) => @unsent.push(probe)
+    :unsent(probe) => {
+      @unsent.push(probe)
+      @was_sent.push(false)
+    }
     :heard(heard) => {
       if @replies.first() is some(first) and first.reply.session != heard.reply.session {
         fail :other_session
@@ -102,6 +107,8 @@ pub fn Journal.add(edit self, entry: Entry) fails Flaw {
 
   @entries = proof_only(@entries + [entry])
 }
+
+pub fn Journal.has_probes(self) -> Bool { not @was_sent.is_empty() }
 
 fn Sent.fields(self) -> Text { "{@at.micros()} {@number} {@size} {@reply_size}" }
 
