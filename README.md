@@ -18,6 +18,20 @@ Save a run of probes, and report on it:
 The report counts the probes that were answered, lost on the way out, lost on the way back, and
 lost in a direction that no reply proves. It goes on to reordering, duplicates, damage and delay.
 
+To see when the line failed, for how long and in which direction, list the run's outages:
+
+    $ tmp/main outages run.txt
+    Began (UTC)              seconds  lost  way out  way back  unproved
+    2027-01-06 09:00:02.000   10.000   500      500         0         0
+    Outages: 1, for 10.000 of 19.980 seconds.
+
+An outage is a whole unbroken run of probes, sent or refused, that have no reply. It lasts from its
+first probe until the next probe after it. If there's none, it lasts until its own last probe, and is
+"unfinished". Those that last at least `--min` are listed, which is `1s` unless you say otherwise.
+Times are rounded down to milliseconds. A probe that this machine refused isn't lost, and is counted at
+the end of its row. The last line adds up the listed rows, against the time from the journal's first
+probe to its last.
+
 To find a size limit, give several sizes, which are used in turn. `--size OUT:BACK` is the UDP
 payload of a probe and of its reply, and `--size N` is both. Include a small one, so that some
 replies get through to say what became of the rest.
@@ -113,6 +127,10 @@ N - K on the way out, as long as:
 - Every hidden probe is unproved by the maps. It left when the last reply heard was of that epoch, and
   before B was heard.
 - K is 0, or the opening probe isn't where a hidden one would be. A late copy of it would add to K.
+
+An outage that holds M of those N has at least M - K lost on the way out, and at least M - (N - K) on
+the way back. Its row adds those to the maps' verdicts, and leaves the rest unproved. So the rows may
+prove less than the report's totals do.
 
 A journal has one session's events in order, with times in microseconds since 1970. DAMAGED counts
 the wrong bytes in the reply's padding, and HEADER is its first 96 bytes in hex.

@@ -11,9 +11,10 @@ claim never uses Udp.reply except [server.answer_probes]
 
 // Finds out in which direction a network path loses, delays or reorders UDP packets.
 type Action =
-  | serve(Serve)                // answer probes
-  | probe(prober.Options)       // send probes, and print a journal of them and their replies
+  | serve(Serve)  // answer probes
+  | probe(prober.Options)  // send probes, and print a journal of them and their replies
   | report(journal: cli.File?)  // print the figures for a journal, or for standard input
+  | outages(journal: cli.File?, Listing)  // list the outages in a journal, or in standard input
 
 Action is cli.Cli
 
@@ -23,11 +24,18 @@ data Serve {
   where not fragments.is_ipv4_mapped(listen.host),
     "--listen has an IPv4 address in IPv6 form, so give the plain IPv4 address"
 
+data Listing {
+  min: prober.Pause = 1s,  // the shortest outage to list
+}
+
+Listing is cli.Cli { min as "--min TIME" }
+
 fn main() -> u8 {
   action = cli.read<Action>("reflector") catch e { return cli.report(e) }
   match action {
     :serve(options) => server.run(options.listen)
     :probe(options) => prober.run(options)
     :report(journal) => report.print(journal?.path())
+    :outages(journal, listing) => report.print_outages(journal?.path(), listing.min)
   }
 }

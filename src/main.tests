@@ -8,6 +8,7 @@ import server/scenarios {
 }
 import ./journal { Entry }
 import ./pattern { Damage }
+import ./runs
 import ./wire { DatagramSize, Probe, Receipt, Reply }
 
 with scenarios
@@ -278,16 +279,45 @@ test "a journal that an earlier version saved is still read" {
 fn failure(message: Str) -> CommandResult { CommandResult { exit_code: 1, stderr: "{message}\n" } }
 
 test "a journal that can't be trusted gets no figures" {
+  command = each("report", "outages")
   with_server(() => {
-    expect run_command("report") == failure("the journal has no probes")
-    expect run_command("report", input: "probe 1 1 96 96\n\nprobe 2 2 96")
+    expect run_command(command) == failure("the journal has no probes")
+    expect run_command(command, input: "probe 1 1 96 96\n\nprobe 2 2 96")
       == failure("error: line 3 isn't a probe or a reply")
 
     saved = run_command("probe --to 127.0.0.1:8090 --count 1").stdout
     other = run_command("probe --to 127.0.0.1:8090 --count 1").stdout
-    expect run_command("report", input: saved + other)
+    expect run_command(command, input: saved + other)
       == failure("error: line 5 is a reply from another run")
-    expect run_command("report missing.txt").exit_code == 1
+    expect run_command("{command} missing.txt").exit_code == 1
+  })
+}
+
+test "outages of a second or more are listed, from a file or from standard input" {
+  path = runs.thousand_probes(place => {
+    if place is 101..=149 | 201..=250 { :lost_out } else { :answered }
+  })
+
+  saved = path.entries.map(entry => entry.line()).join("\n")
+  with_server(() => {
+    write_file("run.txt", saved)
+    result = run_command("outages run.txt")
+    expect result.exit_code == 0 and result.stderr == ""
+    expect result.stdout.ends_with("\nOutages: 1, for 1.000 of 19.980 seconds.\n")
+    expect run_command("outages", input: saved) == result
+    expect run_command("outages --min 980ms run.txt").stdout
+      .ends_with("\nOutages: 2, for 1.980 of 19.980 seconds.\n")
+  })
+}
+
+test "a run without outages gets one line, and a negative --min is a bad option" {
+  saved = runs.thousand_probes(_ => :answered).entries.map(entry => entry.line()).join("\n")
+  with_server(() => {
+    expect run_command(each("outages", "outages --min 0s"), input: saved)
+      == CommandResult { exit_code: 0, stdout: "Outages: 0, for 0.000 of 19.980 seconds.\n" }
+
+    refused = run_command("outages --min=-1s", input: saved)
+    expect refused.exit_code == 2 and refused.stdout == ""
   })
 }
 

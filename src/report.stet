@@ -1,11 +1,13 @@
 // Turns a saved journal into figures that a person can read.
 import io
+import time
 import unicode
 import ./counts { Totals }
 import ./delays { Delay }
 import ./journal { Flaw, Journal }
 import ./losses { Fate }
 import ./mishaps { Mishaps, PathMishaps }
+import ./outages { Outage }
 import ./sizes { SizeRow }
 
 // Far longer than any line of a journal, even one that has a whole reply in hex.
@@ -186,6 +188,8 @@ fn render(run: Journal) -> Text {
   sections.join("\n")
 }
 
+fn refuse_empty_journal() -> u8 { io.report(1, "the journal has no probes") }
+
 // Reports on a file, or else on standard input, and returns the exit code.
 pub fn print(path: Path?) -> u8 {
   claim before io.write_stdout(text) {
@@ -205,10 +209,64 @@ pub fn print(path: Path?) -> u8 {
   claim never panics except [too_many_lines]
 
   saved = read_journal(path)
-  if saved.departures.is_empty() and saved.unsent.is_empty() {
-    return io.report(1, "the journal has no probes")
-  }
-
+  if not saved.has_probes() { return refuse_empty_journal() }
   io.write_stdout(render(saved))
+  0
+}
+
+// Shows microseconds as seconds, rounded down to milliseconds.
+fn seconds_text(micros: i128) -> Text {
+  ms = micros.floor_div(1000)
+  "{if ms < 0 { "-" } else { "" }}{ms.abs() / 1000}.{Int(ms.abs() % 1000).zero_pad(3)}"
+}
+
+// The calendar repeats every 400 years.
+const calendar_cycle_ms = 146_097 * 24 * 60 * 60 * 1000
+
+// A journal's times reach further than `time` does, so this looks up the same day of another cycle.
+fn moment_text(moment: Moment) -> Text {
+  twin = Moment.from_ms(moment.ms().floor_mod(calendar_cycle_ms))
+  year = time.date(twin).year + 400 * moment.ms().floor_div(calendar_cycle_ms)
+  stamp = time.format_ms(twin)
+  "{year.zero_pad(4)}{stamp[4..10]} {stamp[11..23]}"
+}
+
+fn outage_row(outage: Outage) -> List<Text> {
+  var cells: List<Text> = [
+    moment_text(outage.began),
+    seconds_text(outage.duration.micros()),
+    "{outage.lost()}",
+    "{outage.losses.outbound}",
+    "{outage.losses.returning}",
+    "{outage.losses.unproved}",
+  ]
+
+  if outage.refused > 0 { cells.push("{outage.refused} refused by this machine") }
+  if outage.is_unfinished { cells.push("unfinished") }
+  cells
+}
+
+fn render_outages(run: Journal, shortest: Duration) -> Text {
+  require run.has_probes()
+
+  found = outages.of(run)
+  listed = found.all.filter(outage => outage.duration >= shortest)
+  down = seconds_text(listed.sum(outage => i128(outage.duration.micros())))
+  summary =
+    "Outages: {listed.size}, for {down} of {seconds_text(found.run_time.micros())} seconds.\n"
+  if listed.is_empty() { return summary }
+
+  var rows: List<List<Text>> = [
+    ["Began (UTC)", "seconds", "lost", "way out", "way back", "unproved"],
+  ]
+  for outage in listed { rows.push(outage_row(outage)) }
+  table_of(rows) + summary
+}
+
+// Lists the outages in a file, or else in standard input, and returns the exit code.
+pub fn print_outages(path: Path?, shortest: Duration) -> u8 {
+  saved = read_journal(path)
+  if not saved.has_probes() { return refuse_empty_journal() }
+  io.write_stdout(render_outages(saved, shortest))
   0
 }
