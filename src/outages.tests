@@ -1,6 +1,7 @@
 import ./journal { Sent }
 import ./path { FakePath }
 import ./runs { Route }
+import ./wire { Reply }
 
 // Each is the milliseconds that an outage began at and lasted for, and whether it's unfinished.
 fn times_in(path: FakePath) -> List<(Int, Int, Bool)> {
@@ -59,4 +60,94 @@ test "one outage can hold the hidden probes of several pairs of replies" {
   path.exchange(863)
   expect of(path.run).all.map(outage => outage.losses)
     == [Totals { answered: 0, outbound: 399, returning: 399, unproved: 0 }]
+}
+
+// A late step picks a number that's this far behind the last, or else the opening probe.
+type Step = send(Route, Length) | deliver_late(Back) | hear_late(Back) | move_to(Address)
+type Back = Int where 0 <= it <= 70
+type Address = u8 where it <= 1
+
+table Length | probes: Int {
+  single     | 1
+  near_limit | 62
+  near_edge  | 191
+  long       | 300
+}
+
+// What really became of each probe, which the journal may not show.
+type World {
+  path: FakePath,
+  first: u32,
+  last: Int = 0,
+  newest: Int = 0,            // to have reached the reflector
+  on_time: Set<u32> = Set(),  // the probes that reached it before they were too late
+  in_flight: List<Reply> = [],
+}
+
+fn World.number(self, place: Int) -> u32 { @first +% u32(place) }
+
+fn World.deliver(edit self, place: Int) -> Reply? {
+  number = @number(place)
+  if @path.run.unsent.any(probe => probe.number == number) { return none }
+  if @newest - place < 64 { @on_time.add(number) }
+  @newest = max(@newest, place)
+  @path.arrive(number)
+}
+
+fn World.send(edit self, route: Route) {
+  @last += 1
+  probe = Sent { at: Moment.from_seconds(@last), number: @number(@last), size: 96, reply_size: 96 }
+  if route is :answered | :lost_back | :doubled_and_lost_back {
+    @on_time.add(probe.number)
+    @newest = @last
+  }
+
+  runs.carry(edit @path, probe, route)
+}
+
+fn World.take_step(edit self, step: Step) {
+  match step {
+    :send(route, length) => for _ in 0..if route is :restart { 1 } else { length.probes } {
+      @send(route)
+    }
+    :deliver_late(back) => if @deliver(max(@last - back, 0)) is some(reply) {
+      @in_flight.push(reply)
+    }
+    :hear_late(back) => if not @in_flight.is_empty() {
+      @path.hear(@in_flight[back % @in_flight.size])
+    }
+    :move_to(address) => @path.address = address
+  }
+}
+
+// Whether the probes at these places really had as many losses in each direction.
+fn World.bears_out(self, totals: Totals, places: [Int]) -> Bool {
+  sent = places.map(place => @number(place)).filter(number => @path.run.positions.has(number))
+  totals.outbound <= sent.count(number => not @on_time.has(number))
+    and totals.returning <= sent.count(number => @path.reflected.has(number))
+    and totals.unproved >= 0
+    and totals.outbound + totals.returning + totals.unproved == sent.size
+}
+
+test "no total or outage blames a direction for more than it lost" (start: i8, steps: [Step; 8]) {
+  var world = World { path: FakePath(u32.wrap(start)), first: u32.wrap(start) }
+  for step in steps { world.take_step(step) }
+  world.send(:lost_out)
+  world.path.exchange(world.number(world.last + 64))
+
+  run = world.path.run
+  heard = Set.of(run.replies.map(each => each.reply.number))
+  unanswered = List.filled_by(world.last, i => i + 1).filter(at => not heard.has(world.number(at)))
+  totals = counts.settle(run).totals()
+  expect world.bears_out(totals, unanswered)
+  if not steps.any(step => step is :send(:restart, _) | :move_to(1)) { expect totals.unproved == 0 }
+
+  var covered = List<Int>()
+  for outage in of(run).all {
+    places = List.filled_by(outage.lost() + outage.refused, i => outage.began.seconds() + i)
+    expect world.bears_out(outage.losses, places)
+    covered.extend(places)
+  }
+
+  expect covered == unanswered
 }
