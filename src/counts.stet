@@ -1,60 +1,165 @@
 // Settles, by the received counts, the losses that a long outage hides from every map.
-import ./journal { Heard, Journal }
+part proofs/counts
+
+import ./journal { Departure, Heard, Journal }
 import ./losses { Fate }
 import ./seen { SeenMap, map_size, reorder_limit }
+import ./tally { distance }
+import ./wire { Receipt }
 
-// The probes that are hidden between two replies. Nobody knows which of them arrived, only how
-// many.
+// The probes that are hidden between two replies. Nobody knows which arrived, only how many.
 pub data Gap {
   hidden: Size,   // N, in README.md
   arrived: Size,  // K
 } where arrived <= hidden
 
+// The positions of two replies of one epoch that are next to each other by serial.
+pub data Neighbors { earlier: Size, later: Size }
+
 // What the maps and the counts prove about each of a journal's departures.
 pub type Verdicts {
   pub readonly fates: List<Fate>,  // by the maps alone
-  pub readonly gaps: List<Gap> = [],
-  pub readonly gap_of: List<Size?>,  // the gap that settles each departure, if one does
+  pub readonly gaps: List<Gap>,
+  pub readonly gap_of: List<Size?>,                // the gap that settles each one, if any does
+  pub readonly pairs: ProofOnly<List<Neighbors>>,  // the replies around each gap
+}
+  claim @gap_of.size == @fates.size and @pairs.size == @gaps.size
+  claim every at, gap in @gaps { gap.hidden == held(@gap_of, at) }
+
+  // Counts never change a verdict that a map gave.
+  claim every index, found in @gap_of {
+    if found is some(at) { at < @gaps.size and @fates[index] is :lost_unassigned }
+  }
+
+// How many of these departures the gap at `at` settles.
+pub spec fn held(gap_of: [Size?], at: Int) -> Int {
+  gap_of.count(found => found is some(gap) and gap == at)
 }
 
-// The positions of two replies of one epoch that are next to each other by serial.
-data Neighbors { earlier: Size, later: Size }
+// The order of replies by epoch and serial. Copies of one reply stay in the journal's order.
+spec fn precedes(replies: [Heard], first: Int, second: Int) -> Bool {
+  (a, b) = (replies[first].reply.receipt, replies[second].reply.receipt)
+  a.epoch < b.epoch
+    or (a.epoch == b.epoch and (a.serial < b.serial or (a.serial == b.serial and first < second)))
+}
+
+pub spec fn are_neighbors(replies: [Heard], pair: Neighbors) -> Bool {
+  pair.earlier < replies.size
+    and pair.later < replies.size
+    and replies[pair.earlier].reply.receipt.epoch == replies[pair.later].reply.receipt.epoch
+    and precedes(replies, pair.earlier, pair.later)
+    and every other in 0..replies.size {
+      not (precedes(replies, pair.earlier, other) and precedes(replies, other, pair.later))
+    }
+}
 
 fn neighbors_in(replies: [Heard]) -> List<Neighbors> {
+  claim every pair in result { are_neighbors(replies, pair) }
+  claim every pair: Neighbors {
+    if are_neighbors(replies, pair) { result.has(pair) }
+  }
+
+  claim never panics
+
   order = List
     .filled_by(replies.size, index => Size(index))
     .sorted_by(index => (replies[index].reply.receipt.epoch, replies[index].reply.receipt.serial))
+  prove every j in 0..order.size {
+    order[j] < replies.size and every i in 0..j { precedes(replies, order[i], order[j]) }
+  }
+
+  prove every index in 0..replies.size { order.has(Size(index)) }
+
   var pairs = List<Neighbors>()
   for at in 1..order.size {
+    invariant every pair in pairs { are_neighbors(replies, pair) }
+    invariant every done in 1..at {
+      each = Neighbors { earlier: order[done - 1], later: order[done] }
+      if are_neighbors(replies, each) { pairs.has(each) }
+    }
+
     pair = Neighbors { earlier: order[at - 1], later: order[at] }
     if replies[pair.earlier].reply.receipt.epoch == replies[pair.later].reply.receipt.epoch {
       pairs.push(pair)
     }
   }
 
+  prove every pair: Neighbors {
+    if are_neighbors(replies, pair) { pairs.has(pair) }
+  } by {
+    neighbors_are_adjacent(replies, order, pair)
+  }
+
   pairs
 }
 
-// How far a number is ahead of a map's newest, going the shorter way around.
-fn lead(map: SeenMap, number: u32) -> Int { i32.wrap(number -% map.newest) }
+// These are README.md's rules, in its own figures, for two replies A and B.
+pub spec fn is_too_old(a: SeenMap, b: SeenMap, number: u32) -> Bool {
+  distance(a.newest, b.newest) - distance(a.newest, number) >= 256
+}
 
-// Whether a number could have been counted between two maps without showing in either.
-fn falls_between(earlier: SeenMap, later: SeenMap, number: u32) -> Bool {
-  -reorder_limit < lead(earlier, number) <= lead(earlier, later.newest) - map_size
-    and earlier.finding(number) is not :arrived
+pub spec fn is_hidden(a: SeenMap, b: SeenMap, number: u32) -> Bool {
+  distance(a.newest, number) > -64
+    and a.finding(number) is not :arrived
+    and is_too_old(a, b, number)
+}
+
+pub spec fn hidden_arrivals(a: Receipt, b: Receipt) -> Int {
+  Int(b.received) - Int(a.received) - newly_marked(a.seen, b.seen, 256)
+}
+
+pub spec fn newly_marked(a: SeenMap, b: SeenMap, bits: Int) -> Int {
+  range_list(0, bits).count(bit => {
+    b.has_bit(bit) and a.finding(b.newest -% u32.wrap(bit)) is not :arrived
+  })
+}
+
+// How far a number is ahead of a map's newest, going the shorter way around.
+fn lead(map: SeenMap, number: u32) -> Int {
+  claim result == distance(map.newest, number)
+
+  i32.wrap(number -% map.newest)
 }
 
 // Returns how many probes were counted between two replies that the later one doesn't mark.
-fn unmarked_arrivals(replies: [Heard], pair: Neighbors) -> Int {
-  earlier = replies[pair.earlier].reply.receipt
-  later = replies[pair.later].reply.receipt
-  var arrivals = Int(later.received) - Int(earlier.received)
+fn unmarked_arrivals(earlier: Receipt, later: Receipt) -> Int {
+  claim result == hidden_arrivals(earlier, later)
+  claim never panics
+
+  var marked = 0
   for bit in 0..map_size {
+    invariant marked == newly_marked(earlier.seen, later.seen, bit)
+
     number = later.seen.newest -% u32(bit)
-    if later.seen.has_bit(bit) and earlier.seen.finding(number) is not :arrived { arrivals -= 1 }
+    if later.seen.has_bit(bit) and earlier.seen.finding(number) is not :arrived { marked += 1 }
   }
 
-  arrivals
+  Int(later.received) - Int(earlier.received) - marked
+}
+
+// Whether a departure left in a pair's epoch, and before the later of them was heard.
+pub spec fn is_covered(replies: [Heard], pair: Neighbors, departure: Departure) -> Bool {
+  0 < departure.replies_before <= pair.later < replies.size
+    and replies[departure.replies_before - 1].reply.receipt.epoch
+      == replies[pair.later].reply.receipt.epoch
+}
+
+pub spec fn hides(run: Journal, pair: Neighbors, number: u32) -> Bool {
+  run.replies.get(pair.earlier) is some(a)
+    and run.replies.get(pair.later) is some(b)
+    and is_hidden(a.reply.receipt.seen, b.reply.receipt.seen, number)
+}
+
+pub spec fn hidden_count(run: Journal, pair: Neighbors) -> Int {
+  run.departures.count(each => hides(run, pair, each.probe.number))
+}
+
+pub spec fn has_every_line(run: Journal, a: SeenMap, b: SeenMap) -> Bool {
+  every number: u32 {
+    if distance(a.newest, number) > 0 and is_too_old(a, b, number) {
+      run.positions.has(number) or run.unsent.any(probe => probe.number == number)
+    }
+  }
 }
 
 // Returns the positions of the departures that are hidden between two replies, or none if the
@@ -66,11 +171,62 @@ fn take_hidden(
   pair: Neighbors,
   edit is_open: [Bool],
 ) -> List<Size>? {
+  proved require are_neighbors(run.replies, pair) and is_open.size == run.departures.size
+  proved require every number: u32 {
+    refused.has(number) == run.unsent.any(probe => probe.number == number)
+  }
+
+  spec a = run.replies[pair.earlier].reply.receipt.seen
+  spec b = run.replies[pair.later].reply.receipt.seen
+  claim (result is not none)
+    == (has_every_line(run, a, b) and every index, each in run.departures {
+      if is_hidden(a, b, each.probe.number) {
+        (old is_open)[index] and is_covered(run.replies, pair, each)
+      }
+    })
+
+  claim if result is some(found) {
+    found.all_distinct(index => index)
+      and found.size == hidden_count(run, pair)
+      and (every index in found { index < run.departures.size and not is_open[index] })
+      and every index, each in run.departures {
+        found.has(index) == is_hidden(a, b, each.probe.number)
+      }
+  }
+
+  claim every index, each in run.departures {
+    is_open[index] == (old is_open)[index]
+      or (not is_open[index]
+        and is_hidden(a, b, each.probe.number)
+        and is_covered(run.replies, pair, each))
+  }
+
+  claim never panics
+
   earlier = run.replies[pair.earlier].reply.receipt
   later = run.replies[pair.later].reply.receipt
   var hidden = List<Size>()
   for ahead in 1 - reorder_limit..lead(earlier.seen, later.seen.newest) - map_size + 1 {
+    invariant hidden.all_distinct(index => index)
+      and every index in hidden { index < run.departures.size }
+    invariant every index, each in run.departures {
+      if is_hidden(a, b, each.probe.number) and distance(a.newest, each.probe.number) < ahead {
+        hidden.has(index)
+          and (old is_open)[index]
+          and not is_open[index]
+          and is_covered(run.replies, pair, each)
+      } else {
+        not hidden.has(index) and is_open[index] == (old is_open)[index]
+      }
+    }
+
+    invariant every each: u32 {
+      if 0 < distance(a.newest, each) < ahead { run.positions.has(each) or refused.has(each) }
+    }
+
     number = earlier.seen.newest +% u32.wrap(ahead)
+    prove distance(a.newest, number) == ahead
+    prove every each: u32 { (distance(a.newest, each) == ahead) == (each == number) }
     index = run.positions.get(number) else {
       if ahead > 0 and not refused.has(number) { return none }
       continue
@@ -88,34 +244,160 @@ fn take_hidden(
     hidden.push(index)
   }
 
+  proof counts_its_members(hidden, run.departures, each => hides(run, pair, each.probe.number))
   hidden
 }
 
 // The opening probe has no line, but a late copy of it is counted afresh in a new epoch.
-fn may_count_opening_probe(run: Journal, pair: Neighbors) -> Bool {
-  opening = run.replies[0].reply.number
-  earlier = run.replies[pair.earlier].reply.receipt.seen
-  later = run.replies[pair.later].reply.receipt.seen
-  falls_between(earlier, later, opening) and not run.positions.has(opening)
+fn may_count_opening_probe(run: Journal, earlier: SeenMap, later: SeenMap) -> Bool {
+  claim result == hides_opening_probe(run, earlier, later)
+
+  opening = run.replies.first()?.reply.number else return false
+  -reorder_limit < lead(earlier, opening) <= lead(earlier, later.newest) - map_size
+    and earlier.finding(opening) is not :arrived
+    and not run.positions.has(opening)
+}
+
+pub spec fn hides_opening_probe(run: Journal, a: SeenMap, b: SeenMap) -> Bool {
+  run.replies.first() is some(opening)
+    and is_hidden(a, b, opening.reply.number)
+    and not run.positions.has(opening.reply.number)
+}
+
+// Whether two replies meet all of README.md's conditions but that K is at most N, and give this K.
+pub spec fn gives_count(run: Journal, fates: [Fate], pair: Neighbors, arrived: Int) -> Bool {
+  if not are_neighbors(run.replies, pair) { return false }
+  (a, b) = (run.replies[pair.earlier].reply.receipt, run.replies[pair.later].reply.receipt)
+  0 <= arrived == hidden_arrivals(a, b)
+    and has_every_line(run, a.seen, b.seen)
+    and (arrived == 0 or not hides_opening_probe(run, a.seen, b.seen))
+    and every index, each in run.departures {
+      if hides(run, pair, each.probe.number) {
+        fates.get(index) == :lost_unassigned and is_covered(run.replies, pair, each)
+      }
+    }
+}
+
+// Whether the conditions hold for two replies, and no others lay claim to a probe that they hide,
+// which takes maps that run backward.
+pub spec fn can_settle(run: Journal, fates: [Fate], pair: Neighbors) -> Bool {
+  if not are_neighbors(run.replies, pair) { return false }
+  (a, b) = (run.replies[pair.earlier].reply.receipt, run.replies[pair.later].reply.receipt)
+  gives_count(run, fates, pair, hidden_arrivals(a, b))
+    and hidden_arrivals(a, b) <= hidden_count(run, pair)
+    and every other: Neighbors {
+      every each in run.departures {
+        if lays_claim(run, other, each) and hides(run, pair, each.probe.number) { other == pair }
+      }
+    }
+}
+
+pub spec fn lays_claim(run: Journal, pair: Neighbors, departure: Departure) -> Bool {
+  are_neighbors(run.replies, pair)
+    and hides(run, pair, departure.probe.number)
+    and is_covered(run.replies, pair, departure)
+}
+
+pub spec fn is_settled(run: Journal, gap_of: [Size?], pair: Neighbors) -> Bool {
+  every index, each in run.departures {
+    if hides(run, pair, each.probe.number) { gap_of.get(index) is some(some(_)) }
+  }
 }
 
 pub fn settle(run: Journal) -> Verdicts {
+  claim result.fates == run.departures.map(each => losses.fate_of(run.replies, each))
+  claim losses.tells_answered(result.fates, run)
+
+  // Each gap is all the probes that two replies hide, and meets the conditions.
+  claim every at, gap in result.gaps {
+    gives_count(run, result.fates, result.pairs[at], gap.arrived)
+  }
+
+  claim every at, pair in result.pairs {
+    every index, each in run.departures {
+      (result.gap_of[index] == Size(at)) == hides(run, pair, each.probe.number)
+    }
+  }
+
+  // All that can be settled is.
+  claim every pair: Neighbors {
+    if can_settle(run, result.fates, pair) { is_settled(run, result.gap_of, pair) }
+  }
+
+  claim never panics
+
   fates = losses.fates(run)
   refused = Set.of(run.unsent.map(probe => probe.number))
   var is_open = fates.map(fate => fate is :lost_unassigned)
   var gaps = List<Gap>(), gap_of: List<Size?> = List.filled(fates.size, none)
-  for pair in neighbors_in(run.replies) {
+  spec var pairs: [Neighbors] = []
+  neighbors = neighbors_in(run.replies)
+  for turn, pair in neighbors {
+    invariant is_open.size == gap_of.size == fates.size and pairs.size == gaps.size
+    invariant every index, found in gap_of {
+      (if is_open[index] { found is none and fates[index] is :lost_unassigned })
+        and if found is some(at) { at < gaps.size and fates[index] is :lost_unassigned }
+    }
+
+    invariant every at, gap in gaps { gap.hidden == held(gap_of, at) }
+    invariant every at, gap in gaps { gives_count(run, fates, pairs[at], gap.arrived) }
+    invariant every at, done in pairs {
+      every index, each in run.departures {
+        (gap_of[index] == Size(at)) == hides(run, done, each.probe.number)
+      }
+    }
+
+    invariant every index, each in run.departures {
+      if fates[index] is :lost_unassigned and not is_open[index] {
+        any done in 0..turn { lays_claim(run, neighbors[done], each) }
+      }
+    }
+
+    invariant every done in 0..turn {
+      if can_settle(run, fates, neighbors[done]) { is_settled(run, gap_of, neighbors[done]) }
+    }
+
     hidden = take_hidden(run, refused, pair, edit is_open) else continue
     if hidden.is_empty() { continue }
-    arrived = unmarked_arrivals(run.replies, pair)
+    earlier = run.replies[pair.earlier].reply.receipt
+    later = run.replies[pair.later].reply.receipt
+    arrived = unmarked_arrivals(earlier, later)
     if arrived < 0 or arrived > hidden.size { continue }
-    if arrived > 0 and may_count_opening_probe(run, pair) { continue }
+    if arrived > 0 and may_count_opening_probe(run, earlier.seen, later.seen) { continue }
 
-    for index in hidden { gap_of[index] = gaps.size }
+    prove gives_count(run, fates, pair, arrived)
+    assign(edit gap_of, hidden, gaps.size)
     gaps.push(Gap { hidden: hidden.size, arrived })
+    spec pairs = pairs + [pair]
   }
 
-  Verdicts { fates, gaps, gap_of }
+  Verdicts { fates, gaps, gap_of, pairs: proof_only(pairs) }
+}
+
+fn assign(edit gap_of: [Size?], hidden: [Size], gap: Size) {
+  proved require hidden.all_distinct(index => index)
+  proved require every index in hidden { index < gap_of.size and gap_of[index] is none }
+  claim every index, found in gap_of {
+    found == if hidden.has(index) { gap } else { (old gap_of)[index] }
+  }
+
+  claim every at: Int {
+    held(gap_of, at) == held(old gap_of, at) + if at == gap { hidden.size } else { 0 }
+  }
+
+  claim never panics
+
+  for done, index in hidden {
+    invariant every each, found in gap_of {
+      found == if hidden[..done].has(each) { gap } else { (old gap_of)[each] }
+    }
+
+    invariant every at: Int {
+      held(gap_of, at) == held(old gap_of, at) + if at == gap { done } else { 0 }
+    }
+
+    gap_of[index] = gap
+  }
 }
 
 // How many of some probes are proved to have had each fate.
@@ -130,8 +412,60 @@ pub fn Totals.of(self, fate: Fate) -> Int {
   }
 }
 
-// Counts the maps' verdicts, and then gives a direction to this many of the unproved ones.
-fn totals_of(fates: [Fate], outbound: Int, returning: Int) -> Totals {
+// What README.md's rule adds to each direction for some departures, whose gaps are `among`.
+pub spec fn added_outbound(gaps: [Gap], among: [Size?]) -> Int {
+  range_list(0, gaps.size).sum(at => max(held(among, at) - gaps[at].arrived, 0))
+}
+
+pub spec fn added_returning(gaps: [Gap], among: [Size?]) -> Int {
+  range_list(0, gaps.size).sum(at => max(held(among, at) - (gaps[at].hidden - gaps[at].arrived), 0))
+}
+
+// Whether these are the maps' verdicts, once this many unproved ones have moved to each direction.
+pub spec fn Totals.are_of(self, fates: [Fate], outbound: Int, returning: Int) -> Bool {
+  @answered == fates.count_of(:answered)
+    and @outbound == fates.count_of(:lost_outbound) + outbound
+    and @returning == fates.count_of(:lost_returning) + returning
+    and @unproved == fates.count_of(:lost_unassigned) - outbound - returning
+}
+
+// Returns the totals of the departures from `start` up to `end`, which may hold just part of a gap.
+pub fn Verdicts.totals_among(self, start: Int, end: Int) -> Totals {
+  require 0 <= start <= end <= @fates.size
+  spec among = @gap_of[start..end]
+  claim result.are_of(
+    @fates[start..end],
+    added_outbound(@gaps, among),
+    added_returning(@gaps, among),
+  )
+  claim result.answered + result.outbound + result.returning + result.unproved == end - start
+  claim result.unproved >= 0
+  claim never panics
+
+  var passed = Map<Int, Int>(), outbound = 0, returning = 0
+  for index in start..end {
+    invariant every at: Int { (passed.get(at) else 0) == held(@gap_of[start..index], at) }
+    invariant 0 <= outbound <= index - start and 0 <= returning <= index - start
+    invariant outbound == added_outbound(@gaps, @gap_of[start..index])
+    invariant returning == added_returning(@gaps, @gap_of[start..index])
+
+    proof one_more_departure(@gaps, @gap_of[start..index], @gap_of[index])
+    prove @gap_of[start..index + 1] == @gap_of[start..index] + [@gap_of[index]]
+
+    at = @gap_of[index] else continue
+    edit count = passed.get_or_insert(at, 0)
+    count += 1
+
+    // Once they outnumber the probes that went one way, each one more proves a loss the other way.
+    gap = @gaps[at]
+    if count > gap.arrived { outbound += 1 }
+    if count > gap.hidden - gap.arrived { returning += 1 }
+  }
+
+  proof only_unproved_losses_move(self, start, end)
+  proof each_has_one_fate(@fates[start..end])
+
+  fates = @fates[start..end]
   Totals {
     answered: fates.count(fate => fate is :answered),
     outbound: fates.count(fate => fate is :lost_outbound) + outbound,
@@ -141,25 +475,46 @@ fn totals_of(fates: [Fate], outbound: Int, returning: Int) -> Totals {
 }
 
 pub fn Verdicts.totals(self) -> Totals {
-  totals_of(@fates, @gaps.sum(gap => gap.hidden - gap.arrived), @gaps.sum(gap => gap.arrived))
+  claim result.are_of(
+    @fates,
+    outbound: @gaps.sum(gap => gap.hidden - gap.arrived),
+    returning: @gaps.sum(gap => gap.arrived),
+  )
+
+  proof whole_gaps_add_up(self)
+  @totals_among(0, @fates.size)
 }
 
-// Returns the totals of the departures from `start` up to `end`, which may hold just part of a gap.
-pub fn Verdicts.totals_among(self, start: Int, end: Int) -> Totals {
-  var held = Map<Size, Int>(), outbound = 0, returning = 0
-  for index in start..end {
-    at = @gap_of[index] else continue
-    edit count = held.get_or_insert(at, 0)
-    count += 1
+// Whether each departure could have had this real fate, for all that the maps and counts say.
+pub spec fn Verdicts.allow(self, real: [Fate]) -> Bool {
+  real.size == @fates.size
+    and (every index, fate in @fates {
+      if fate is :lost_unassigned {
+        real[index] is :lost_outbound | :lost_returning
+      } else {
+        real[index] == fate
+      }
+    })
+    and every at, gap in @gaps {
+      held(only(:lost_returning, real, @gap_of), at) == gap.arrived
+    }
+}
 
-    // Once they outnumber the probes that went one way, each further one proves a loss the other
-    // way.
-    gap = @gaps[at]
-    if count > gap.arrived { outbound += 1 }
-    if count > gap.hidden - gap.arrived { returning += 1 }
-  }
+// The gaps of the departures that really had this fate, with none for the others.
+pub spec fn only(fate: Fate, real: [Fate], gap_of: [Size?]) -> [Size?] {
+  range_list(0, gap_of.size)
+    .map(index => if real.get(index) == fate { gap_of[index] } else { none })
+}
 
-  totals_of(@fates[start..end], outbound, returning)
+// No direction is given more losses than it had, whichever hidden probes really arrived.
+pub proof fn no_direction_is_overblamed(verdicts: Verdicts, real: [Fate], start: Int, end: Int) {
+  require verdicts.allow(real) and 0 <= start <= end <= real.size
+  claim verdicts.totals_among(start, end).outbound <= real[start..end].count_of(:lost_outbound)
+  claim verdicts.totals_among(start, end).returning <= real[start..end].count_of(:lost_returning)
+
+  gaps_prove_no_more_than_they_had(verdicts, real, start, end)
+  gaps_and_maps_share_no_probe(verdicts, real, start, end, :lost_outbound)
+  gaps_and_maps_share_no_probe(verdicts, real, start, end, :lost_returning)
 }
 
 // Returns the fate that all of a gap's probes share. If they differ, nobody knows which had which.
@@ -175,6 +530,17 @@ fn Gap.fate(self) -> Fate {
 
 // Returns each departure's fate, as far as the maps and the counts prove it of that very probe.
 pub fn Verdicts.known_fates(self) -> List<Fate> {
+  claim result.size == @fates.size
+  claim every index, fate in result {
+    fate == match @gap_of[index] {
+      some(at) if @gaps[at].arrived == 0 => :lost_outbound
+      some(at) if @gaps[at].arrived == @gaps[at].hidden => :lost_returning
+      else => @fates[index]
+    }
+  }
+
+  claim never panics
+
   List.filled_by(@fates.size, index => {
     if @gap_of[index] is some(gap) { @gaps[gap].fate() } else { @fates[index] }
   })

@@ -108,7 +108,7 @@ pub fn Journal.add(edit self, entry: Entry) fails Flaw {
   @entries = proof_only(@entries + [entry])
 }
 
-pub fn Journal.has_probes(self) -> Bool { not @was_sent.is_empty() }
+pub fn Journal.has_probes(self) -> Bool { not (@departures.is_empty() and @unsent.is_empty()) }
 
 fn Sent.fields(self) -> Text { "{@at.micros()} {@number} {@size} {@reply_size}" }
 

@@ -27,7 +27,7 @@ pub type Tally {
 pub type Arrival = fresh | duplicate | too_late
 
 // How far a number is from a session's first one, going the shorter way around.
-spec fn distance(first: u32, number: u32) -> Int {
+pub spec fn distance(first: u32, number: u32) -> Int {
   (Int(number) - Int(first) + (1 << 31)).floor_mod(1 << 32) - (1 << 31)
 }
 
