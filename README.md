@@ -67,8 +67,8 @@ other failure. Loss isn't one.
   tables by size, those losses only take a direction if all of them had the same one.
 - Counts assume a whole journal. Most missing lines keep them from settling anything, but one just
   before an outage can go unnoticed, and put a loss in the wrong direction.
-- Counts settle nothing across a change of epoch, so an outage in which the reflector restarts, or the
-  caller's address changes, stays unproved.
+- Counts settle nothing across a change of epoch, as when the reflector restarts, or the caller's
+  address changes, during an outage.
 - Headers have no checksum, so damage to one that gets past UDP's checksum is believed. One flipped
   bit in a probe's number can make the next ones too late, and they're called lost on the way out.
 
@@ -162,15 +162,28 @@ the wrong bytes in the reply's padding, and HEADER is its first 96 bytes in hex.
 **Proved of `report`,** from the lines that it has parsed to the cells of its tables:
 - The journal keeps every entry, in order, and a "later" reply is one on a later line. An entry is
   refused just if it sends a number again, or is another session's reply.
-- A probe is called lost just if the journal has no reply to it. A loss is assigned a direction just
+- A probe is called lost just if the journal has no reply to it. The maps give a loss a direction just
   if a later reply shows it, by the two rules above. If both apply, it's on the way back.
-- The counts of probes and losses are the counts of those verdicts. So are the counts by size, with
-  the rules above for packets that were cut short. Each stands by its own label, under its own
-  direction.
+- Counts only settle the probes that are hidden between two neighbors, and only on the conditions
+  above. They always do then, unless another pair in the epoch hides one of the same probes. They
+  never change a verdict that a map gave, or settle a probe twice.
+- The totals are the counts of the maps' verdicts, with each K and N - K moved out of the unproved.
+  The counts by size give hidden probes a direction just if K is 0 or N, and follow the rules above for
+  packets that were cut short. Each stands by its own label, under its own direction.
+- If the maps are true and K hidden probes arrived, then whichever those were, no total gives a
+  direction more losses than it had. That K is the number that arrived is only tested.
 - A size only counts as arrived on the way back if a reply came with that many bytes. On the way
   out, a reply has to show that many, unless no probe of that size was answered.
 - A size limit is only found between a size that arrived and a larger one of which none did. It's
   marked as in doubt just if a larger size than the one that arrived has unproved packets.
+- No input makes it panic, short of 2^63 lines.
+
+**Proved of `outages`,** from the same lines and verdicts to the cells of its table:
+- Every unanswered probe, sent or refused, belongs to exactly one outage, and no answered probe does.
+  Outages are in order, with an answered probe between any two.
+- Each one's start, length and counts follow the rules above, as does whether it's unfinished. Like a
+  total, no row gives a direction more losses than it had, whichever K hidden probes arrived.
+- The table has just the outages that last at least `--min`, with each figure in its own column.
 - No input makes it panic, short of 2^63 lines.
 
 **Proved of `probe`:** it measures nothing until it has printed a reply to its opening probe. A probe
@@ -184,7 +197,7 @@ That the system gives a datagram's true size is checked at run time, on every on
 
 **Only tested:**
 - that the two ends together blame the right direction, on generated paths that lose, repeat and
-  reorder packets, change the caller's address, and restart the reflector
+  reorder packets, change the caller's address, and restart the reflector, including in long outages
 - that the session which is forgotten is the quietest, and that its next epoch differs, which rests
   on a random 64-bit number
 - that an id's last address is remembered for as long as any of its sessions
@@ -193,5 +206,7 @@ That the system gives a datagram's true size is checked at run time, on every on
 - the rest of `probe`, and writing and parsing a journal's lines
 - the report's percentages, reordering, duplicates, damage and delay, the layout of its tables, and
   its sentence on a size limit
+- how `outages` writes its times, and its last line
 
-test/run.py runs the built program through a faulty relay and under a flood.
+test/run.py runs the built program through a faulty relay and under a flood. test/outages.py compares
+its totals and outages with a slow model's, and gives it a million probes.

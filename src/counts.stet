@@ -481,6 +481,8 @@ pub fn Verdicts.totals(self) -> Totals {
     returning: @gaps.sum(gap => gap.arrived),
   )
 
+  claim result == @totals_among(0, @fates.size)
+
   proof whole_gaps_add_up(self)
   @totals_among(0, @fates.size)
 }

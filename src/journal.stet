@@ -43,6 +43,18 @@ pub type Journal {
     }
   }
 
+  // `was_sent` merges the departures and the refused probes back into the order of their lines.
+  claim @was_sent.size == probe_lines(@entries).size == @departures.size + @unsent.size
+  claim @was_sent.count_of(true) == @departures.size
+  claim every place, entry in probe_lines(@entries) {
+    sent = @was_sent[..place].count_of(true)
+    if @was_sent[place] {
+      entry is :sent(probe) and @departures.get(sent)?.probe == probe
+    } else {
+      entry is :unsent(probe) and @unsent.get(place - sent) == probe
+    }
+  }
+
   claim every index, each in @departures { @positions.get(each.probe.number) == index }
   claim every number, index in @positions { @departures.get(index)?.probe.number == number }
   claim every i in 0..@departures.size {
@@ -61,6 +73,10 @@ spec fn unsent_in(entries: [Entry]) -> [Sent] {
 
 pub spec fn replies_in(entries: [Entry]) -> [Heard] {
   entries.filter_map(entry => if entry is :heard(heard) { heard } else { none })
+}
+
+pub spec fn probe_lines(entries: [Entry]) -> [Entry] {
+  entries.filter(entry => entry is not :heard(_))
 }
 
 pub table Flaw    | message: Literal {

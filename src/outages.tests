@@ -30,7 +30,7 @@ test "an outage lasts until the next probe, or else until its own last one" {
 test "refused probes belong to outages, but aren't lost" {
   path = path_of([:refused, :answered, :refused, :lost_out, :refused, :answered, :refused])
   expect times_in(path) == [(0, 1000, false), (2000, 3000, false), (6000, 0, true)]
-  expect of(path.run).all.map(outage => (outage.lost(), outage.refused)) == [(0, 1), (1, 2), (0, 1)]
+  expect of(path.run).all.map(outage => (outage.lost, outage.refused)) == [(0, 1), (1, 2), (0, 1)]
   expect of(path.run).run_time == 6s
 }
 
@@ -144,7 +144,7 @@ test "no total or outage blames a direction for more than it lost" (start: i8, s
 
   var covered = List<Int>()
   for outage in of(run).all {
-    places = List.filled_by(outage.lost() + outage.refused, i => outage.began.seconds() + i)
+    places = List.filled_by(outage.lost + outage.refused, i => outage.began.seconds() + i)
     expect world.bears_out(outage.losses, places)
     covered.extend(places)
   }

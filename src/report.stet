@@ -231,11 +231,26 @@ fn moment_text(moment: Moment) -> Text {
   "{year.zero_pad(4)}{stamp[4..10]} {stamp[11..23]}"
 }
 
+spec fn shows_outage(cells: [Text], outage: Outage) -> Bool {
+  cells.size == 6 + Int(outage.refused > 0) + Int(outage.is_unfinished)
+    and cells[0] == moment_text(outage.began)
+    and cells[1] == seconds_text(outage.duration.micros())
+    and cells[2].bytes == signed_decimal(outage.lost)
+    and cells[3].bytes == signed_decimal(outage.losses.outbound)
+    and cells[4].bytes == signed_decimal(outage.losses.returning)
+    and cells[5].bytes == signed_decimal(outage.losses.unproved)
+    and (outage.refused <= 0
+      or cells[6].bytes == signed_decimal(outage.refused) + " refused by this machine".bytes)
+    and (not outage.is_unfinished or cells[cells.size - 1] == "unfinished")
+}
+
 fn outage_row(outage: Outage) -> List<Text> {
+  claim shows_outage(result, outage)
+
   var cells: List<Text> = [
     moment_text(outage.began),
     seconds_text(outage.duration.micros()),
-    "{outage.lost()}",
+    "{outage.lost}",
     "{outage.losses.outbound}",
     "{outage.losses.returning}",
     "{outage.losses.unproved}",
@@ -246,25 +261,66 @@ fn outage_row(outage: Outage) -> List<Text> {
   cells
 }
 
+fn outage_table(listed: [Outage]) -> Text {
+  claim last table_of(rows) returned text
+    and text == result
+    and rows.size == listed.size + 1
+    and rows[0] == ["Began (UTC)", "seconds", "lost", "way out", "way back", "unproved"]
+    and every index, outage in listed { shows_outage(rows[index + 1], outage) }
+
+  var rows: List<List<Text>> = [
+    ["Began (UTC)", "seconds", "lost", "way out", "way back", "unproved"],
+  ]
+  for index, outage in listed {
+    invariant rows.size == index + 1
+    invariant every done in 0..index { shows_outage(rows[done + 1], listed[done]) }
+
+    rows.push(outage_row(outage))
+  }
+
+  table_of(rows)
+}
+
 fn render_outages(run: Journal, shortest: Duration) -> Text {
   require run.has_probes()
+
+  // The table has just the outages that last long enough, and is left out if there are none.
+  spec long_enough = outages.of(run).all.filter(outage => outage.duration >= shortest)
+  claim if long_enough.is_empty() {
+    outage_table never called
+  } else {
+    last outage_table(rows) returned text and rows == long_enough and result.starts_with(text)
+  }
+
+  claim never panics
 
   found = outages.of(run)
   listed = found.all.filter(outage => outage.duration >= shortest)
   down = seconds_text(listed.sum(outage => i128(outage.duration.micros())))
   summary =
     "Outages: {listed.size}, for {down} of {seconds_text(found.run_time.micros())} seconds.\n"
-  if listed.is_empty() { return summary }
-
-  var rows: List<List<Text>> = [
-    ["Began (UTC)", "seconds", "lost", "way out", "way back", "unproved"],
-  ]
-  for outage in listed { rows.push(outage_row(outage)) }
-  table_of(rows) + summary
+  if listed.is_empty() { summary } else { outage_table(listed) + summary }
 }
 
 // Lists the outages in a file, or else in standard input, and returns the exit code.
 pub fn print_outages(path: Path?, shortest: Duration) -> u8 {
+  claim before io.write_stdout(text) {
+    last read_journal returned saved
+      and last render_outages(run, limit) returned listing
+      and identical(run, saved)
+      and limit == shortest
+      and text == listing.bytes
+  }
+
+  // Any journal that has a probe gets its list.
+  claim if succeeds and result == 0 { io.write_stdout returned _ }
+  claim if succeeds {
+    last read_journal returned saved
+      and (result == 0) == (saved.departures.size + saved.unsent.size > 0)
+  }
+
+  claim never panics except [too_many_lines]
+
   saved = read_journal(path)
   if not saved.has_probes() { return refuse_empty_journal() }
   io.write_stdout(render_outages(saved, shortest))
