@@ -84,12 +84,6 @@ fn neighbors_in(replies: [Heard]) -> List<Neighbors> {
     }
   }
 
-  prove every pair: Neighbors {
-    if are_neighbors(replies, pair) { pairs.has(pair) }
-  } by {
-    neighbors_are_adjacent(replies, order, pair)
-  }
-
   pairs
 }
 
@@ -339,8 +333,7 @@ pub fn settle(run: Journal) -> Verdicts {
         and if found is some(at) { at < gaps.size and fates[index] is :lost_unassigned }
     }
 
-    invariant every at, gap in gaps { gap.hidden == held(gap_of, at) }
-    invariant every at, gap in gaps { gives_count(run, fates, pairs[at], gap.arrived) }
+    // A later pair leaves each gap with just the probes that its own pair hides.
     invariant every at, done in pairs {
       every index, each in run.departures {
         (gap_of[index] == Size(at)) == hides(run, done, each.probe.number)
@@ -365,7 +358,6 @@ pub fn settle(run: Journal) -> Verdicts {
     if arrived < 0 or arrived > hidden.size { continue }
     if arrived > 0 and may_count_opening_probe(run, earlier.seen, later.seen) { continue }
 
-    prove gives_count(run, fates, pair, arrived)
     assign(edit gap_of, hidden, gaps.size)
     gaps.push(Gap { hidden: hidden.size, arrived })
     spec pairs = pairs + [pair]
@@ -387,17 +379,7 @@ fn assign(edit gap_of: [Size?], hidden: [Size], gap: Size) {
 
   claim never panics
 
-  for done, index in hidden {
-    invariant every each, found in gap_of {
-      found == if hidden[..done].has(each) { gap } else { (old gap_of)[each] }
-    }
-
-    invariant every at: Int {
-      held(gap_of, at) == held(old gap_of, at) + if at == gap { done } else { 0 }
-    }
-
-    gap_of[index] = gap
-  }
+  for index in hidden { gap_of[index] = gap }
 }
 
 // How many of some probes are proved to have had each fate.

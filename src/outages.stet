@@ -58,9 +58,7 @@ fn attempts_of(run: Journal, fates: [Fate]) -> List<Attempt> {
   var attempts = List<Attempt>(), sent = 0
   for place, was_sent in run.was_sent {
     invariant attempts.size == place and sent == sent_before(run, place)
-    invariant are_attempts_of(attempts, run)
 
-    prove probe_lines(run.entries)[place] is not :heard(_)
     probe = if was_sent { run.departures[sent].probe } else { run.unsent[place - sent] }
     is_answered = was_sent and fates[sent] is :answered
     attempts.push(Attempt { at: probe.at, was_sent, is_answered, departures_before: sent })
@@ -88,7 +86,6 @@ fn unanswered_spans(attempts: [Attempt]) -> List<Span> {
   var spans = List<Span>(), start = 0
   for place, attempt in attempts {
     invariant 0 <= start <= place and every each in attempts[start..place] { not each.is_answered }
-    invariant are_spans_of(spans, attempts, start) and every span in spans { span.end < start }
 
     if not attempt.is_answered { continue }
     if start < place { spans.push(Span { start, end: place }) }

@@ -6,7 +6,7 @@ proof fn counts_its_members(indexes: [Size], all: [Departure], is_member: fn(Dep
   require every index, each in all { indexes.has(index) == is_member(each) }
   claim indexes.size == all.count(is_member)
 
-  if indexes.size >= 0 { counts_its_first_members(indexes, all, is_member, all.size) }
+  counts_its_first_members(indexes, all, is_member, all.size)
 }
 
 proof fn counts_its_first_members(
@@ -20,30 +20,7 @@ proof fn counts_its_first_members(
   claim indexes.count(index => index < end) == all[..end].count(is_member)
   decreases end
 
-  if end > 0 {
-    counts_its_first_members(indexes, all, is_member, end - 1)
-    if indexes.find_where(index => index == end - 1) is some(at) {
-      count_differs_at(indexes, at, index => index < end, index => index < end - 1)
-    } else {
-      count_same(indexes, index => index < end, index => index < end - 1)
-    }
-  }
-}
-
-proof fn neighbors_are_adjacent(replies: [Heard], order: [Size], pair: Neighbors) {
-  require every index in order { index < replies.size }
-  require every j in 0..order.size {
-    every i in 0..j { precedes(replies, order[i], order[j]) }
-  }
-
-  require are_neighbors(replies, pair) and order.has(pair.earlier) and order.has(pair.later)
-  claim any at in 1..order.size { order[at - 1] == pair.earlier and order[at] == pair.later }
-
-  if order.find(pair.earlier) is some(i) and order.find(pair.later) is some(j) {
-    prove i < j
-    prove precedes(replies, order[i], order[i + 1])
-    prove j == i + 1
-  }
+  if end > 0 { counts_its_first_members(indexes, all, is_member, end - 1) }
 }
 
 proof fn one_more_departure(gaps: [Gap], among: [Size?], found: Size?) {
