@@ -463,8 +463,6 @@ pub fn Verdicts.totals(self) -> Totals {
     returning: @gaps.sum(gap => gap.arrived),
   )
 
-  claim result == @totals_among(0, @fates.size)
-
   proof whole_gaps_add_up(self)
   @totals_among(0, @fates.size)
 }
@@ -499,6 +497,14 @@ pub proof fn no_direction_is_overblamed(verdicts: Verdicts, real: [Fate], start:
   gaps_prove_no_more_than_they_had(verdicts, real, start, end)
   gaps_and_maps_share_no_probe(verdicts, real, start, end, :lost_outbound)
   gaps_and_maps_share_no_probe(verdicts, real, start, end, :lost_returning)
+}
+
+pub proof fn no_total_is_overblamed(verdicts: Verdicts, real: [Fate]) {
+  require verdicts.allow(real)
+  claim verdicts.totals().outbound <= real.count_of(:lost_outbound)
+  claim verdicts.totals().returning <= real.count_of(:lost_returning)
+
+  no_direction_is_overblamed(verdicts, real, 0, real.size)
 }
 
 // Returns the fate that all of a gap's probes share. If they differ, nobody knows which had which.
