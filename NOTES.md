@@ -1,13 +1,12 @@
 # Notes
 
 ## Open questions about the spec
-- **Should counts settle losses where the ticket's three conditions hold, but no later reply proves
-  them?** They don't, since rules 4 and 9 come first. There are two such cases:
-  - The run's opening probe has no line, so it's never hidden, but a late copy of it can be counted
-    after a restart or a move. If it lies where a hidden probe would, and K isn't 0, nothing is
-    settled. That takes a new epoch and then an outage, both within a run's first 64 probes.
-  - If B was heard before a hidden probe left, nothing is settled. That takes a damaged number, or a
-    journal that's out of order.
+- **Should the parts' directions add up when a split falls among hidden probes of which only some
+  arrived?** They don't, since rules 4 and 9 come first. The counts say that K of N arrived, but not
+  which, so any sharing that added up could blame a part for losses that it didn't have. A part that
+  holds M of the N gets what an outage would: at least M - K on the way out, at least M - (N - K) on
+  the way back, and the rest unproved. Every other count still adds up, and so do these if K is 0 or N,
+  or one part holds all N.
 
 ## Rules that must always hold
 1. A reply is never larger than its request, and goes only to the sender, once.
@@ -23,9 +22,12 @@
 8. Wherever the system lets packets be sent whole, a reflector answers no caller whose replies it may
    split.
 9. No total or outage gives a direction more losses than later replies prove, whichever hidden probes
-   really arrived.
+   really arrived. That includes the totals of part of a run.
 10. Every unanswered probe belongs to exactly one outage, and no answered probe does.
 11. Counts never change a verdict that a map gave.
+12. Split a run at any moment, and each probe is counted in exactly one of the two parts.
+13. With neither `--from` nor `--until`, or with times that cover every probe, the report is exactly
+    the whole run's.
 
 ## Other rules
 - Anyone may probe. A session doesn't follow its caller to a new address, so that no caller can
@@ -55,5 +57,8 @@
 - A refused probe never has a reply, even if the journal has one with its number.
 - `--min` and the outages' total go by exact times, which are only rounded to be shown. If a journal's
   times run backward, an outage can last less than no time, and then it's never listed.
+- `--from` and `--until` go by each probe's exact time, wherever its line is, even if a journal's times
+  run backward. Their year has four digits, and there are no leap seconds.
+- A journal with no probes at all gets "the journal has no probes", whatever times are given.
 - `report` and `outages` hold the whole journal in memory, at about 300 MB for a million probes. They
   refuse one that has a bad line, a number that's sent twice, replies from two sessions, or no probes.
