@@ -1,6 +1,5 @@
 // Turns a saved journal into figures that a person can read.
 import io
-import time
 import unicode
 import ./counts { Totals }
 import ./delays { Delay }
@@ -8,6 +7,7 @@ import ./journal { Flaw, Journal }
 import ./losses { Fate }
 import ./mishaps { Mishaps, PathMishaps }
 import ./outages { Outage }
+import ./periods { moment_text }
 import ./sizes { SizeRow }
 
 // Far longer than any line of a journal, even one that has a whole reply in hex.
@@ -218,17 +218,6 @@ pub fn print(path: Path?) -> u8 {
 fn seconds_text(micros: i128) -> Text {
   ms = micros.floor_div(1000)
   "{if ms < 0 { "-" } else { "" }}{ms.abs() / 1000}.{Int(ms.abs() % 1000).zero_pad(3)}"
-}
-
-// The calendar repeats every 400 years.
-const calendar_cycle_ms = 146_097 * 24 * 60 * 60 * 1000
-
-// A journal's times reach further than `time` does, so this looks up the same day of another cycle.
-fn moment_text(moment: Moment) -> Text {
-  twin = Moment.from_ms(moment.ms().floor_mod(calendar_cycle_ms))
-  year = time.date(twin).year + 400 * moment.ms().floor_div(calendar_cycle_ms)
-  stamp = time.format_ms(twin)
-  "{year.zero_pad(4)}{stamp[4..10]} {stamp[11..23]}"
 }
 
 spec fn shows_outage(cells: [Text], outage: Outage) -> Bool {

@@ -1,0 +1,48 @@
+// The times that people read and write, and the part of a run that lies between two of them.
+import time
+
+// The calendar repeats every 400 years.
+const calendar_cycle_ms = 146_097 * 24 * 60 * 60 * 1000
+
+// A journal's times reach further than `time` does, so this looks up the same day of another cycle.
+pub fn moment_text(moment: Moment) -> Text {
+  twin = Moment.from_ms(moment.ms().floor_mod(calendar_cycle_ms))
+  year = time.date(twin).year + 400 * moment.ms().floor_div(calendar_cycle_ms)
+  stamp = time.format_ms(twin)
+  "{year.zero_pad(4)}{stamp[4..10]} {stamp[11..23]}"
+}
+
+// A time on the command line, written as `outages` writes it.
+pub data When { at: Moment }
+
+pub When is Shown, FromText {
+  misfit = "has to be a real day and time in UTC, as YYYY-MM-DD HH:MM:SS or YYYY-MM-DD HH:MM:SS.mmm"
+
+  fn text(self) -> Text { moment_text(@at) }
+
+  fn read(text: Str) -> When? {
+    (day, clock) = text.cut(' ')
+    at = (try time.Date.parse(day)).at(try time.TimeOfDay.parse(try clock))
+
+    // `time` also reads other forms, such as 09:00 and 09:00:02.5.
+    written = moment_text(at)
+    if written == text or written == "{text}.000" { When { at } } else { none }
+  }
+}
+
+pub data Period {
+  from: When?,  // cover just the probes at or after this time in UTC, such as "2027-01-06 09:00:02"
+  until: When?,  // cover just the probes before this time
+}
+  where not (from is some(start) and until is some(end) and end.at <= start.at),
+    "--until has to be after --from"
+
+pub const whole_run: Period = Period { from: none, until: none }
+
+pub fn Period.covers(self, at: Moment) -> Bool {
+  claim result
+    == ((if @from is some(start) { start.at <= at }) and if @until is some(end) { at < end.at })
+
+  if @from is some(start) and at < start.at { return false }
+  not (@until is some(end) and at >= end.at)
+}
