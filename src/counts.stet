@@ -3,6 +3,7 @@ part proofs/counts
 
 import ./journal { Departure, Heard, Journal }
 import ./losses { Fate }
+import ./periods { are_positions }
 import ./seen { SeenMap, map_size, reorder_limit }
 import ./tally { distance }
 import ./wire { Receipt }
@@ -411,7 +412,47 @@ pub spec fn Totals.are_of(self, fates: [Fate], outbound: Int, returning: Int) ->
     and @unproved == fates.count_of(:lost_unassigned) - outbound - returning
 }
 
-// Returns the totals of the departures from `start` up to `end`, which may hold just part of a gap.
+// Returns the totals of some departures, given the maps' verdicts on them, and their gaps. They may
+// hold just part of a gap.
+fn totals_of(gaps: [Gap], fates: [Fate], among: [Size?]) -> Totals {
+  proved require is_part(gaps, fates, among)
+  claim result.are_of(fates, added_outbound(gaps, among), added_returning(gaps, among))
+  claim result.answered + result.outbound + result.returning + result.unproved == fates.size
+  claim result.unproved >= 0
+  claim never panics
+
+  var passed = Map<Int, Int>(), outbound = 0, returning = 0
+  for index, found in among {
+    invariant every at: Int { (passed.get(at) else 0) == held(among[..index], at) }
+    invariant 0 <= outbound <= index and 0 <= returning <= index
+    invariant outbound == added_outbound(gaps, among[..index])
+    invariant returning == added_returning(gaps, among[..index])
+
+    proof one_more_departure(gaps, among[..index], found)
+    prove among[..index + 1] == among[..index] + [found]
+
+    at = found else continue
+    edit count = passed.get_or_insert(at, 0)
+    count += 1
+
+    // Once they outnumber the probes that went one way, each one more proves a loss the other way.
+    gap = gaps[at]
+    if count > gap.arrived { outbound += 1 }
+    if count > gap.hidden - gap.arrived { returning += 1 }
+  }
+
+  proof only_unproved_losses_move(gaps, fates, among)
+  proof each_has_one_fate(fates)
+
+  Totals {
+    answered: fates.count(fate => fate is :answered),
+    outbound: fates.count(fate => fate is :lost_outbound) + outbound,
+    returning: fates.count(fate => fate is :lost_returning) + returning,
+    unproved: fates.count(fate => fate is :lost_unassigned) - outbound - returning,
+  }
+}
+
+// Returns the totals of the departures from `start` up to `end`.
 pub fn Verdicts.totals_among(self, start: Int, end: Int) -> Totals {
   require 0 <= start <= end <= @fates.size
   spec among = @gap_of[start..end]
@@ -424,47 +465,35 @@ pub fn Verdicts.totals_among(self, start: Int, end: Int) -> Totals {
   claim result.unproved >= 0
   claim never panics
 
-  var passed = Map<Int, Int>(), outbound = 0, returning = 0
-  for index in start..end {
-    invariant every at: Int { (passed.get(at) else 0) == held(@gap_of[start..index], at) }
-    invariant 0 <= outbound <= index - start and 0 <= returning <= index - start
-    invariant outbound == added_outbound(@gaps, @gap_of[start..index])
-    invariant returning == added_returning(@gaps, @gap_of[start..index])
-
-    proof one_more_departure(@gaps, @gap_of[start..index], @gap_of[index])
-    prove @gap_of[start..index + 1] == @gap_of[start..index] + [@gap_of[index]]
-
-    at = @gap_of[index] else continue
-    edit count = passed.get_or_insert(at, 0)
-    count += 1
-
-    // Once they outnumber the probes that went one way, each one more proves a loss the other way.
-    gap = @gaps[at]
-    if count > gap.arrived { outbound += 1 }
-    if count > gap.hidden - gap.arrived { returning += 1 }
-  }
-
-  proof only_unproved_losses_move(self, start, end)
-  proof each_has_one_fate(@fates[start..end])
-
-  fates = @fates[start..end]
-  Totals {
-    answered: fates.count(fate => fate is :answered),
-    outbound: fates.count(fate => fate is :lost_outbound) + outbound,
-    returning: fates.count(fate => fate is :lost_returning) + returning,
-    unproved: fates.count(fate => fate is :lost_unassigned) - outbound - returning,
-  }
+  proof a_part_holds_no_more(@gap_of, start, end)
+  totals_of(@gaps, @fates[start..end], @gap_of[start..end])
 }
 
-pub fn Verdicts.totals(self) -> Totals {
+// Returns the totals of the departures at these positions.
+pub fn Verdicts.totals(self, chosen: [Size]) -> Totals {
+  proved require are_positions(chosen, @fates.size)
+  spec among = chosen.map(index => @gap_of[index])
   claim result.are_of(
-    @fates,
-    outbound: @gaps.sum(gap => gap.hidden - gap.arrived),
-    returning: @gaps.sum(gap => gap.arrived),
+    chosen.map(index => @fates[index]),
+    added_outbound(@gaps, among),
+    added_returning(@gaps, among),
   )
+  claim result.answered + result.outbound + result.returning + result.unproved == chosen.size
+  claim result.unproved >= 0
+
+  // The whole run gets each gap's K and N - K.
+  claim if chosen.size == @fates.size {
+    result.are_of(
+      @fates,
+      outbound: @gaps.sum(gap => gap.hidden - gap.arrived),
+      returning: @gaps.sum(gap => gap.arrived),
+    )
+  }
+
+  claim never panics
 
   proof whole_gaps_add_up(self)
-  @totals_among(0, @fates.size)
+  totals_of(@gaps, chosen.map(index => @fates[index]), chosen.map(index => @gap_of[index]))
 }
 
 // Whether each departure could have had this real fate, for all that the maps and counts say.
@@ -499,12 +528,12 @@ pub proof fn no_direction_is_overblamed(verdicts: Verdicts, real: [Fate], start:
   gaps_and_maps_share_no_probe(verdicts, real, start, end, :lost_returning)
 }
 
-pub proof fn no_total_is_overblamed(verdicts: Verdicts, real: [Fate]) {
-  require verdicts.allow(real)
-  claim verdicts.totals().outbound <= real.count_of(:lost_outbound)
-  claim verdicts.totals().returning <= real.count_of(:lost_returning)
+pub proof fn no_total_is_overblamed(verdicts: Verdicts, real: [Fate], chosen: [Size]) {
+  require verdicts.allow(real) and are_positions(chosen, real.size)
 
-  no_direction_is_overblamed(verdicts, real, 0, real.size)
+  spec had = chosen.map(index => real[index])
+  claim verdicts.totals(chosen).outbound <= had.count_of(:lost_outbound)
+  claim verdicts.totals(chosen).returning <= had.count_of(:lost_returning)
 }
 
 // Returns the fate that all of a gap's probes share. If they differ, nobody knows which had which.

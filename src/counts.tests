@@ -1,11 +1,12 @@
 import ./journal { Entry }
 import ./path { FakePath }
+import ./periods { Period, whole_run }
 import ./runs
 import ./wire { Receipt, Reply }
 
 // Returns the losses on the way out, on the way back, and unproved.
-fn losses_in(run: Journal) -> (Int, Int, Int) {
-  totals = settle(run).totals()
+fn losses_in(run: Journal, period: Period = whole_run) -> (Int, Int, Int) {
+  totals = settle(run).totals(period.departures_in(run))
   (totals.outbound, totals.returning, totals.unproved)
 }
 
@@ -34,6 +35,28 @@ test "the counts settle a long outage in either direction" {
 test "a probe that's lost just before an outage is hidden with it" {
   expect settle(runs.mixed_outage().run).gaps == [Gap { hidden: 246, arrived: 3 }]
   expect losses_in(runs.mixed_outage().run) == (498, 3, 0)
+}
+
+test "part of a long outage keeps the direction that all of its hidden probes had" {
+  expect losses_in(runs.outbound_outage().run, runs.period(3s, 5s)) == (100, 0, 0)
+  expect losses_in(runs.returning_outage_across_the_wrap().run, runs.period(3s, 5s)) == (0, 100, 0)
+}
+
+test "a split among hidden probes doesn't guess which part had the ones that arrived" {
+  // Wherever the three arrivals lie, the replies' maps and counts are the same.
+  first = each(101, 301)
+  run = runs.thousand_probes(place => match place {
+    101..=600 => if first <= place < first + 3 { :lost_back } else { :lost_out }
+    else => :answered
+  }).run
+
+  expect losses_in(run) == (497, 3, 0)
+  expect losses_in(run, runs.period(0s, 4s)) == (97, 0, 3)
+  expect losses_in(run, runs.period(4s, 20s)) == (397, 0, 3)
+
+  // This split leaves all the hidden probes in one part.
+  expect losses_in(run, runs.period(0s, 8s)) == (297, 3, 0)
+  expect losses_in(run, runs.period(8s, 20s)) == (200, 0, 0)
 }
 
 test "the counts take over just where the maps stop" {

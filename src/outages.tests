@@ -1,5 +1,6 @@
 import ./journal { Sent }
 import ./path { FakePath }
+import ./periods { Period, When, whole_run }
 import ./runs { Route }
 import ./wire { Reply }
 
@@ -138,9 +139,21 @@ test "no total or outage blames a direction for more than it lost" (start: i8, s
   run = world.path.run
   heard = Set.of(run.replies.map(each => each.reply.number))
   unanswered = List.filled_by(world.last, i => i + 1).filter(at => not heard.has(world.number(at)))
-  totals = counts.settle(run).totals()
+  verdicts = counts.settle(run)
+  totals = verdicts.totals(whole_run.departures_in(run))
   expect world.bears_out(totals, unanswered)
   if not steps.any(step => step is :send(:restart, _) | :move_to(1)) { expect totals.unproved == 0 }
+
+  // Try both parts of a split. A probe's time in seconds is its place.
+  for split in 1..=world.last by 50 {
+    when = When { at: Moment.from_seconds(split) }
+    for (part, places) in [
+      (Period { from: none, until: when }, unanswered.filter(place => place < split)),
+      (Period { from: when, until: none }, unanswered.filter(place => place >= split)),
+    ] {
+      expect world.bears_out(verdicts.totals(part.departures_in(run)), places)
+    }
+  }
 
   var covered = List<Int>()
   for outage in of(run).all {

@@ -1,5 +1,6 @@
 // The times that people read and write, and the part of a run that lies between two of them.
 import time
+import ./journal { Journal }
 
 // The calendar repeats every 400 years.
 const calendar_cycle_ms = 146_097 * 24 * 60 * 60 * 1000
@@ -45,4 +46,25 @@ pub fn Period.covers(self, at: Moment) -> Bool {
 
   if @from is some(start) and at < start.at { return false }
   not (@until is some(end) and at >= end.at)
+}
+
+pub spec fn are_positions(chosen: [Size], size: Int) -> Bool {
+  every j, index in chosen {
+    index < size and every i in 0..j { chosen[i] < index }
+  }
+}
+
+// Returns the positions of the departures that it covers. They needn't be next to each other, since
+// a journal's times can run backward.
+pub fn Period.departures_in(self, run: Journal) -> List<Size> {
+  claim are_positions(result, run.departures.size)
+  claim every index, each in run.departures { result.has(index) == @covers(each.probe.at) }
+  claim result.size == run.departures.count(each => @covers(each.probe.at))
+
+  var covered = List<Size>()
+  for index, departure in run.departures {
+    if @covers(departure.probe.at) { covered.push(index) }
+  }
+
+  covered
 }

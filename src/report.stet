@@ -7,7 +7,7 @@ import ./journal { Flaw, Journal }
 import ./losses { Fate }
 import ./mishaps { Mishaps, PathMishaps }
 import ./outages { Outage }
-import ./periods { moment_text }
+import ./periods { moment_text, whole_run }
 import ./sizes { SizeRow }
 
 // Far longer than any line of a journal, even one that has a whole reply in hex.
@@ -154,7 +154,7 @@ fn render(run: Journal) -> Text {
   // The report begins with the totals of the verdicts that the rules give.
   claim last loss_table(shown, totals) returned text
     and identical(shown, run)
-    and totals == counts.settle(run).totals()
+    and totals == counts.settle(run).totals(whole_run.departures_in(run))
     and result.starts_with(text)
 
   // Those same verdicts are split by size, under the title of the right direction.
@@ -173,7 +173,10 @@ fn render(run: Journal) -> Text {
   claim never panics
 
   verdicts = counts.settle(run)
-  var sections: List<Text> = [loss_table(run, verdicts.totals()), mishap_table(mishaps.of(run))]
+  var sections: List<Text> = [
+    loss_table(run, verdicts.totals(whole_run.departures_in(run))),
+    mishap_table(mishaps.of(run)),
+  ]
   if delay_table(delays.of(run)) is some(section) { sections.push(section) }
 
   by_size = sizes.of(run, verdicts.known_fates())

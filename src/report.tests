@@ -10,7 +10,8 @@ test "losses are counted by direction" {
   for number in [u32(2), 3] { _ = path.arrive(number) }
   for number in [u32(4), 5, 6, 7, 71] { path.exchange(number) }
 
-  expect loss_table(path.run, counts.settle(path.run).totals()) == """
+  totals = counts.settle(path.run).totals(whole_run.departures_in(path.run))
+  expect loss_table(path.run, totals) == """
     Probes sent                 8
       answered                  4  50.00%
       lost on the way out       1  12.50%

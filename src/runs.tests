@@ -1,9 +1,17 @@
 // Runs of 1,000 probes that have long outages, for the tests of both commands that read a journal.
 import ./journal { Sent }
 import ./path { FakePath }
+import ./periods { Period, When }
 import ./wire { DatagramSize }
 
 pub type Route = answered | lost_out | lost_back | doubled_and_lost_back | refused | restart
+
+const began = Moment.from_seconds(1_799_226_000)  // 2027-01-06 09:00:00 UTC
+
+// Both times count from a run's first probe.
+pub fn period(from: Duration, until: Duration) -> Period {
+  Period { from: When { at: began + from }, until: When { at: began + until } }
+}
 
 // The probes leave 20 ms apart. `route` is given each one's place, from 1.
 pub fn thousand_probes(
@@ -12,7 +20,7 @@ pub fn thousand_probes(
   first: u32 = 0,
 ) -> FakePath {
   var path = FakePath(first)
-  path.now = Moment.from_seconds(1_799_226_000)  // 2027-01-06 09:00:00 UTC
+  path.now = began
   for place in 1..=1000 {
     size = sizes[(place - 1) % sizes.size]
     probe = Sent { at: path.now, number: first +% u32(place), size, reply_size: size }

@@ -73,17 +73,22 @@ proof fn each_has_one_fate(fates: [Fate]) {
     == fates.size
 }
 
-proof fn only_unproved_losses_move(verdicts: Verdicts, start: Int, end: Int) {
-  require 0 <= start <= end <= verdicts.fates.size
+// Whether these could be the maps' verdicts on some of a run's departures, and their gaps.
+spec fn is_part(gaps: [Gap], fates: [Fate], among: [Size?]) -> Bool {
+  among.size == fates.size
+    and (every at, gap in gaps { held(among, at) <= gap.hidden })
+    and every index, found in among {
+      if found is some(at) { at < gaps.size and fates[index] is :lost_unassigned }
+    }
+}
 
-  spec among = verdicts.gap_of[start..end]
-  claim added_outbound(verdicts.gaps, among) + added_returning(verdicts.gaps, among)
-    <= verdicts.fates[start..end].count_of(:lost_unassigned)
+proof fn only_unproved_losses_move(gaps: [Gap], fates: [Fate], among: [Size?]) {
+  require is_part(gaps, fates, among)
+  claim added_outbound(gaps, among) + added_returning(gaps, among)
+    <= fates.count_of(:lost_unassigned)
 
-  a_part_holds_no_more(verdicts.gap_of, start, end)
-  each_is_held_once(among, verdicts.gaps.size)
-  prove added_outbound(verdicts.gaps, among) + added_returning(verdicts.gaps, among)
-    <= all_held(among, verdicts.gaps.size)
+  each_is_held_once(among, gaps.size)
+  prove added_outbound(gaps, among) + added_returning(gaps, among) <= all_held(among, gaps.size)
 }
 
 proof fn whole_gaps_add_up(verdicts: Verdicts) {
