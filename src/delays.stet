@@ -1,6 +1,7 @@
 // How long probes and replies took.
 import sorted
 import ./journal { Journal }
+import ./periods { Period, whole_run }
 
 // Each one-way delay includes the difference between the two clocks, so it may even be negative.
 // That cancels out in their sum, which also leaves out the time spent in the reflector.
@@ -8,8 +9,9 @@ pub data Delay { outbound: Duration, back: Duration }
 
 pub fn Delay.round_trip(self) -> Duration { @outbound + @back }
 
-// Returns a delay for each probe whose first copy was answered, in the order that they were sent.
-pub fn of(run: Journal) -> List<Delay> {
+// Returns a delay for each covered probe whose first copy was answered, in the order that they were
+// sent.
+pub fn of(run: Journal, period: Period = whole_run) -> List<Delay> {
   var first_replies = Map<u32, Int>()
   for index, heard in run.replies {
     if not heard.reply.receipt.is_duplicate {
@@ -18,6 +20,7 @@ pub fn of(run: Journal) -> List<Delay> {
   }
 
   run.departures.filter_map(departure => {
+    if not period.covers(departure.probe.at) { return none }
     heard = run.replies[try first_replies.get(departure.probe.number)]
     Delay {
       outbound: heard.reply.arrived - departure.probe.at,

@@ -1,4 +1,5 @@
 import ./path { FakePath }
+import ./runs
 import ./wire { Reply }
 
 test "a round trip leaves out the clocks' difference and the reflector's own time" {
@@ -25,6 +26,18 @@ test "copies of a probe or of a reply give no delays" {
   for number in [u32(1), 2] { path.exchange(number) }
 
   expect of(path.run) == [Delay { outbound: 0s, back: 0s }]
+}
+
+test "a delay goes with its probe, whenever the reply was heard" {
+  var path = FakePath()
+  path.now = runs.began
+  path.send(1)
+  path.now += 2s
+  path.send(2)
+  for number in [u32(1), 2] { path.exchange(number) }
+
+  expect of(path.run, runs.period(0s, 1s)) == [Delay { outbound: 2s, back: 0s }]
+  expect of(path.run, runs.period(1s, 3s)) == [Delay { outbound: 0s, back: 0s }]
 }
 
 expect summarize([]) is none

@@ -1,5 +1,6 @@
 // Counts the packets that were reordered, duplicated or damaged in each direction.
 import ./journal { Heard, Journal, Sent }
+import ./periods { Period, whole_run }
 
 // These are counted from the replies that came back, so they leave out any whose reply was lost.
 pub data Mishaps { reordered: Int = 0, duplicated: Int = 0, damaged: Int = 0 }
@@ -21,21 +22,25 @@ fn PathMishaps.add_reply(edit self, probe: Sent, heard: Heard) {
   if heard.damaged_bytes > 0 or heard.size != reflected_size { @back.damaged += 1 }
 }
 
-pub fn of(run: Journal) -> PathMishaps {
+// Only the covered probes' packets are counted, but any other may have overtaken them.
+pub fn of(run: Journal, period: Period = whole_run) -> PathMishaps {
   probes = Map.of(run.departures, departure => (departure.probe.number, departure.probe))
   var found = PathMishaps {}, serials = Set<(u64, u64)>(), highest_serials = Map<u64, u64>()
   for heard in run.replies {
     // The probes that open and close a run aren't measured.
     probe = probes.get(heard.reply.number) else continue
+    is_covered = period.covers(probe.at)
     receipt = heard.reply.receipt
     if not serials.add((receipt.epoch, receipt.serial)) {
-      found.back.duplicated += 1
+      if is_covered { found.back.duplicated += 1 }
       continue
     }
 
     // Going by the reflector's order keeps the way out from being counted again on the way back.
     edit highest = highest_serials.get_or_insert(receipt.epoch, receipt.serial)
-    if receipt.serial < highest { found.back.reordered += 1 } else { highest = receipt.serial }
+    highest = max(highest, receipt.serial)
+    if not is_covered { continue }
+    if receipt.serial < highest { found.back.reordered += 1 }
     found.add_reply(probe, heard)
   }
 

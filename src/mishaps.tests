@@ -1,12 +1,18 @@
 import ./path { FakePath }
 import ./pattern { Damage }
+import ./runs
 import ./wire { Reply }
 
-// Returns a path that has sent three probes across the wrap, and their numbers.
+// Returns a path that has sent three probes across the wrap, a second apart, and their numbers.
 fn three_probes() -> (FakePath, List<u32>) {
   var path = FakePath(0xffff_fffe)
   numbers: List<u32> = [0xffff_ffff, 0, 1]
-  for number in numbers { path.send(number) }
+  path.now = runs.began
+  for number in numbers {
+    path.send(number)
+    path.now += 1s
+  }
+
   (path, numbers)
 }
 
@@ -25,6 +31,19 @@ test "reordering and duplicates on the way back aren't blamed on the way out" {
 
   found = of(path.run)
   expect found.back == Mishaps { reordered: 2, duplicated: 1 } and found.outbound == Mishaps {}
+}
+
+test "a mishap goes with its own probe, even if the packet that overtook it isn't covered" {
+  var (path, numbers) = three_probes()
+  replies = [1, 0, 0, 2].map(index => path.arrive(numbers[index]))
+  for index in [0, 3, 1, 1] { path.hear(replies[index]) }
+  path.hear(replies[2], damaged_bytes: 1)
+
+  expect of(path.run, runs.period(1s, 1h)) == PathMishaps {}
+  expect of(path.run, runs.period(0s, 1s)) == PathMishaps {
+    outbound: Mishaps { reordered: 1, duplicated: 1 },
+    back: Mishaps { reordered: 2, duplicated: 1, damaged: 1 },
+  }
 }
 
 test "a restart, or a repeat of the closing probe, isn't a mishap" {

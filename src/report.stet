@@ -158,7 +158,7 @@ fn render(run: Journal) -> Text {
     and result.starts_with(text)
 
   // Those same verdicts are split by size, under the title of the right direction.
-  claim before sizes.of(split, fates) {
+  claim before sizes.of(split, fates, _) {
     identical(split, run) and fates == counts.settle(run).known_fates()
   }
 
@@ -179,7 +179,7 @@ fn render(run: Journal) -> Text {
   ]
   if delay_table(delays.of(run)) is some(section) { sections.push(section) }
 
-  by_size = sizes.of(run, verdicts.known_fates())
+  by_size = sizes.of(run, verdicts.known_fates(), whole_run)
   if by_size.outbound.size > 1 {
     sections.push(size_table("Bytes on the way out", by_size.outbound))
   }

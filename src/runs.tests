@@ -6,7 +6,7 @@ import ./wire { DatagramSize }
 
 pub type Route = answered | lost_out | lost_back | doubled_and_lost_back | refused | restart
 
-const began = Moment.from_seconds(1_799_226_000)  // 2027-01-06 09:00:00 UTC
+pub const began = Moment.from_seconds(1_799_226_000)  // 2027-01-06 09:00:00 UTC
 
 // Both times count from a run's first probe.
 pub fn period(from: Duration, until: Duration) -> Period {

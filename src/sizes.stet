@@ -4,6 +4,7 @@ part proofs/sizes
 import ./journal { Departure, Journal, Sent }
 import ./losses { Fate }
 import ./passages { Passage, Passages }
+import ./periods { Period }
 
 // What became of the packets of one size, in one direction.
 pub data SizeRow {
@@ -28,21 +29,32 @@ fn SizeRow.count(edit self, passage: Passage) {
 // Each list is in order of size.
 pub data BySize { outbound: List<SizeRow>, back: List<SizeRow> }
 
-// How many probes of this size had this passage.
+// How many covered probes of this size had this passage.
 spec fn probes_with(
   departures: [Departure],
   outbound: [Passage],
   size: Int,
   passage: Passage,
+  period: Period,
 ) -> Int {
-  range_list(0, min(departures.size, outbound.size))
-    .count(i => departures[i].probe.size == size and outbound[i] == passage)
+  range_list(0, min(departures.size, outbound.size)).count(i => {
+    probe = departures[i].probe
+    period.covers(probe.at) and probe.size == size and outbound[i] == passage
+  })
 }
 
-// How many replies that were ordered at this size had this passage.
-spec fn orders_with(departures: [Departure], back: [Passage], size: Int, passage: Passage) -> Int {
-  range_list(0, min(departures.size, back.size))
-    .count(i => departures[i].probe.reply_size == size and back[i] == passage)
+// How many of their replies that were ordered at this size had this passage.
+spec fn orders_with(
+  departures: [Departure],
+  back: [Passage],
+  size: Int,
+  passage: Passage,
+  period: Period,
+) -> Int {
+  range_list(0, min(departures.size, back.size)).count(i => {
+    probe = departures[i].probe
+    period.covers(probe.at) and probe.reply_size == size and back[i] == passage
+  })
 }
 
 spec fn is_outbound_row(
@@ -50,20 +62,26 @@ spec fn is_outbound_row(
   departures: [Departure],
   outbound: [Passage],
   unsent: [Sent],
+  period: Period,
 ) -> Bool {
-  row.arrived == probes_with(departures, outbound, row.size, :arrived)
-    and row.lost == probes_with(departures, outbound, row.size, :lost)
-    and row.unproved == probes_with(departures, outbound, row.size, :unproved)
-    and row.refused == unsent.count(sent => sent.size == row.size)
-    and row.cut_short == probes_with(departures, outbound, row.size, :cut_short)
+  row.arrived == probes_with(departures, outbound, row.size, :arrived, period)
+    and row.lost == probes_with(departures, outbound, row.size, :lost, period)
+    and row.unproved == probes_with(departures, outbound, row.size, :unproved, period)
+    and row.refused == unsent.count(sent => period.covers(sent.at) and sent.size == row.size)
+    and row.cut_short == probes_with(departures, outbound, row.size, :cut_short, period)
 }
 
-spec fn is_back_row(row: SizeRow, departures: [Departure], back: [Passage]) -> Bool {
-  row.arrived == orders_with(departures, back, row.size, :arrived)
-    and row.lost == orders_with(departures, back, row.size, :lost)
-    and row.unproved == orders_with(departures, back, row.size, :unproved)
+spec fn is_back_row(
+  row: SizeRow,
+  departures: [Departure],
+  back: [Passage],
+  period: Period,
+) -> Bool {
+  row.arrived == orders_with(departures, back, row.size, :arrived, period)
+    and row.lost == orders_with(departures, back, row.size, :lost, period)
+    and row.unproved == orders_with(departures, back, row.size, :unproved, period)
     and row.refused == 0
-    and row.cut_short == orders_with(departures, back, row.size, :cut_short)
+    and row.cut_short == orders_with(departures, back, row.size, :cut_short, period)
 }
 
 pub spec fn is_in_order(rows: [SizeRow]) -> Bool {
@@ -72,15 +90,27 @@ pub spec fn is_in_order(rows: [SizeRow]) -> Bool {
   }
 }
 
-// Whether these are the right rows for a run: one for each size that it tried, in order.
-pub spec fn BySize.describes(self, run: Journal, found: Passages) -> Bool {
+// Whether these are the right rows for part of a run: one for each size that it tried, in order.
+pub spec fn BySize.describes(self, run: Journal, found: Passages, period: Period) -> Bool {
   is_in_order(@outbound)
     and is_in_order(@back)
-    and @outbound.all(row => is_outbound_row(row, run.departures, found.outbound, run.unsent))
-    and @back.all(row => is_back_row(row, run.departures, found.back))
-    and run.departures.all(each => @outbound.any(row => row.size == each.probe.size))
-    and run.departures.all(each => @back.any(row => row.size == each.probe.reply_size))
-    and run.unsent.all(sent => @outbound.any(row => row.size == sent.size))
+    and @outbound.all(
+      row => is_outbound_row(row, run.departures, found.outbound, run.unsent, period)
+    )
+    and @back.all(row => is_back_row(row, run.departures, found.back, period))
+    and every size: Int {
+      @outbound.any(row => row.size == size) == was_tried(size, run.departures, run.unsent, period)
+        and @back.any(row => row.size == size) == was_ordered(size, run.departures, period)
+    }
+}
+
+spec fn was_tried(size: Int, departures: [Departure], unsent: [Sent], period: Period) -> Bool {
+  departures.any(each => period.covers(each.probe.at) and each.probe.size == size)
+    or unsent.any(sent => period.covers(sent.at) and sent.size == size)
+}
+
+spec fn was_ordered(size: Int, departures: [Departure], period: Period) -> Bool {
+  departures.any(each => period.covers(each.probe.at) and each.probe.reply_size == size)
 }
 
 fn in_order(rows: Map<Int, SizeRow>) -> List<SizeRow> {
@@ -98,9 +128,10 @@ spec fn has_answered_probe(run: Journal, size: Int) -> Bool {
   }
 }
 
-pub fn of(run: Journal, fates: [Fate]) -> BySize {
+// Only the covered probes are counted, but their passages are judged by the whole run.
+pub fn of(run: Journal, fates: [Fate], period: Period) -> BySize {
   proved require losses.tells_answered(fates, run)
-  claim result.describes(run, passages.of(run, fates))
+  claim result.describes(run, passages.of(run, fates), period)
 
   // A size only gets through if that many bytes were seen to cross, unless no probe of that size
   // has a reply that could tell.
@@ -117,24 +148,26 @@ pub fn of(run: Journal, fates: [Fate]) -> BySize {
   claim never panics
 
   found = passages.of(run, fates)
-  proof arrivals_were_seen(run, fates, found)
+  proof arrivals_were_seen(run, fates, found, period)
 
   var outbound = Map<Int, SizeRow>(), back = Map<Int, SizeRow>()
   for index, departure in run.departures {
-    invariant counts_outbound(outbound, run.departures, found.outbound[..index], [])
-    invariant counts_back(back, run.departures, found.back[..index])
+    invariant counts_outbound(outbound, run.departures, found.outbound[..index], [], period)
+    invariant counts_back(back, run.departures, found.back[..index], period)
 
-    proof one_more_passage(run.departures, found.outbound, index)
-    proof one_more_passage(run.departures, found.back, index)
+    proof one_more_passage(run.departures, found.outbound, index, period)
+    proof one_more_passage(run.departures, found.back, index, period)
 
     sent = departure.probe
+    if not period.covers(sent.at) { continue }
     outbound.get_or_insert(sent.size, SizeRow { size: sent.size }).count(found.outbound[index])
     back.get_or_insert(sent.reply_size, SizeRow { size: sent.reply_size }).count(found.back[index])
   }
 
   for index, sent in run.unsent {
-    invariant counts_outbound(outbound, run.departures, found.outbound, run.unsent[..index])
+    invariant counts_outbound(outbound, run.departures, found.outbound, run.unsent[..index], period)
 
+    if not period.covers(sent.at) { continue }
     outbound.get_or_insert(sent.size, SizeRow { size: sent.size }).refused += 1
   }
 

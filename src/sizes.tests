@@ -1,3 +1,6 @@
+import ./path { FakePath }
+import ./runs
+
 fn row(size: Int, arrived: Int, lost: Int, unproved: Int = 0) -> SizeRow {
   SizeRow { size, arrived, lost, unproved }
 }
@@ -10,4 +13,24 @@ test "a limit lies above every size that got through" {
 
 test "a size isn't said to have failed while any of its packets may have got through" {
   expect apparent_limit([row(100, 5, 0), row(200, 0, 4, unproved: 1), row(300, 0, 0)]) is none
+}
+
+test "a part has just its own sizes, but a probe that was cut short outside it still casts doubt" {
+  var path = FakePath()
+  path.now = runs.began
+  path.send(1, 300, 300)
+  _ = path.arrive(1, 200)
+  path.now += 1s
+  path.send(2, 300, 200)
+  reply = path.arrive(2, 200)
+  path.hear(reply, 200)
+  path.save(:unsent(Sent { at: path.now, number: 3, size: 9000, reply_size: 96 }))
+
+  fates = losses.fates(path.run)
+  doubted = row(300, 0, 0, unproved: 1)
+  expect of(path.run, fates, runs.period(0s, 1s)) == BySize { outbound: [doubted], back: [doubted] }
+  expect of(path.run, fates, runs.period(1s, 2s)) == BySize {
+    outbound: [SizeRow { size: 300, cut_short: 1 }, SizeRow { size: 9000, refused: 1 }],
+    back: [row(200, 1, 0)],
+  }
 }
