@@ -32,6 +32,17 @@ Times are rounded down to milliseconds. A probe that this machine refused isn't 
 the end of its row. The last line adds up the listed rows, against the time from the journal's first
 probe to its last.
 
+To report on just the bad minutes, or on each hour in turn, give `--from`, `--until` or both:
+
+    tmp/main report run.txt --from "2027-01-06 09:00:02" --until "2027-01-06 09:00:12.500"
+
+Times are in UTC, as `outages` writes them, with or without the point and its three digits. The report
+covers the probes, sent or refused, whose own times are at or after `--from` and before `--until`. A
+reply goes with its probe. The whole journal is still checked and used as evidence, so the counts of
+consecutive parts add up to the whole run's, with one exception under Limits. Percentages, delay, jitter,
+the rows by size and the size limit come from the covered probes alone. If there are none, it fails with
+"no probes in that time".
+
 To find a size limit, give several sizes, which are used in turn. `--size OUT:BACK` is the UDP
 payload of a probe and of its reply, and `--size N` is both. Include a small one, so that some
 replies get through to say what became of the rest.
@@ -65,6 +76,9 @@ other failure. Loss isn't one.
 - A map covers 256 numbers, which is 5 seconds at the default pace. The earlier losses of a longer
   outage are settled by the received counts, which say how many arrived, but not which. So in the
   tables by size, those losses only take a direction if all of them had the same one.
+- For the same reason, if only some of those probes arrived, and `--from` or `--until` falls among them,
+  each part only gets the directions that it must have had. The parts' totals then leave more unproved
+  than the whole run's do.
 - Counts assume a whole journal. Most missing lines keep them from settling anything, but one just
   before an outage can go unnoticed, and put a loss in the wrong direction.
 - Counts settle nothing across a change of epoch, as when the reflector restarts, or the caller's
@@ -130,7 +144,7 @@ N - K on the way out, as long as:
 
 An outage that holds M of those N has at least M - K lost on the way out, and at least M - (N - K) on
 the way back. Its row adds those to the maps' verdicts, and leaves the rest unproved. So the rows may
-prove less than the report's totals do.
+prove less than the report's totals do. The totals of a part that holds M of them follow the same rule.
 
 A journal has one session's events in order, with times in microseconds since 1970. DAMAGED counts
 the wrong bytes in the reply's padding, and HEADER is its first 96 bytes in hex.

@@ -2,6 +2,7 @@
 import cli
 import net
 import ./fragments
+import ./periods { Period }
 import ./prober
 import ./report
 import ./server
@@ -13,7 +14,7 @@ claim never uses Udp.reply except [server.answer_probes]
 type Action =
   | serve(Serve)  // answer probes
   | probe(prober.Options)  // send probes, and print a journal of them and their replies
-  | report(journal: cli.File?)  // print the figures for a journal, or for standard input
+  | report(journal: cli.File?, Period)  // print the figures for a journal, or for standard input
   | outages(journal: cli.File?, Listing)  // list the outages in a journal, or in standard input
 
 Action is cli.Cli
@@ -35,7 +36,7 @@ fn main() -> u8 {
   match action {
     :serve(options) => server.run(options.listen)
     :probe(options) => prober.run(options)
-    :report(journal) => report.print(journal?.path())
+    :report(journal, period) => report.print(journal?.path(), period)
     :outages(journal, listing) => report.print_outages(journal?.path(), listing.min)
   }
 }

@@ -1,4 +1,5 @@
 // The times that people read and write, and the part of a run that lies between two of them.
+import cli
 import time
 import ./journal { Journal }
 
@@ -38,6 +39,8 @@ pub data Period {
   where not (from is some(start) and until is some(end) and end.at <= start.at),
     "--until has to be after --from"
 
+pub Period is cli.Cli { from as "--from WHEN", until as "--until WHEN" }
+
 pub const whole_run: Period = Period { from: none, until: none }
 
 pub fn Period.covers(self, at: Moment) -> Bool {
@@ -59,7 +62,7 @@ pub spec fn are_positions(chosen: [Size], size: Int) -> Bool {
 pub fn Period.departures_in(self, run: Journal) -> List<Size> {
   claim are_positions(result, run.departures.size)
   claim every index, each in run.departures { result.has(index) == @covers(each.probe.at) }
-  claim result.size == run.departures.count(each => @covers(each.probe.at))
+  claim result.size == @count_sent(run)
 
   var covered = List<Size>()
   for index, departure in run.departures {
@@ -67,4 +70,12 @@ pub fn Period.departures_in(self, run: Journal) -> List<Size> {
   }
 
   covered
+}
+
+pub fn Period.count_sent(self, run: Journal) -> Int {
+  run.departures.count(departure => @covers(departure.probe.at))
+}
+
+pub fn Period.count_refused(self, run: Journal) -> Int {
+  run.unsent.count(probe => @covers(probe.at))
 }

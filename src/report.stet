@@ -7,7 +7,7 @@ import ./journal { Flaw, Journal }
 import ./losses { Fate }
 import ./mishaps { Mishaps, PathMishaps }
 import ./outages { Outage }
-import ./periods { moment_text, whole_run }
+import ./periods { Period, moment_text, whole_run }
 import ./sizes { SizeRow }
 
 // Far longer than any line of a journal, even one that has a whole reply in hex.
@@ -56,18 +56,19 @@ spec fn shows_count(row: [Text], label: Str, count: Int) -> Bool {
   row.size >= 2 and row[0] == label and row[1].bytes == signed_decimal(count)
 }
 
-fn loss_table(run: Journal, totals: Totals) -> Text {
+fn loss_table(run: Journal, period: Period, totals: Totals) -> Text {
   claim last table_of(rows) returned text
     and text == result
-    and rows.size == (if run.unsent.is_empty() { 5 } else { 6 })
-    and shows_count(rows[0], "Probes sent", run.departures.size)
+    and rows.size == (if period.count_refused(run) == 0 { 5 } else { 6 })
+    and shows_count(rows[0], "Probes sent", period.count_sent(run))
     and shows_count(rows[1], "  answered", totals.answered)
     and shows_count(rows[2], "  lost on the way out", totals.outbound)
     and shows_count(rows[3], "  lost on the way back", totals.returning)
     and shows_count(rows[4], "  lost, direction unproved", totals.unproved)
-    and (rows.size == 5 or shows_count(rows[5], "Refused by this machine", run.unsent.size))
+    and (rows.size == 5
+      or shows_count(rows[5], "Refused by this machine", period.count_refused(run)))
 
-  sent = run.departures.size
+  sent = period.count_sent(run)
   var rows: List<List<Text>> = [["Probes sent", "{sent}"]]
   for fate in Fate.all {
     count = totals.of(fate)
@@ -75,7 +76,8 @@ fn loss_table(run: Journal, totals: Totals) -> Text {
     rows.push(["  {fate.label}", "{count}", share])
   }
 
-  if not run.unsent.is_empty() { rows.push(["Refused by this machine", "{run.unsent.size}"]) }
+  refused = period.count_refused(run)
+  if refused > 0 { rows.push(["Refused by this machine", "{refused}"]) }
   table_of(rows)
 }
 
@@ -150,16 +152,17 @@ fn size_table(title: Str, by_size: [SizeRow]) -> Text {
     + "The {largest} to arrive had {limit.passed} bytes, and none of {limit.failed} did.\n"
 }
 
-fn render(run: Journal) -> Text {
-  // The report begins with the totals of the verdicts that the rules give.
-  claim last loss_table(shown, totals) returned text
+fn render(run: Journal, period: Period = whole_run) -> Text {
+  // The report begins with the totals of the verdicts that the rules give the covered probes.
+  claim last loss_table(shown, part, totals) returned text
     and identical(shown, run)
-    and totals == counts.settle(run).totals(whole_run.departures_in(run))
+    and part == period
+    and totals == counts.settle(run).totals(period.departures_in(run))
     and result.starts_with(text)
 
   // Those same verdicts are split by size, under the title of the right direction.
-  claim before sizes.of(split, fates, _) {
-    identical(split, run) and fates == counts.settle(run).known_fates()
+  claim before sizes.of(split, fates, part) {
+    identical(split, run) and fates == counts.settle(run).known_fates() and part == period
   }
 
   claim last sizes.of returned by_size
@@ -174,12 +177,12 @@ fn render(run: Journal) -> Text {
 
   verdicts = counts.settle(run)
   var sections: List<Text> = [
-    loss_table(run, verdicts.totals(whole_run.departures_in(run))),
-    mishap_table(mishaps.of(run)),
+    loss_table(run, period, verdicts.totals(period.departures_in(run))),
+    mishap_table(mishaps.of(run, period)),
   ]
-  if delay_table(delays.of(run)) is some(section) { sections.push(section) }
+  if delay_table(delays.of(run, period)) is some(section) { sections.push(section) }
 
-  by_size = sizes.of(run, verdicts.known_fates(), whole_run)
+  by_size = sizes.of(run, verdicts.known_fates(), period)
   if by_size.outbound.size > 1 {
     sections.push(size_table("Bytes on the way out", by_size.outbound))
   }
@@ -194,26 +197,34 @@ fn render(run: Journal) -> Text {
 fn refuse_empty_journal() -> u8 { io.report(1, "the journal has no probes") }
 
 // Reports on a file, or else on standard input, and returns the exit code.
-pub fn print(path: Path?) -> u8 {
+pub fn print(path: Path?, period: Period) -> u8 {
   claim before io.write_stdout(text) {
     last read_journal returned saved
-      and last render(run) returned figures
+      and last render(run, part) returned figures
       and identical(run, saved)
+      and part == period
       and text == figures.bytes
   }
 
-  // Any journal that has a probe gets its report.
-  claim if succeeds and result == 0 { io.write_stdout returned _ }
+  // There's a report just if some probe is covered.
+  claim if succeeds {
+    if result == 0 { io.write_stdout returned _ } else { io.write_stdout never called }
+  }
+
   claim if succeeds {
     last read_journal returned saved
-      and (result == 0) == (saved.departures.size + saved.unsent.size > 0)
+      and (result == 0) == (period.count_sent(saved) + period.count_refused(saved) > 0)
   }
 
   claim never panics except [too_many_lines]
 
   saved = read_journal(path)
   if not saved.has_probes() { return refuse_empty_journal() }
-  io.write_stdout(render(saved))
+  if period.count_sent(saved) + period.count_refused(saved) == 0 {
+    return io.report(1, "no probes in that time")
+  }
+
+  io.write_stdout(render(saved, period))
   0
 }
 

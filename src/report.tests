@@ -11,7 +11,7 @@ test "losses are counted by direction" {
   for number in [u32(4), 5, 6, 7, 71] { path.exchange(number) }
 
   totals = counts.settle(path.run).totals(whole_run.departures_in(path.run))
-  expect loss_table(path.run, totals) == """
+  expect loss_table(path.run, whole_run, totals) == """
     Probes sent                 8
       answered                  4  50.00%
       lost on the way out       1  12.50%

@@ -1,8 +1,8 @@
-// Runs of 1,000 probes that have long outages, for the tests of both commands that read a journal.
+// Runs of 1,000 probes, for the tests of both commands that read a journal.
 import ./journal { Sent }
 import ./path { FakePath }
 import ./periods { Period, When }
-import ./wire { DatagramSize }
+import ./wire { DatagramSize, Reply }
 
 pub type Route = answered | lost_out | lost_back | doubled_and_lost_back | refused | restart
 
@@ -29,6 +29,33 @@ pub fn thousand_probes(
   }
 
   path.exchange(first +% 1064)
+  path
+}
+
+type Stage = sent | arrived | heard
+
+// Nothing is lost. `delays` says how long the probe at each place takes, and then its reply.
+pub fn thousand_timed_probes(delays: fn(Int) -> (Duration, Duration)) -> FakePath {
+  var events = List<(Moment, Stage, u32)>()
+  for place in 1..=1000 {
+    (at, number) = (began + (place - 1) * 20ms, u32(place))
+    (out, back) = delays(place)
+    events.push((at, :sent, number))
+    events.push((at + out, :arrived, number))
+    events.push((at + out + back, :heard, number))
+  }
+
+  var path = FakePath(), replies = Map<u32, Reply>()
+  for (at, stage, number) in events.sorted_by(event => event.0) {
+    path.now = at
+    match stage {
+      :sent => path.send(number)
+      :arrived => replies[number] = path.arrive(number) else panic("the probe is on time")
+      :heard => path.hear(replies.get(number))
+    }
+  }
+
+  path.exchange(1064)
   path
 }
 
