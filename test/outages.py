@@ -17,12 +17,17 @@ def run(command, lines):
     return [" ".join(line.split()) for line in output.splitlines()]
 
 
-def totals_of(lines):
-    return [int(line.split()[-2]) for line in run(["report"], lines)[2:5]]
+def totals_of(lines, options=()):
+    return [int(line.split()[-2]) for line in run(["report", *options], lines)[2:5]]
 
 
-def probe_line(kind, place, first=0):
-    return f"{kind} {START_MICROS + 20_000 * (place - 1)} {(first + place) % 2**32} 96 96\n"
+def when(ms):
+    return f"{START + datetime.timedelta(milliseconds=ms):%Y-%m-%d %H:%M:%S.%f}"[:-3]
+
+
+def probe_line(kind, place, first=0, shift_micros=0, size=96):
+    at = START_MICROS + 20_000 * (place - 1) + shift_micros
+    return f"{kind} {at} {(first + place) % 2**32} {size} {size}\n"
 
 
 def reply_line(place, epoch, serial, received, newest, bits, first=0):
@@ -133,9 +138,8 @@ def expected_outages(verdicts, gaps):
         group = list(group)
         following = [n for n in places if n > group[-1]]
         ms = 20 * ((following or group[-1:])[0] - group[0])
-        began = START + datetime.timedelta(milliseconds=20 * (group[0] - 1))
         losses = losses_among(group, verdicts, gaps)
-        cells = [f"{began:%Y-%m-%d %H:%M:%S.%f}"[:-3], f"{ms / 1000:.3f}", sum(losses), *losses]
+        cells = [when(20 * (group[0] - 1)), f"{ms / 1000:.3f}", sum(losses), *losses]
         if sum(losses) < len(group):
             cells.append(f"{len(group) - sum(losses)} refused by this machine")
         rows.append(" ".join(map(str, cells + ["unfinished"] * (not following))))
@@ -174,6 +178,7 @@ def million_probes():
 def check_a_million_probes():
     lines = list(million_probes())
     assert totals_of(lines) == [500_000, 0, 0]
+    assert totals_of(lines, ["--from", when(4_000), "--until", when(19_984_000)]) == [499_500, 0, 0]
     listed = run(["outages"], lines)
     assert all(row.endswith(" 10.000 500 500 0 0") for row in listed[1:-1])
     assert listed[-1] == "Outages: 1000, for 10000.000 of 19999.980 seconds."
@@ -186,6 +191,7 @@ def check_forged_maps():
     assert totals_of(lines) == [200_000, 0, 0]
 
 
-check_against_the_model()
-check_a_million_probes()
-check_forged_maps()
+if __name__ == "__main__":
+    check_against_the_model()
+    check_a_million_probes()
+    check_forged_maps()
