@@ -181,11 +181,17 @@ the wrong bytes in the reply's padding, and HEADER is its first 96 bytes in hex.
 - Counts only settle the probes that are hidden between two neighbors, and only on the conditions
   above. They always do then, unless another pair in the epoch hides one of the same probes. They
   never change a verdict that a map gave, or settle a probe twice.
-- The totals are the counts of the maps' verdicts, with each K and N - K moved out of the unproved.
-  The counts by size give hidden probes a direction just if K is 0 or N, and follow the rules above for
-  packets that were cut short. Each stands by its own label, under its own direction.
-- If the maps are true and K hidden probes arrived, then whichever those were, no total gives a
-  direction more losses than it had. That K is the number that arrived is only tested.
+- The totals and the rows by size count just the covered probes, which is all of them if no times are
+  given. There's a report just if some probe is covered.
+- Split a run, or a part of one, at any moment, and each probe is counted in exactly one of the two.
+- The totals are the counts of the maps' verdicts, with each K and N - K moved out of the unproved, or
+  a part's share of them by the rule above. If every K is 0 or N, each loss has the same direction in
+  any part as in the whole run.
+- The counts by size give hidden probes a direction just if K is 0 or N, and follow the rules above for
+  packets that were cut short, going by the whole journal. Each stands by its own label, under its own
+  direction.
+- If the maps are true and K hidden probes arrived, then whichever those were, no total of a run or a
+  part gives a direction more losses than it had. That K is the number that arrived is only tested.
 - A size only counts as arrived on the way back if a reply came with that many bytes. On the way
   out, a reply has to show that many, unless no probe of that size was answered.
 - A size limit is only found between a size that arrived and a larger one of which none did. It's
@@ -220,7 +226,10 @@ That the system gives a datagram's true size is checked at run time, on every on
 - the rest of `probe`, and writing and parsing a journal's lines
 - the report's percentages, reordering, duplicates, damage and delay, the layout of its tables, and
   its sentence on a size limit
+- reading `--from` and `--until`, that the parts' reordering, duplicates and damage add up, and that
+  times which cover every probe give the whole run's report to the letter
 - how `outages` writes its times, and its last line
 
 test/run.py runs the built program through a faulty relay and under a flood. test/outages.py compares
-its totals and outages with a slow model's, and gives it a million probes.
+its totals and outages with a slow model's, and gives it a million probes. test/parts.py splits runs
+in three, compares each part's totals with that model's, and adds up their other counts.

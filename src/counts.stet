@@ -492,23 +492,32 @@ pub fn Verdicts.totals(self, chosen: [Size]) -> Totals {
 
   claim never panics
 
+  proof a_choice_holds_no_more(@gap_of, chosen, @fates.size)
+  prove if chosen.size == @fates.size {
+    among == @gap_of and chosen.map(index => @fates[index]) == @fates
+  } by {
+    positions_leave_room(chosen, @fates.size)
+  }
+
   proof whole_gaps_add_up(self)
   totals_of(@gaps, chosen.map(index => @fates[index]), chosen.map(index => @gap_of[index]))
 }
 
 // Whether each departure could have had this real fate, for all that the maps and counts say.
 pub spec fn Verdicts.allow(self, real: [Fate]) -> Bool {
-  real.size == @fates.size
-    and (every index, fate in @fates {
-      if fate is :lost_unassigned {
-        real[index] is :lost_outbound | :lost_returning
-      } else {
-        real[index] == fate
-      }
-    })
-    and every at, gap in @gaps {
-      held(only(:lost_returning, real, @gap_of), at) == gap.arrived
+  maps_allow(@fates, real) and every at, gap in @gaps {
+    held(only(:lost_returning, real, @gap_of), at) == gap.arrived
+  }
+}
+
+pub spec fn maps_allow(fates: [Fate], real: [Fate]) -> Bool {
+  real.size == fates.size and every index, fate in fates {
+    if fate is :lost_unassigned {
+      real[index] is :lost_outbound | :lost_returning
+    } else {
+      real[index] == fate
     }
+  }
 }
 
 // The gaps of the departures that really had this fate, with none for the others.
@@ -523,9 +532,12 @@ pub proof fn no_direction_is_overblamed(verdicts: Verdicts, real: [Fate], start:
   claim verdicts.totals_among(start, end).outbound <= real[start..end].count_of(:lost_outbound)
   claim verdicts.totals_among(start, end).returning <= real[start..end].count_of(:lost_returning)
 
-  gaps_prove_no_more_than_they_had(verdicts, real, start, end)
-  gaps_and_maps_share_no_probe(verdicts, real, start, end, :lost_outbound)
-  gaps_and_maps_share_no_probe(verdicts, real, start, end, :lost_returning)
+  counts_allow_the_whole(verdicts, real)
+  a_part_holds_no_more(verdicts.gap_of, start, end)
+  a_part_had_no_more(:lost_outbound, real, verdicts.gap_of, start, end)
+  a_part_had_no_more(:lost_returning, real, verdicts.gap_of, start, end)
+  (fates, among) = (verdicts.fates[start..end], verdicts.gap_of[start..end])
+  gaps_prove_no_more_than_they_had(verdicts.gaps, fates, among, real[start..end])
 }
 
 pub proof fn no_total_is_overblamed(verdicts: Verdicts, real: [Fate], chosen: [Size]) {
@@ -534,6 +546,14 @@ pub proof fn no_total_is_overblamed(verdicts: Verdicts, real: [Fate], chosen: [S
   spec had = chosen.map(index => real[index])
   claim verdicts.totals(chosen).outbound <= had.count_of(:lost_outbound)
   claim verdicts.totals(chosen).returning <= had.count_of(:lost_returning)
+
+  counts_allow_the_whole(verdicts, real)
+  a_choice_holds_no_more(verdicts.gap_of, chosen, real.size)
+  a_choice_had_no_more(:lost_outbound, real, verdicts.gap_of, chosen)
+  a_choice_had_no_more(:lost_returning, real, verdicts.gap_of, chosen)
+  fates = chosen.map(index => verdicts.fates[index])
+  among = chosen.map(index => verdicts.gap_of[index])
+  gaps_prove_no_more_than_they_had(verdicts.gaps, fates, among, had)
 }
 
 // Returns the fate that all of a gap's probes share. If they differ, nobody knows which had which.
@@ -563,4 +583,24 @@ pub fn Verdicts.known_fates(self) -> List<Fate> {
   List.filled_by(@fates.size, index => {
     if @gap_of[index] is some(gap) { @gaps[gap].fate() } else { @fates[index] }
   })
+}
+
+// Unless only some of a gap's probes arrived, each loss keeps its own direction in any part.
+pub proof fn losses_keep_their_directions(verdicts: Verdicts, chosen: [Size]) {
+  require are_positions(chosen, verdicts.fates.size)
+  require every gap in verdicts.gaps { gap.arrived == 0 or gap.arrived == gap.hidden }
+
+  spec known = verdicts.known_fates()
+  claim verdicts.totals(chosen).are_of(chosen.map(index => known[index]), 0, 0)
+
+  a_choice_holds_no_more(verdicts.gap_of, chosen, verdicts.fates.size)
+  fates = chosen.map(index => verdicts.fates[index])
+  among = chosen.map(index => verdicts.gap_of[index])
+  one_way_gaps_move_each_probe(
+    verdicts.gaps,
+    fates,
+    among,
+    chosen.map(index => known[index]),
+    chosen.size,
+  )
 }

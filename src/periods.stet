@@ -79,3 +79,28 @@ pub fn Period.count_sent(self, run: Journal) -> Int {
 pub fn Period.count_refused(self, run: Journal) -> Int {
   run.unsent.count(probe => @covers(probe.at))
 }
+
+// Whether two periods are the parts of `whole` before and after some moment.
+pub spec fn is_split(whole: Period, early: Period, late: Period) -> Bool {
+  early.from == whole.from
+    and early.until is not none
+    and early.until == late.from
+    and late.until == whole.until
+}
+
+// Split a run, or a part of one, at any moment, and each probe is counted in exactly one part.
+pub proof fn each_probe_is_in_one_part(run: Journal, whole: Period, early: Period, late: Period) {
+  require is_split(whole, early, late)
+  claim every at: Moment {
+    Int(early.covers(at)) + Int(late.covers(at)) == Int(whole.covers(at))
+  }
+
+  claim early.count_sent(run) + late.count_sent(run) == whole.count_sent(run)
+  claim early.count_refused(run) + late.count_refused(run) == whole.count_refused(run)
+}
+
+pub proof fn no_options_cover_every_probe(run: Journal, period: Period) {
+  require period.from is none and period.until is none
+  claim period.count_sent(run) == run.departures.size
+  claim period.count_refused(run) == run.unsent.size
+}

@@ -65,6 +65,30 @@ proof fn a_part_holds_no_more(gap_of: [Size?], start: Int, end: Int) {
   claim every at: Int { held(gap_of[start..end], at) <= held(gap_of, at) }
 }
 
+proof fn a_choice_holds_no_more(gap_of: [Size?], chosen: [Size], end: Int) {
+  require 0 <= end <= gap_of.size and are_positions(chosen, end)
+  claim every at: Int {
+    held(chosen.map(index => gap_of[index]), at) <= held(gap_of[..end], at)
+  }
+
+  decreases end
+
+  if chosen.last() is some(last) {
+    earlier = chosen[..chosen.size - 1]
+    a_choice_holds_no_more(gap_of, earlier, last)
+    prove chosen.map(index => gap_of[index]) == earlier.map(index => gap_of[index]) + [gap_of[last]]
+    prove gap_of[..end] == gap_of[..last] + [gap_of[last]] + gap_of[last + 1..end]
+  }
+}
+
+proof fn positions_leave_room(chosen: [Size], size: Int) {
+  require size >= 0 and are_positions(chosen, size)
+  claim chosen.size <= size and every at, index in chosen { at <= index <= size - chosen.size + at }
+  decreases size
+
+  if chosen.last() is some(last) { positions_leave_room(chosen[..chosen.size - 1], last) }
+}
+
 proof fn each_has_one_fate(fates: [Fate]) {
   claim fates.count_of(:answered)
       + fates.count_of(:lost_outbound)
@@ -97,45 +121,120 @@ proof fn whole_gaps_add_up(verdicts: Verdicts) {
   claim added_returning(verdicts.gaps, verdicts.gap_of) == verdicts.gaps.sum(gap => gap.arrived)
 }
 
-proof fn each_went_one_way(verdicts: Verdicts, real: [Fate], start: Int, end: Int, at: Int) {
-  require verdicts.allow(real) and 0 <= start <= end <= real.size
-  claim held(verdicts.gap_of[start..end], at)
-    == held(only(:lost_outbound, real, verdicts.gap_of)[start..end], at)
-      + held(only(:lost_returning, real, verdicts.gap_of)[start..end], at)
+proof fn each_went_one_way(gaps: [Gap], fates: [Fate], among: [Size?], real: [Fate], at: Int) {
+  require is_part(gaps, fates, among) and maps_allow(fates, real)
+  claim held(among, at)
+    == held(only(:lost_outbound, real, among), at) + held(only(:lost_returning, real, among), at)
 }
 
-proof fn gaps_prove_no_more_than_they_had(verdicts: Verdicts, real: [Fate], start: Int, end: Int) {
-  require verdicts.allow(real) and 0 <= start <= end <= real.size
-
-  spec among = verdicts.gap_of[start..end]
-  spec out = only(:lost_outbound, real, verdicts.gap_of)
-  spec back = only(:lost_returning, real, verdicts.gap_of)
-  claim added_outbound(verdicts.gaps, among) <= all_held(out[start..end], verdicts.gaps.size)
-  claim added_returning(verdicts.gaps, among) <= all_held(back[start..end], verdicts.gaps.size)
-
-  a_part_holds_no_more(out, start, end)
-  a_part_holds_no_more(back, start, end)
-  prove every at, gap in verdicts.gaps {
-    held(among, at) - gap.arrived <= held(out[start..end], at)
-      and held(among, at) - (gap.hidden - gap.arrived) <= held(back[start..end], at)
-  } by {
-    each_went_one_way(verdicts, real, start, end, at)
-    each_went_one_way(verdicts, real, 0, real.size, at)
+// Whether no gap has more of these departures' real losses in either direction than its counts say.
+spec fn counts_allow(gaps: [Gap], among: [Size?], real: [Fate]) -> Bool {
+  every at, gap in gaps {
+    held(only(:lost_outbound, real, among), at) <= gap.hidden - gap.arrived
+      and held(only(:lost_returning, real, among), at) <= gap.arrived
   }
 }
 
-proof fn gaps_and_maps_share_no_probe(
-  verdicts: Verdicts,
+proof fn counts_allow_the_whole(verdicts: Verdicts, real: [Fate]) {
+  require verdicts.allow(real)
+  claim counts_allow(verdicts.gaps, verdicts.gap_of, real)
+
+  prove every at, gap in verdicts.gaps {
+    held(only(:lost_outbound, real, verdicts.gap_of), at) == gap.hidden - gap.arrived
+  } by {
+    each_went_one_way(verdicts.gaps, verdicts.fates, verdicts.gap_of, real, at)
+  }
+}
+
+proof fn a_part_had_no_more(fate: Fate, real: [Fate], gap_of: [Size?], start: Int, end: Int) {
+  require 0 <= start <= end <= real.size == gap_of.size
+
+  spec part = only(fate, real[start..end], gap_of[start..end])
+  claim every at: Int { held(part, at) <= held(only(fate, real, gap_of), at) }
+
+  prove part == only(fate, real, gap_of)[start..end]
+  a_part_holds_no_more(only(fate, real, gap_of), start, end)
+}
+
+proof fn a_choice_had_no_more(fate: Fate, real: [Fate], gap_of: [Size?], chosen: [Size]) {
+  require real.size == gap_of.size and are_positions(chosen, real.size)
+
+  spec whole = only(fate, real, gap_of)
+  spec part = only(fate, chosen.map(index => real[index]), chosen.map(index => gap_of[index]))
+  claim every at: Int { held(part, at) <= held(whole, at) }
+
+  prove part == chosen.map(index => whole[index])
+  a_choice_holds_no_more(whole, chosen, whole.size)
+}
+
+proof fn gaps_prove_no_more_than_they_had(
+  gaps: [Gap],
+  fates: [Fate],
+  among: [Size?],
   real: [Fate],
-  start: Int,
-  end: Int,
+) {
+  require is_part(gaps, fates, among)
+    and maps_allow(fates, real)
+    and counts_allow(gaps, among, real)
+  claim fates.count_of(:lost_outbound) + added_outbound(gaps, among)
+    <= real.count_of(:lost_outbound)
+  claim fates.count_of(:lost_returning) + added_returning(gaps, among)
+    <= real.count_of(:lost_returning)
+
+  (out, back) = (only(:lost_outbound, real, among), only(:lost_returning, real, among))
+  prove every at, gap in gaps {
+    held(among, at) - gap.arrived <= held(out, at)
+      and held(among, at) - (gap.hidden - gap.arrived) <= held(back, at)
+  } by {
+    each_went_one_way(gaps, fates, among, real, at)
+  }
+
+  prove added_outbound(gaps, among) <= all_held(out, gaps.size)
+  prove added_returning(gaps, among) <= all_held(back, gaps.size)
+  gaps_and_maps_share_no_probe(gaps, fates, among, real, :lost_outbound)
+  gaps_and_maps_share_no_probe(gaps, fates, among, real, :lost_returning)
+}
+
+proof fn gaps_and_maps_share_no_probe(
+  gaps: [Gap],
+  fates: [Fate],
+  among: [Size?],
+  real: [Fate],
   fate: Fate,
 ) {
-  require verdicts.allow(real) and 0 <= start <= end <= real.size and fate is not :lost_unassigned
+  require is_part(gaps, fates, among) and maps_allow(fates, real) and fate is not :lost_unassigned
+  claim fates.count_of(fate) + all_held(only(fate, real, among), gaps.size) <= real.count_of(fate)
 
-  spec among = only(fate, real, verdicts.gap_of)[start..end]
-  claim verdicts.fates[start..end].count_of(fate) + all_held(among, verdicts.gaps.size)
-    <= real[start..end].count_of(fate)
+  each_is_held_once(only(fate, real, among), gaps.size)
+}
 
-  each_is_held_once(among, verdicts.gaps.size)
+proof fn one_way_gaps_move_each_probe(
+  gaps: [Gap],
+  fates: [Fate],
+  among: [Size?],
+  known: [Fate],
+  end: Int,
+) {
+  require is_part(gaps, fates, among) and 0 <= end <= fates.size == known.size
+  require every gap in gaps { gap.arrived == 0 or gap.arrived == gap.hidden }
+  require every index, fate in known {
+    fate == if among[index] is some(at) { gaps[at].fate() } else { fates[index] }
+  }
+
+  spec out = added_outbound(gaps, among[..end])
+  spec back = added_returning(gaps, among[..end])
+  claim known[..end].count_of(:answered) == fates[..end].count_of(:answered)
+  claim known[..end].count_of(:lost_outbound) == fates[..end].count_of(:lost_outbound) + out
+  claim known[..end].count_of(:lost_returning) == fates[..end].count_of(:lost_returning) + back
+  claim known[..end].count_of(:lost_unassigned)
+    == fates[..end].count_of(:lost_unassigned) - out - back
+
+  decreases end
+
+  if end > 0 {
+    one_way_gaps_move_each_probe(gaps, fates, among, known, end - 1)
+    one_more_departure(gaps, among[..end - 1], among[end - 1])
+    prove among[..end] == among[..end - 1] + [among[end - 1]]
+    a_part_holds_no_more(among, 0, end)
+  }
 }
