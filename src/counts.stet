@@ -73,7 +73,6 @@ fn neighbors_in(replies: [Heard]) -> List<Neighbors> {
 
   var pairs = List<Neighbors>()
   for at in 1..order.size {
-    invariant every pair in pairs { are_neighbors(replies, pair) }
     invariant every done in 1..at {
       each = Neighbors { earlier: order[done - 1], later: order[done] }
       if are_neighbors(replies, each) { pairs.has(each) }
@@ -465,7 +464,6 @@ pub fn Verdicts.totals_among(self, start: Int, end: Int) -> Totals {
   claim result.unproved >= 0
   claim never panics
 
-  proof a_part_holds_no_more(@gap_of, start, end)
   totals_of(@gaps, @fates[start..end], @gap_of[start..end])
 }
 

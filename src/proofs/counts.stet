@@ -76,8 +76,6 @@ proof fn a_choice_holds_no_more(gap_of: [Size?], chosen: [Size], end: Int) {
   if chosen.last() is some(last) {
     earlier = chosen[..chosen.size - 1]
     a_choice_holds_no_more(gap_of, earlier, last)
-    prove chosen.map(index => gap_of[index]) == earlier.map(index => gap_of[index]) + [gap_of[last]]
-    prove gap_of[..end] == gap_of[..last] + [gap_of[last]] + gap_of[last + 1..end]
   }
 }
 
@@ -138,12 +136,6 @@ spec fn counts_allow(gaps: [Gap], among: [Size?], real: [Fate]) -> Bool {
 proof fn counts_allow_the_whole(verdicts: Verdicts, real: [Fate]) {
   require verdicts.allow(real)
   claim counts_allow(verdicts.gaps, verdicts.gap_of, real)
-
-  prove every at, gap in verdicts.gaps {
-    held(only(:lost_outbound, real, verdicts.gap_of), at) == gap.hidden - gap.arrived
-  } by {
-    each_went_one_way(verdicts.gaps, verdicts.fates, verdicts.gap_of, real, at)
-  }
 }
 
 proof fn a_part_had_no_more(fate: Fate, real: [Fate], gap_of: [Size?], start: Int, end: Int) {
@@ -152,7 +144,6 @@ proof fn a_part_had_no_more(fate: Fate, real: [Fate], gap_of: [Size?], start: In
   spec part = only(fate, real[start..end], gap_of[start..end])
   claim every at: Int { held(part, at) <= held(only(fate, real, gap_of), at) }
 
-  prove part == only(fate, real, gap_of)[start..end]
   a_part_holds_no_more(only(fate, real, gap_of), start, end)
 }
 
@@ -163,7 +154,6 @@ proof fn a_choice_had_no_more(fate: Fate, real: [Fate], gap_of: [Size?], chosen:
   spec part = only(fate, chosen.map(index => real[index]), chosen.map(index => gap_of[index]))
   claim every at: Int { held(part, at) <= held(whole, at) }
 
-  prove part == chosen.map(index => whole[index])
   a_choice_holds_no_more(whole, chosen, whole.size)
 }
 
@@ -189,10 +179,11 @@ proof fn gaps_prove_no_more_than_they_had(
     each_went_one_way(gaps, fates, among, real, at)
   }
 
+  // So the gaps add no more than their probes really lost in each direction.
   prove added_outbound(gaps, among) <= all_held(out, gaps.size)
   prove added_returning(gaps, among) <= all_held(back, gaps.size)
   gaps_and_maps_share_no_probe(gaps, fates, among, real, :lost_outbound)
-  gaps_and_maps_share_no_probe(gaps, fates, among, real, :lost_returning)
+  gaps_and_maps_share_no_probe(gaps, fates, among, real, :lost_returning)  // in either direction
 }
 
 proof fn gaps_and_maps_share_no_probe(
