@@ -158,62 +158,68 @@ the wrong bytes in the reply's padding, and HEADER is its first 96 bytes in hex.
 - A reply is never larger than the datagram that was just received, and goes to its sender. There
   are never more replies than datagrams, and the server sends nothing else.
 - If the reflector's address is an IPv6 one, an IPv4 caller gets no reply and starts no session.
-- Every other probe that isn't too late is answered before the next is read. The reply names the
-  probe, and has the size that was ordered, as far as that's allowed. Anything but a probe is ignored.
+- Apart from that, each probe that isn't too late is answered before the next is read. The reply names
+  the probe, and has the size that was ordered, as far as that's allowed. Anything else is ignored.
 - A reply's count is the number of different probes that its own session has had answered,
   whatever their order and wherever their numbers wrap. Its map marks the recent ones among those,
   and no others. Its serial and duplicate flag are right.
 - A session's epoch changes if its id has been answered at another address since its last reply.
   Otherwise it stays the same, as long as the reflector remembers where that id was last answered.
-- A probe that's too late gets no reply. That includes each one whose bit was clear and final in
-  any earlier reply of the session.
+- A probe that's too late gets no reply. That includes each one that an earlier reply of the session
+  showed as lost on the way out, unless the reflector has since forgotten the session.
 - A probe never changes another session's count or map. A session is only forgotten when a new one
   finds the table full, at 100,000.
 - A reply's header reads back as it was written. Its tag, number, session id, epoch, count and map
   are at the offsets above.
 - No datagram can stop the server, or make it panic.
 
-**Proved of `report`,** from the lines that it has parsed to the cells of its tables:
-- The journal keeps every entry, in order, and a "later" reply is one on a later line. An entry is
-  refused just if it sends a number again, or is another session's reply.
-- A probe is called lost just if the journal has no reply to it. The maps give a loss a direction just
-  if a later reply shows it, by the two rules above. If both apply, it's on the way back.
-- Counts only settle the probes that are hidden between two neighbors, and only on the conditions
-  above. They always do then, unless another pair in the epoch hides one of the same probes. They
-  never change a verdict that a map gave, or settle a probe twice.
-- The totals and the rows by size count just the covered probes, which is all of them if no times are
-  given. There's a report just if some probe is covered.
+**Proved of `report`,** from the lines that it has parsed to the counts in its totals and tables by size:
+- Every line is kept, in order, and a "later" reply is one on a later line. A parsed line is refused
+  just if it sends a number again, or is another session's reply.
+- A sent probe is called lost just if the journal has no reply to it. The maps give a loss a direction
+  just if a later reply shows it, by the two rules above. If both apply, it's on the way back.
+- The received counts settle only the losses that are hidden from the maps, and only on the conditions
+  above. They always do then, unless two pairs of replies hide the same probe. They never change a
+  direction that a map gave, or settle a probe twice.
+- The totals are what the maps and the received counts prove by those rules, and the other losses are
+  unproved. No total of a run or a part gives a direction more losses than it had.
+- The totals and the rows by size count just the probes that `--from` and `--until` cover, which is all
+  of them if neither is given. There's a report just if some probe is covered.
 - Split a run, or a part of one, at any moment, and each probe is counted in exactly one of the two.
-- The totals are the counts of the maps' verdicts, with each K and N - K moved out of the unproved, or
-  a part's share of them by the rule above. If every K is 0 or N, each loss has the same direction in
-  any part as in the whole run.
-- The counts by size give hidden probes a direction just if K is 0 or N, and follow the rules above for
-  packets that were cut short, going by the whole journal. Each stands by its own label, under its own
-  direction.
-- If the maps are true and K hidden probes arrived, then whichever those were, no total of a run or a
-  part gives a direction more losses than it had. That K is the number that arrived is only tested.
+  Each loss keeps the direction that it has in the whole run, unless the run has a long outage in which
+  only some of the hidden probes arrived.
+- The rows by size give an outage's hidden probes a direction just if the counts show that all of them
+  had it. They follow the rules above for packets that were cut short, going by the whole journal.
+- Each count stands by its own label, under its own direction.
 - A size only counts as arrived on the way back if a reply came with that many bytes. On the way
   out, a reply has to show that many, unless no probe of that size was answered.
-- A size limit is only found between a size that arrived and a larger one of which none did. It's
-  marked as in doubt just if a larger size than the one that arrived has unproved packets.
-- No input makes it panic, short of 2^63 lines.
+- A size limit is only found between a size that arrived and a larger one of which none did, among the
+  covered probes. It's marked as in doubt just if a larger size than the one that arrived has unproved
+  packets. That size was the cause isn't proved: an outage can look the same.
+- No journal of fewer than 2^63 lines makes it panic.
 
-**Proved of `outages`,** from the same lines and verdicts to the cells of its table:
+**Proved of `outages`,** from the lines that it has parsed to the figures in its table:
 - Every unanswered probe, sent or refused, belongs to exactly one outage, and no answered probe does.
   Outages are in order, with an answered probe between any two.
-- Each one's start, length and counts follow the rules above, as does whether it's unfinished. Like a
-  total, no row gives a direction more losses than it had, whichever K hidden probes arrived.
+- Each one's start, length and counts follow the rules above, as does whether it's unfinished. No row
+  gives a direction more losses than it had.
 - The table has just the outages that last at least `--min`, with each figure in its own column.
-- No input makes it panic, short of 2^63 lines.
+- No journal of fewer than 2^63 lines makes it panic.
 
 **Proved of `probe`:** it measures nothing until it has printed a reply to its opening probe. A probe
 is put down as sent just if the system took it, and no reply is read between sending a measured probe
 and printing its line.
 
-**Where the proofs stop.** They don't cover running out of memory. The reflector and the report are
-proved apart, and nothing is signed, so a verdict assumes one honest reflector, and headers that
-arrive as they were sent.
-That the system gives a datagram's true size is checked at run time, on every one.
+**Where the proofs stop:**
+- The reflector is proved apart from `report` and `outages`. So "no more losses than it had" assumes
+  that the maps give each loss its true direction, and that the received counts give the true number of
+  hidden probes that arrived. That they do is only tested.
+- Nothing is signed, so a direction assumes one honest reflector, and headers that arrive as they were
+  sent. It also assumes a whole journal.
+- A direction includes the machines at its ends. If whatever reads `probe`'s output stalls, as a pager
+  does, replies wait or are dropped on the caller's own machine, and the way back is blamed.
+- Running out of memory isn't covered.
+- That the system gives the reflector a datagram's true size is checked at run time, on every one.
 
 **Only tested:**
 - that the two ends together blame the right direction, on generated paths that lose, repeat and
@@ -223,12 +229,13 @@ That the system gives a datagram's true size is checked at run time, on every on
 - that an id's last address is remembered for as long as any of its sessions
 - the time stamps, the padding and its check, the other fields' offsets, and "don't fragment"
 - that an IPv4 address in IPv6 form is refused
-- the rest of `probe`, and writing and parsing a journal's lines
+- the rest of `probe`, including that it saves every reply, and writing and parsing a journal's lines
 - the report's percentages, reordering, duplicates, damage and delay, the layout of its tables, and
   its sentence on a size limit
-- reading `--from` and `--until`, that the parts' reordering, duplicates and damage add up, and that
-  times which cover every probe give the whole run's report to the letter
-- how `outages` writes its times, and its last line
+- reading the command line, including the times in `--from` and `--until`
+- that the parts' reordering, duplicates and damage add up, and that times which cover every probe give
+  the whole run's report to the letter
+- how `outages` writes each start and length, and its last line
 
 test/run.py runs the built program through a faulty relay and under a flood. test/outages.py compares
 its totals and outages with a slow model's, and gives it a million probes. test/parts.py splits runs
