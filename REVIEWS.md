@@ -1,5 +1,53 @@
 # Reviews
 
+## 2027-01-06, at a380b2f
+**No bug found.** This review looked where the one below didn't. Its seven gaps are still open.
+
+### What was tried
+All on the built program, on loopback:
+- 600 runs of the real prober and reflector, through a random relay that recorded what it lost, repeated,
+  delayed, damaged and cut. The totals, percentages, reordering, duplicates, damage, delays, jitter, rows
+  by size and size limits agreed with that record, leaving aside gap 4 here and the earlier gap 3.
+- IPv6, a host name, both families on one port, and a second reflector on a port that's taken. Over IPv6,
+  65,488 bytes crossed, and neither end split a packet of 65,489 to fit the interface.
+- 19 kinds of ICMP error, including "fragmentation needed" and "packet too big", sent to `probe` in
+  place of its large probes' replies. Each run finished, with the right losses and size limit.
+- 11 kinds of system error in `probe`'s sends and receives, and three in the reflector's sends, injected
+  with strace.
+- Runs of up to 300,000 probes, at intervals from 0 to 1 ms. Their losses equaled the kernel's count of
+  dropped datagrams. Also a 6 s round trip, a 12 s pause by SIGSTOP, and a pipe that was unread for 40 s
+  as the run ended, which lost no line.
+- A journal given as a folder, a pipe or a name that isn't UTF-8, a full or closed output, and another time zone.
+
+Not tried: wildcard listening addresses, a real link, and a caller's machine that sleeps during a run.
+
+### Known gaps, for the owner to decide
+Worst first. The full send queues in 1 and 3 were injected, since loopback's never fills.
+
+1. **A blocked way back at the reflector gets the way out blamed, for every caller.** Two callers each ran
+   `--count 1000 --size 1400`, and the reflector's sends got ENOBUFS for 5.7 s. Nothing was wrong with the
+   way out. Each report had 238 (23.80%) lost on the way out, none on the way back, and a 99% delay of
+   5.5 s on the way out. `outages` agreed. When the sends got EPERM, the losses were all on the way back.
+
+   README.md counts a full socket queue against the path, but NOTES.md says that a reply which the
+   reflector's machine refuses is a loss on the way back. Should a reply that can't leave at once be dropped?
+2. **The same reordering is loss on the way out, but not on the way back.** With `--count 1000 --interval 1ms`,
+   every tenth packet took 100 ms, and all were delivered. On the way back, that's 100 reordered and no
+   loss. On the way out, it's 94 (9.40%) lost and 6 reordered. With `--count 20 --wait 0s`, a last probe that
+   takes 100 ms is lost too. That's the protocol's rule on probes that are 64 behind, but neither the
+   report nor README.md's Limits says that a short interval or wait can turn delay into loss.
+3. **A send queue that's stuck for 10 s ends the run, and the outage isn't listed.** From the 49th of 1,000
+   probes on, `probe`'s sends got EAGAIN, or ENOBUFS. It exited with 1 and "the socket failed". The journal
+   then gives 48 sent, 100% answered and "Outages: 0". With ENETDOWN or ENETUNREACH, the probes are put down
+   as refused, and the run goes on. Should these be too?
+4. **Damage to a reply's second copy isn't counted.** With `--count 10 --size 200`, each reply came whole,
+   and then again with a bit of its padding flipped. The way back has 10 duplicated and 0 damaged. With the
+   damaged copy first, or with the same faults on the way out, 10 are damaged. No document says which is meant.
+5. **A step in the reflector's clock shows as one-way jitter.** In a run of 100 probes, a relay moved the
+   reflector's stamps 1 s ahead from the 51st on. Each direction's jitter was 10.2 ms, against 0.1 ms for
+   the round trip. The report still says that their jitter doesn't include the difference between the
+   clocks, which only holds while that difference is steady.
+
 ## 2027-01-06, at aae29fc
 **No bug found.** Each misleading answer below is one that README.md, NOTES.md or the ticket allows.
 
