@@ -1,0 +1,125 @@
+// These tests run the real prober and reflector on a lossless path, while something stalls on the
+// machine at one end of it.
+import fake_net { Faults, Network, no_faults }
+import net
+import settings
+import sim
+import system { FakeEnv, FakeLog }
+import tasks
+import ./counts
+import ./delays
+import ./journal { Journal }
+import ./outages
+import ./periods { whole_run }
+import ./prober { Count, Options, Sizes }
+import ./server
+
+with fake_net
+with Stdout, Console = Pipe {}, Log = FakeLog.new()
+with Env = FakeEnv { vars: Map.of_pairs([("LISTEN", "127.0.0.1:8620")]) }
+
+data Stall { from: Moment, until: Moment }
+
+// Both times count from now.
+fn stall(from: Duration, until: Duration) -> Stall {
+  Stall { from: Clock.now() + from, until: Clock.now() + until }
+}
+
+fn time_left(stalls: [Stall]) -> Duration {
+  now = Clock.now()
+  current = stalls.first_where(each => each.from <= now < each.until) else return 0s
+  current.until - now
+}
+
+// A probe takes 1 ms to cross it.
+type Link { reply_ms: Int = 1 }
+
+fn set_transit_time(ms: Int) {
+  Network.set_faults(Faults { ..no_faults, min_datagram_delay_ms: ms, max_datagram_delay_ms: ms })
+}
+
+Link is Udp {
+  forward listen, connect, connect_public, write_all, send, send_public
+  forward receive, receive_now, reply_all, close
+
+  fn write(self, socket: net.Socket, bytes: [u8]) -> Udp.write {
+    set_transit_time(1)
+    Udp.write(socket, bytes)
+  }
+
+  fn reply(self, socket: net.Socket, to: net.Peer, bytes: [u8]) -> Udp.reply {
+    set_transit_time(@reply_ms)
+    Udp.reply(socket, to, bytes)
+  }
+}
+
+// Standard output, as a pipe that has no room whenever its reader stalls.
+shared type Pipe { stalls: List<Stall> = [], lines: List<Text> = [] }
+
+fn Pipe.accept(edit self, text: Str) {
+  wait = time_left(@stalls)
+  if wait > 0s { Sim.delay(wait.ms()) }
+  for line in text.lines() { @lines.push(line) }
+}
+
+Pipe is Console {
+  fn print(edit self, text: Str) { @accept(text) }
+
+  fn line(self, _line: LogLine) {}
+}
+
+Pipe is Stdout {
+  fn write(edit self, data: [u8]) { @accept(data.utf8_lossy()) }
+
+  fn write_unbuffered(edit self, data: [u8], _more_ms: Int) -> Stdout.write_unbuffered {
+    @accept(data.utf8_lossy())
+    :done
+  }
+
+  fn flush(self) -> Stdout.flush { :done }
+}
+
+fn options_for(count: Count, interval: prober.Pause = 20ms) -> Options {
+  to = settings.parse_peer("127.0.0.1:8620") else panic("it's an address")
+  Options { to, count, interval, size: [Sizes { outbound: 1400, back: 1400 }] }
+}
+
+// Returns the prober's exit code.
+fn probe(options: Options, link: Link = Link {}) -> u8 {
+  sim.set_max_delay(0ms)
+  address = settings.address("LISTEN") else panic("it's an address")
+  with Udp = link {
+    tasks.cancel_when(
+      () => prober.run(options),
+      () => {
+        _ = server.run(address) catch _ { panic("the port is free") }
+      },
+    )
+  }
+}
+
+fn journal_in(lines: [Text]) -> Journal {
+  var run = Journal()
+  for line in lines {
+    run.add(journal.parse_line(line) else panic("a line can't be read"))
+  }
+
+  run
+}
+
+// Returns how many were sent, answered, lost on the way out, lost on the way back, and unproved.
+fn totals_of(run: Journal) -> List<Int> {
+  totals = counts.settle(run).totals(whole_run.departures_in(run))
+  [run.departures.size, totals.answered, totals.outbound, totals.returning, totals.unproved]
+}
+
+test "a run keeps its pace, and times its replies as they come, while its output is unread" {
+  (count, interval, unread) = each((2000, 1ms, 6s), (500, 20ms, 20s))
+  Stdout.stalls = [stall(500ms, unread)]  // The pipe takes a while to fill.
+  expect probe(options_for(count, interval), Link { reply_ms: 200 }) == 0
+
+  run = journal_in(Stdout.lines)
+  expect totals_of(run) == [count, count, 0, 0, 0] and outages.of(run).all.is_empty()
+  expect outages.of(run).run_time == interval * (count - 1)
+  expect delays.of(run).all(delay => delay.outbound == 1ms and delay.back == 200ms)
+}
