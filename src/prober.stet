@@ -167,6 +167,9 @@ fn Prober.measure(self, options: Options) {
   // Every probe but the closing one is saved as it leaves.
   claim never uses Udp.write except [Prober.send_and_save, Prober.exchange]
 
+  // The task that sends probes and times replies never waits for the journal's reader.
+  claim never uses Stdout
+
   var number = options.first, due = Clock.monotonic()
   for index in 0..options.count {
     number +%= 1
@@ -189,6 +192,9 @@ fn Prober.measure(self, options: Options) {
 // Returns the exit code.
 pub fn run(options: Options) -> u8 {
   claim before Udp.write(_, _) { fragments.forbid returned _ }
+
+  // Any other way to print would hold up every task while it waited for a slow reader.
+  claim never uses Stdout except [io.write_stdout]
 
   // No measured probe leaves until the opening one has been answered.
   claim before Prober.measure(_, _) { Prober.exchange(_, options.first) returned true }

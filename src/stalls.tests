@@ -123,3 +123,28 @@ test "a run keeps its pace, and times its replies as they come, while its output
   expect outages.of(run).run_time == interval * (count - 1)
   expect delays.of(run).all(delay => delay.outbound == 1ms and delay.back == 200ms)
 }
+
+type Millis = Int where 0 <= it <= 400
+type Transit = Int where 1 <= it <= 200
+type Spans = List<(Millis, Millis)> where it.size <= 4
+
+// Each span is a start and a length.
+fn stalls_in(spans: Spans) -> List<Stall> {
+  spans.map(((start, length)) => stall(start * 1ms, (start + length) * 1ms))
+}
+
+test "however its reader stalls, a journal has every line in order, and just the path's delays" (
+  spans: Spans,
+  reply_ms: Transit,
+  has_pauses: Bool,
+) {
+  interval = if has_pauses { 10ms } else { 0s }
+  Stdout.stalls = stalls_in(spans)
+  expect probe(Options { ..options_for(30, interval), wait: 0s }, Link { reply_ms }) == 0
+
+  run = journal_in(Stdout.lines)
+  expect totals_of(run) == [30, 30, 0, 0, 0] and run.replies.size == 32
+  expect Stdout.lines.filter_map(line => line.words().get(1)?.to_int()).is_sorted()
+  expect outages.of(run).run_time == interval * 29
+  expect delays.of(run).all(delay => delay.outbound == 1ms and delay.back == reply_ms * 1ms)
+}
