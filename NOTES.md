@@ -28,6 +28,7 @@
 12. Split a run at any moment, and each probe is counted in exactly one of the two parts.
 13. With neither `--from` nor `--until`, or with times that cover every probe, the report is exactly
     the whole run's.
+14. A slow reader of the journal never causes a loss or adds to a delay.
 
 ## Other rules
 - Anyone may probe. A session doesn't follow its caller to a new address, so that no caller can
@@ -43,8 +44,8 @@
 - `probe` repeats its opening and closing probes for 10 seconds. It fails if the opening one isn't
   answered, and only warns if the closing one isn't. A reply that comes after the run has ended is
   a loss on the way back.
-- `probe` fails before its next probe if a line of its journal can't be written. A closed pipe ends
-  it by SIGPIPE, as it does any filter.
+- `probe` fails before its next probe if a write of its journal fails. A closed pipe ends it by
+  SIGPIPE, as it does any filter. If its socket fails, it first writes the lines that are waiting.
 - A probe that the caller's own machine refuses, as when it's too large for the interface, is listed
   apart and isn't a loss. A reply that the reflector's machine refuses is a loss on the way back.
 - Reordering, duplicates, damage and delay are counted only from replies that came back. A packet

@@ -18,6 +18,9 @@ Save a run of probes, and report on it:
 The report counts the probes that were answered, lost on the way out, lost on the way back, and
 lost in a direction that no reply proves. It goes on to reordering, duplicates, damage and delay.
 
+If whatever reads `probe`'s output is slow, as a pager is, the lines wait in memory. The run keeps its
+pace, times replies as they come, and writes every line, in order, before it exits with 0.
+
 To see when the line failed, for how long and in which direction, list the run's outages:
 
     $ tmp/main outages run.txt
@@ -73,6 +76,9 @@ other failure. Loss isn't one.
 - A packet that's cut to less than 96 bytes is ignored, and so counts as lost.
 - A packet that a full socket queue drops, at either end, counts against the path. **A very short
   `--interval` can cause such loss,** even on loopback.
+- While more than 100,000 lines wait for their reader, `probe` pauses its probes, but still hears replies.
+  That takes about 17 minutes at the default pace. An outage that's under way then takes in the pause.
+  Lines that are waiting are lost if a signal, such as Ctrl-C, ends the run.
 - A map covers 256 numbers, which is 5 seconds at the default pace. The earlier losses of a longer
   outage are settled by the received counts, which say how many arrived, but not which. So in the
   tables by size, those losses only take a direction if all of them had the same one.
@@ -206,9 +212,10 @@ the wrong bytes in the reply's padding, and HEADER is its first 96 bytes in hex.
 - The table has just the outages that last at least `--min`, with each figure in its own column.
 - No journal of fewer than 2^63 lines makes it panic.
 
-**Proved of `probe`:** it measures nothing until it has printed a reply to its opening probe. A probe
-is put down as sent just if the system took it, and no reply is read between sending a measured probe
-and printing its line.
+**Proved of `probe`:** it measures nothing until it has queued the line for a reply to its opening probe.
+A probe is put down as sent just if the system took it, and no reply is read between sending a measured
+probe and queuing its line. The task that sends probes and times replies never writes to standard output,
+and `probe` writes there only by the call that lets other tasks run meanwhile.
 
 **Where the proofs stop:**
 - The reflector is proved apart from `report` and `outages`. So "no more losses than it had" assumes
@@ -216,8 +223,7 @@ and printing its line.
   hidden probes that arrived. That they do is only tested.
 - Nothing is signed, so a direction assumes one honest reflector, and headers that arrive as they were
   sent. It also assumes a whole journal.
-- A direction includes the machines at its ends. If whatever reads `probe`'s output stalls, as a pager
-  does, replies wait or are dropped on the caller's own machine, and the way back is blamed.
+- A direction includes the machines at its ends.
 - Running out of memory isn't covered.
 - That the system gives the reflector a datagram's true size is checked at run time, on every one.
 
@@ -230,6 +236,7 @@ and printing its line.
 - the time stamps, the padding and its check, the other fields' offsets, and "don't fragment"
 - that an IPv4 address in IPv6 form is refused
 - the rest of `probe`, including that it saves every reply, and writing and parsing a journal's lines
+- that a slow reader changes no pace or delay, and gets every line in order
 - the report's percentages, reordering, duplicates, damage and delay, the layout of its tables, and
   its sentence on a size limit
 - reading the command line, including the times in `--from` and `--until`
@@ -240,3 +247,4 @@ and printing its line.
 test/run.py runs the built program through a faulty relay and under a flood. test/outages.py compares
 its totals and outages with a slow model's, and gives it a million probes. test/parts.py splits runs
 in three, compares each part's totals with that model's, and adds up their other counts.
+test/stalls.py leaves `probe`'s output unread in a pipe, a socket and a terminal, and goes past its limit.

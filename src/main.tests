@@ -209,6 +209,16 @@ test "a run needn't pause between probes, or after them" {
   })
 }
 
+test "a ready reader gets each line at once, and a closed pipe ends the run quietly" {
+  with_server(() => {
+    run = start_command("probe --to 127.0.0.1:8090 --interval 1s")
+    wait(1500ms)
+    expect entries_in(run.stdout()).size == 5
+    run.close_output()
+    expect run.wait_for_exit(1s) == 141 and run.stderr() == ""
+  })
+}
+
 test "a run fails if nothing answers" {
   with_server(() => {
     run = run_command("probe --to 127.0.0.1:9")

@@ -8,6 +8,7 @@ import ./fragments
 import ./journal { Entry, Heard, Sent }
 import ./pattern
 import ./seen { reorder_limit }
+import ./spool { JournalLost, Spool }
 import ./wire { DatagramSize, Probe }
 
 // The probes that open and close a run are repeated until they're answered.
@@ -20,6 +21,9 @@ const max_catch_up = 2ms
 
 // How many waiting replies are read between two probes that are already due.
 const max_backlog = 64
+
+// With more lines than this waiting for the journal's reader, the probes pause.
+const max_waiting_lines = 100_000
 
 // The sizes of a probe and of its reply, written as OUT or OUT:BACK.
 pub data Sizes { outbound: DatagramSize, back: DatagramSize } where back <= outbound
@@ -57,7 +61,6 @@ pub data Options {
 pub Options is cli.Cli { size as "--size OUT[:BACK]" }
 
 type SocketFailed {}
-type JournalLost {}
 
 type Prober { socket: net.Socket, session: u64, began: Moment, began_monotonic: MonotonicTime }
 
@@ -93,19 +96,19 @@ fn Prober.send(self, number: u32, sizes: Sizes) -> Entry {
 fn Prober.send_and_save(self, number: u32, sizes: Sizes) {
   // No reply comes between the two, so one that's above a probe's line was heard before it left.
   claim never uses Udp.receive
-  claim if succeeds { Console.print.calls.size == 1 }
-  claim before Console.print(text) { last Prober.send returned entry and text == entry.line() }
+  claim if succeeds { Spool.add.calls.size == 1 }
+  claim before Spool.add(text) { last Prober.send returned entry and text == entry.line() }
 
-  Console.print(@send(number, sizes).line())
+  Spool.add(@send(number, sizes).line())
 }
 
-// Prints a datagram if it's a reply in this session, and returns the number that it answers.
+// Saves a datagram if it's a reply in this session, and returns the number that it answers.
 fn Prober.save(self, datagram: [u8]) -> u32? {
   claim if result is some(number) {
     wire.decode_reply(datagram) is some(reply)
       and reply.session == @session
       and reply.number == number
-      and Console.print called
+      and Spool.add called
   }
 
   at = @now()
@@ -113,7 +116,7 @@ fn Prober.save(self, datagram: [u8]) -> u32? {
   reply = try wire.decode_reply(datagram)
   if reply.session != @session { return none }
   damage = pattern.find_damage(datagram, wire.reply_header_size, reply.number)
-  Console.print(Entry.heard(Heard { at, size, damaged_bytes: damage.count, reply }).line())
+  Spool.add(Entry.heard(Heard { at, size, damaged_bytes: damage.count, reply }).line())
   reply.number
 }
 
@@ -133,9 +136,8 @@ fn Prober.listen(self, deadline: MonotonicTime, awaited: u32? = none) -> Bool {
     }
   })
 
-  // Printing can't fail, so this is where a full disk shows. A reader that's only slow loses
-  // nothing.
-  if Stdout.flush() is :failed(reason) and reason is not :busy { fail JournalLost {} }
+  // This gives the writer a turn even in a run with no pauses. If it fails, it cancels this task.
+  if tasks.sleep(0s) is not :woke { fail JournalLost {} }
   is_answered
 }
 
@@ -167,15 +169,13 @@ fn Prober.measure(self, options: Options) {
   // Every probe but the closing one is saved as it leaves.
   claim never uses Udp.write except [Prober.send_and_save, Prober.exchange]
 
-  // The task that sends probes and times replies never waits for the journal's reader.
-  claim never uses Stdout
-
   var number = options.first, due = Clock.monotonic()
   for index in 0..options.count {
     number +%= 1
     sizes = if options.size.is_empty() { smallest } else { options.size[index % options.size.size] }
     @send_and_save(number, sizes)
     @save_backlog()
+    while Spool.is_over_limit() { _ = @listen(Clock.monotonic() + 10ms) }
 
     due = max(due + options.interval, Clock.monotonic() - max_catch_up)
     _ = @listen(due)
@@ -189,8 +189,20 @@ fn Prober.measure(self, options: Options) {
   }
 }
 
+type Outcome = measured | unanswered | socket_failed
+
+fn Prober.open_and_measure(self, options: Options) -> Outcome {
+  // The task that sends probes and times replies never waits for the journal's reader.
+  claim never uses Stdout
+
+  // The first reply shows that the reflector was keeping count before any measured probe left.
+  if not @exchange(options.first) { return :unanswered }
+  @measure(options)
+  :measured
+}
+
 // Returns the exit code.
-pub fn run(options: Options) -> u8 {
+pub fn run(options: Options, line_limit: Size = max_waiting_lines) -> u8 {
   claim before Udp.write(_, _) { fragments.forbid returned _ }
 
   // Any other way to print would hold up every task while it waited for a slow reader.
@@ -209,16 +221,22 @@ pub fn run(options: Options) -> u8 {
     began_monotonic: Clock.monotonic(),
   }
 
-  // The first reply shows that the reflector was keeping count before any measured probe left.
-  if not prober.exchange(options.first) { return io.report(1, "the reflector didn't answer") }
-  prober.measure(options)
-  0
+  (outcome, _) = with Spool = spool.Lines(line_limit) {
+    tasks.all(() => {
+      // Failing here would cancel the writer, and lose the lines that are waiting.
+      ending = prober.open_and_measure(options) catch SocketFailed(_) { :socket_failed }
+      Spool.close()
+      ending
+    }, spool.write_out)
+  }
+
+  match outcome {
+    :measured => 0
+    :unanswered => io.report(1, "the reflector didn't answer")
+    :socket_failed => fail SocketFailed {}
+  }
 }
 
 SocketFailed is Shown {
   fn text(self) -> LogLine { "the socket failed" }
-}
-
-JournalLost is Shown {
-  fn text(self) -> LogLine { "the journal can't be written" }
 }

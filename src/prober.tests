@@ -96,56 +96,54 @@ test "a run with no pauses reads the replies that are waiting" {
   expect Udp.receive_now.calls.size >= 3
 }
 
-test "a run doesn't make up for a stall with a burst" with Console = SlowOutput {} {
-  socket = net.listen_udp("127.0.0.1", 8620)
-  expect tasks.cancel_when(() => run(options_for(5)), () => far_end(socket, 0, [])) == 0
-  times = Console.sent_at
+test "a run doesn't make up for a stall with a burst" {
+  saved = with Udp = Stalling { until: Clock.now() + 1s } { journal_of(options_for(5), []) }
+  times = saved.departures.map(departure => departure.probe.at)
   expect times[1] - times[0] >= 1s and times[2] - times[1] >= 18ms and times[3] - times[2] == 20ms
 }
 
-// Standard output, with a reader that stalls at the first probe's line.
-shared type SlowOutput { sent_at: List<Moment> = [] }
+// The network, on a machine that stalls for a second just after the first probe has left.
+type Stalling { until: Moment }
 
-SlowOutput is Console {
-  fn print(edit self, text: Str) {
-    some(:sent(probe)) = journal.parse_line(text) else return
-    if @sent_at.is_empty() { Sim.delay(1000) }
-    @sent_at.push(probe.at)
+Stalling is Udp {
+  forward listen, connect, connect_public, write, write_all, send, send_public
+  forward receive, reply, reply_all, close
+
+  fn receive_now(self, socket: net.Socket, edit into: List<u8>, max_bytes: Int) -> Udp.receive_now {
+    if Clock.now() < @until { Timer.block_core(1s) }
+    Udp.receive_now(socket, edit into, max_bytes)
   }
-
-  fn line(self, _line: LogLine) {}
 }
 
 // Standard output, on a disk that has room for so many lines.
 shared type FillingOutput { room: Int, lost_lines: Int = 0 }
 
-FillingOutput is Console {
-  fn print(edit self, _text: Str) {
-    if @room > 0 { @room -= 1 } else { @lost_lines += 1 }
-  }
-
-  fn line(self, _line: LogLine) {}
-}
-
 FillingOutput is Stdout {
-  fn write(self, _data: [u8]) { panic("a journal is printed") }
+  fn write(self, _data: [u8]) { panic("a journal isn't buffered") }
 
-  fn write_unbuffered(self, _data: [u8], _more_ms: Int) -> Stdout.write_unbuffered {
-    panic("a journal is printed")
-  }
+  fn write_unbuffered(edit self, data: [u8], _more_ms: Int) -> Stdout.write_unbuffered {
+    for _ in data.utf8_lossy().lines() {
+      if @room > 0 { @room -= 1 } else { @lost_lines += 1 }
+    }
 
-  fn flush(self) -> Stdout.flush {
     if @lost_lines > 0 { :failed(:full) } else { :done }
   }
+
+  fn flush(self) -> Stdout.flush { panic("a journal isn't buffered") }
 }
 
 // The whole journal has 12 lines.
 test "a run fails soon after any line is lost, and succeeds if none is"
-    with Stdout, Console = FillingOutput { room: each(0..=12) } {
+    with Stdout = FillingOutput { room: each(0..=12) } {
+  sim.set_max_delay(0ms)
+  room = Stdout.room
   socket = net.listen_udp("127.0.0.1", 8620)
   code = tasks.cancel_when(() => run(options_for(5)), () => far_end(socket, 0, [])) catch _ { 1 }
   expect code == if Stdout.lost_lines > 0 { 1 } else { 0 }
   expect Stdout.lost_lines <= 2
+
+  // Nothing is sent after the probe that the first lost line belongs to.
+  expect Udp.write.calls.count(call => call.result == :sent) == min((room + 1) / 2, 6) + 1
 }
 
 test "a probe that this machine refuses twice is listed apart, and isn't a loss" {

@@ -4,7 +4,7 @@ import fake_net { Faults, Network, no_faults }
 import net
 import settings
 import sim
-import system { FakeEnv, FakeLog }
+import system { FakeEnv, FakeLog, FakeStdout }
 import tasks
 import ./counts
 import ./delays
@@ -13,9 +13,10 @@ import ./outages
 import ./periods { whole_run }
 import ./prober { Count, Options, Sizes }
 import ./server
+import ./wire
 
 with fake_net
-with Stdout, Console = Pipe {}, Log = FakeLog.new()
+with Stdout = Pipe {}, Console = FakeStdout.new(), Log = FakeLog.new()
 with Env = FakeEnv { vars: Map.of_pairs([("LISTEN", "127.0.0.1:8620")]) }
 
 data Stall { from: Moment, until: Moment }
@@ -31,8 +32,8 @@ fn time_left(stalls: [Stall]) -> Duration {
   current.until - now
 }
 
-// A probe takes 1 ms to cross it.
-type Link { reply_ms: Int = 1 }
+// A probe takes 1 ms to cross it. The caller's socket fails at the number `breaks_at`.
+type Link { reply_ms: Int = 1, breaks_at: u32? = none }
 
 fn set_transit_time(ms: Int) {
   Network.set_faults(Faults { ..no_faults, min_datagram_delay_ms: ms, max_datagram_delay_ms: ms })
@@ -43,6 +44,7 @@ Link is Udp {
   forward receive, receive_now, reply_all, close
 
   fn write(self, socket: net.Socket, bytes: [u8]) -> Udp.write {
+    if wire.decode_probe(bytes)?.number == @breaks_at { return :closed }
     set_transit_time(1)
     Udp.write(socket, bytes)
   }
@@ -56,23 +58,13 @@ Link is Udp {
 // Standard output, as a pipe that has no room whenever its reader stalls.
 shared type Pipe { stalls: List<Stall> = [], lines: List<Text> = [] }
 
-fn Pipe.accept(edit self, text: Str) {
-  wait = time_left(@stalls)
-  if wait > 0s { Sim.delay(wait.ms()) }
-  for line in text.lines() { @lines.push(line) }
-}
-
-Pipe is Console {
-  fn print(edit self, text: Str) { @accept(text) }
-
-  fn line(self, _line: LogLine) {}
-}
-
 Pipe is Stdout {
-  fn write(edit self, data: [u8]) { @accept(data.utf8_lossy()) }
+  fn write(self, _data: [u8]) { panic("a journal isn't buffered") }
 
   fn write_unbuffered(edit self, data: [u8], _more_ms: Int) -> Stdout.write_unbuffered {
-    @accept(data.utf8_lossy())
+    wait = time_left(@stalls)
+    if wait > 0s { Sim.delay(wait.ms()) }
+    for line in data.utf8_lossy().lines() { @lines.push(line) }
     :done
   }
 
@@ -85,12 +77,12 @@ fn options_for(count: Count, interval: prober.Pause = 20ms) -> Options {
 }
 
 // Returns the prober's exit code.
-fn probe(options: Options, link: Link = Link {}) -> u8 {
+fn probe(options: Options, link: Link = Link {}, line_limit: Size = 100_000) -> u8 {
   sim.set_max_delay(0ms)
   address = settings.address("LISTEN") else panic("it's an address")
   with Udp = link {
     tasks.cancel_when(
-      () => prober.run(options),
+      () => prober.run(options, line_limit),
       () => {
         _ = server.run(address) catch _ { panic("the port is free") }
       },
@@ -147,4 +139,21 @@ test "however its reader stalls, a journal has every line in order, and just the
   expect Stdout.lines.filter_map(line => line.words().get(1)?.to_int()).is_sorted()
   expect outages.of(run).run_time == interval * 29
   expect delays.of(run).all(delay => delay.outbound == 1ms and delay.back == reply_ms * 1ms)
+}
+
+test "beyond its limit of waiting lines, a run pauses its probes, and still hears replies" {
+  Stdout.stalls = [stall(0s, 5s)]
+  expect probe(options_for(30, 10ms), Link { reply_ms: 200 }, line_limit: 10) == 0
+
+  run = journal_in(Stdout.lines)
+  times = run.departures.map(departure => departure.probe.at)
+  expect times[10] - times[0] == 100ms and times[11] - times[10] > 4s
+  expect times[12] - times[11] >= 8ms and times[29] - times[12] == 170ms
+  expect totals_of(run) == [30, 30, 0, 0, 0] and delays.of(run).all(delay => delay.back == 200ms)
+}
+
+test "the lines that are waiting when a run's socket fails are still written" {
+  Stdout.stalls = [stall(0s, 5s)]
+  expect (probe(options_for(30), Link { breaks_at: 21 }) catch _ { 1 }) == 1
+  expect totals_of(journal_in(Stdout.lines)) == [20, 20, 0, 0, 0]
 }
