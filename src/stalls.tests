@@ -33,10 +33,23 @@ fn time_left(stalls: [Stall]) -> Duration {
 }
 
 // A probe takes 1 ms to cross it. The caller's socket fails at the number `breaks_at`.
-type Link { reply_ms: Int = 1, breaks_at: u32? = none }
+type Link {
+  reply_ms: Int = 1,
+  breaks_at: u32? = none,
+  reflector_stalls: List<Stall> = [],  // when its send queue is full
+}
 
 fn set_transit_time(ms: Int) {
   Network.set_faults(Faults { ..no_faults, min_datagram_delay_ms: ms, max_datagram_delay_ms: ms })
+}
+
+// Returns false if the sender gives up first.
+fn wait_for_room(stalls: [Stall]) -> Bool {
+  while time_left(stalls) > 0s {
+    if tasks.sleep(time_left(stalls)) is not :woke { return false }
+  }
+
+  true
 }
 
 Link is Udp {
@@ -50,6 +63,7 @@ Link is Udp {
   }
 
   fn reply(self, socket: net.Socket, to: net.Peer, bytes: [u8]) -> Udp.reply {
+    if not wait_for_room(@reflector_stalls) { return :timed_out }
     set_transit_time(@reply_ms)
     Udp.reply(socket, to, bytes)
   }
@@ -76,17 +90,31 @@ fn options_for(count: Count, interval: prober.Pause = 20ms) -> Options {
   Options { to, count, interval, size: [Sizes { outbound: 1400, back: 1400 }] }
 }
 
+fn reflect() {
+  address = settings.address("LISTEN") catch _ { none }
+  _ = server.run(address else panic("it's an address")) catch _ { panic("the port is free") }
+}
+
 // Returns the prober's exit code.
-fn probe(options: Options, link: Link = Link {}, line_limit: Size = 100_000) -> u8 {
+fn probe(options: Options, link: Link, line_limit: Size = 100_000) -> u8 {
   sim.set_max_delay(0ms)
-  address = settings.address("LISTEN") else panic("it's an address")
   with Udp = link {
-    tasks.cancel_when(
-      () => prober.run(options, line_limit),
-      () => {
-        _ = server.run(address) catch _ { panic("the port is free") }
-      },
-    )
+    tasks.cancel_when(() => prober.run(options, line_limit), reflect)
+  }
+}
+
+// Returns the journals of callers that all start at once.
+fn probe_together(callers: [Options], link: Link) -> List<Journal> {
+  sim.set_max_delay(0ms)
+  with Udp = link {
+    tasks.cancel_when(() => tasks.map(callers, journal_of), reflect)
+  }
+}
+
+fn journal_of(options: Options) -> Journal {
+  with Stdout = Pipe {} {
+    expect prober.run(options) == 0
+    journal_in(Stdout.lines)
   }
 }
 
@@ -156,4 +184,15 @@ test "the lines that are waiting when a run's socket fails are still written" {
   Stdout.stalls = [stall(0s, 5s)]
   expect (probe(options_for(30), Link { breaks_at: 21 }) catch _ { 1 }) == 1
   expect totals_of(journal_in(Stdout.lines)) == [20, 20, 0, 0, 0]
+}
+
+test "replies that the reflector can't send are lost on the way back, for every caller" {
+  // Probe 101 arrives after 2,003 ms.
+  link = Link { reflector_stalls: [stall(2002ms, 8002ms)] }
+  for run in probe_together([options_for(1000), options_for(1000)], link) {
+    expect totals_of(run) == [1000, 700, 0, 300, 0]
+    expect outages.of(run).all.map(outage => (outage.duration, outage.losses.returning))
+      == [(6s, 300)]
+    expect delays.of(run).all(delay => delay.outbound == 1ms and delay.back == 1ms)
+  }
 }
