@@ -196,3 +196,26 @@ test "replies that the reflector can't send are lost on the way back, for every 
     expect delays.of(run).all(delay => delay.outbound == 1ms and delay.back == 1ms)
   }
 }
+
+type Pace = Int where 1 <= it <= 20
+type Paces = List<Pace> where 1 <= it.size <= 4
+
+test "whenever its send queue is full, a reflector counts and stamps every probe as it comes" (
+  spans: Spans,
+  paces: Paces,
+) {
+  stalls = stalls_in(spans)
+  callers = paces.map(pace => options_for(60, pace * 1ms))
+  for run in probe_together(callers, Link { reflector_stalls: stalls }) {
+    expect totals_of(run) is [60, _, 0, _, 0]
+    expect run.replies.last()?.reply.receipt.received == 62
+    expect delays.of(run).all(delay => delay.outbound <= 2ms and delay.back <= 2ms)
+
+    // A reply is only lost if the queue was full.
+    for departure in run.departures {
+      sent = departure.probe
+      expect run.replies.any(heard => heard.reply.number == sent.number)
+        or stalls.any(each => each.from <= sent.at + 2ms and sent.at + 1ms < each.until)
+    }
+  }
+}
