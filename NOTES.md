@@ -13,8 +13,8 @@
 2. Duplicate probes never inflate the received count, even when the numbers wrap around.
 3. The map tells the truth: it marks the recent probes that were counted, and no others.
 4. A loss is assigned to one direction only when a later reply proves it.
-5. A probe is answered unless it's too late or rule 8 forbids it, and one that a map has given up on
-   is too late for the rest of the session.
+5. A probe is answered unless it's too late, rule 8 forbids it or its reply can't leave, and one that
+   a map has given up on is too late for the rest of the session.
 6. No datagram can crash the server, and no caller can change another's count, short of filling the
    table.
 7. A size is never said to have got through on the strength of a packet that's known to have been
@@ -29,6 +29,7 @@
 13. With neither `--from` nor `--until`, or with times that cover every probe, the report is exactly
     the whole run's.
 14. A slow reader of the journal never causes a loss or adds to a delay.
+15. A full send queue never stops the reflector from counting probes.
 
 ## Other rules
 - Anyone may probe. A session doesn't follow its caller to a new address, so that no caller can

@@ -76,6 +76,10 @@ other failure. Loss isn't one.
 - A packet that's cut to less than 96 bytes is ignored, and so counts as lost.
 - A packet that a full socket queue drops, at either end, counts against the path. **A very short
   `--interval` can cause such loss,** even on loopback.
+- If the reflector's send queue is full, a reply that can't leave within about a millisecond is dropped,
+  and is a loss on the way back. No probe is read during that wait, so for 10 ms after each drop, a reply
+  leaves at once or not at all. Probes are still lost if a millisecond's worth overflows the receive
+  queue. On one machine's loopback, with 1,400 bytes, that began between 50,000 and 100,000 a second.
 - While more than 100,000 lines wait for their reader, `probe` pauses its probes, but still hears replies.
   That takes about 17 minutes at the default pace. An outage that's under way then takes in the pause.
   Lines that are waiting are lost if a signal, such as Ctrl-C, ends the run.
@@ -166,6 +170,7 @@ the wrong bytes in the reply's padding, and HEADER is its first 96 bytes in hex.
 - If the reflector's address is an IPv6 one, an IPv4 caller gets no reply and starts no session.
 - Apart from that, each probe that isn't too late is answered before the next is read. The reply names
   the probe, and has the size that was ordered, as far as that's allowed. Anything else is ignored.
+  In this list, a probe is "answered" once its reply is offered to the system, even if it can't leave.
 - A reply's count is the number of different probes that its own session has had answered,
   whatever their order and wherever their numbers wrap. Its map marks the recent ones among those,
   and no others. Its serial and duplicate flag are right.
@@ -236,6 +241,7 @@ and `probe` writes there only by the call that lets other tasks run meanwhile.
 - the time stamps, the padding and its check, the other fields' offsets, and "don't fragment"
 - that an IPv4 address in IPv6 form is refused
 - the rest of `probe`, including that it saves every reply, and writing and parsing a journal's lines
+- that a reflector whose send queue is full stamps probes on time, and sends no reply late
 - that a slow reader changes no pace or delay, and gets every line in order
 - the report's percentages, reordering, duplicates, damage and delay, the layout of its tables, and
   its sentence on a size limit
@@ -248,3 +254,4 @@ test/run.py runs the built program through a faulty relay and under a flood. tes
 its totals and outages with a slow model's, and gives it a million probes. test/parts.py splits runs
 in three, compares each part's totals with that model's, and adds up their other counts.
 test/stalls.py leaves `probe`'s output unread in a pipe, a socket and a terminal, and goes past its limit.
+test/queues.py has the system say that a send queue is full.

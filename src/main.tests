@@ -1,6 +1,7 @@
 // These tests run the real main on a simulated network and clock.
 import codec
 import net
+import sim
 import tasks
 import server/scenarios {
   CommandResult, checkpoint, run_command, send_sigterm, start_command, wait, udp_connect_to,
@@ -97,6 +98,8 @@ test "a probe that a map has given up on gets no reply" {
 }
 
 test "callers that probe at once have separate counts, even with one session id" {
+  // A send that the simulation held up would look like a full queue, and its reply be dropped.
+  sim.set_max_delay(0ms)
   with_server(() => {
     counts = simulate(only: [], () => tasks.map_index(3, caller => {
       [u32(1), 2, 2, 3].map(number => reply_to("caller-{caller}", probe(number)).receipt.received)

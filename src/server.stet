@@ -11,6 +11,11 @@ import ./pattern
 import ./sessions { Sessions, max_sessions }
 import ./wire { DatagramSize, Probe, Receipt, Reply }
 
+// No probe is read while a reply waits for room in the send queue, so a long wait would be blamed
+// on the way out. So would many short ones, so for a while after a reply is dropped, none waits.
+const max_reply_wait = 1ms
+const hurry_time = 10ms
+
 // Returns the size nearest to the order that holds a header and is no larger than the probe.
 fn reply_size(ordered: u16, probe_size: DatagramSize) -> DatagramSize {
   Int(ordered).clamp(wire.reply_header_size, probe_size)
@@ -106,6 +111,15 @@ spec fn is_served(own: Addr, caller: net.Peer) -> Bool {
   own is :v4(_) or caller.endpoint()?.address is some(:v6(_, _))
 }
 
+fn send(socket: net.Socket, caller: net.Peer, reply: [u8], may_wait: Bool) -> Udp.reply {
+  if may_wait {
+    return tasks.limit_waits(max_reply_wait, () => Udp.reply(socket, caller, reply))
+  }
+
+  // A time limit won't do here. With 0s nothing is sent, and any other lasts a millisecond or more.
+  tasks.cancel_when(() => Udp.reply(socket, caller, reply), () => { _ = tasks.sleep(0s) })
+}
+
 // Returns true if it was canceled, and false if the socket failed.
 fn answer_probes(socket: net.Socket, own: Addr) -> Bool {
   // Each reply goes to the sender of the latest datagram, and is no larger than that was.
@@ -147,6 +161,7 @@ fn answer_probes(socket: net.Socket, own: Addr) -> Bool {
   claim never panics except [host_miscounted]
 
   var callers = Sessions<net.Peer>(max_sessions)
+  var hurry_until = Clock.monotonic()
   var buffer = List<u8>()
   buffer.reserve(wire.max_datagram_size + 1)  // Receiving is faster with room to spare.
   loop {
@@ -157,9 +172,9 @@ fn answer_probes(socket: net.Socket, own: Addr) -> Bool {
         if not fragments.covers(own, sender) { continue }
 
         // A reply that can't be sent is a loss on the way back, which the next reply will show.
-        if reflect(edit callers, sender, buffer) is some(reply) {
-          _ = Udp.reply(socket, sender, reply)
-        }
+        reply = reflect(edit callers, sender, buffer) else continue
+        outcome = send(socket, sender, reply, may_wait: Clock.monotonic() >= hurry_until)
+        if outcome is :timed_out | :canceled { hurry_until = Clock.monotonic() + hurry_time }
       }
       :refused | :timed_out => {}
       :closed | :canceled | :malformed => return tasks.is_canceled()
