@@ -36,7 +36,8 @@ fn time_left(stalls: [Stall]) -> Duration {
 type Link {
   reply_ms: Int = 1,
   breaks_at: u32? = none,
-  reflector_stalls: List<Stall> = [],  // when its send queue is full
+  caller_stalls: List<Stall> = [],  // when its send queue is full
+  reflector_stalls: List<Stall> = [],
 }
 
 fn set_transit_time(ms: Int) {
@@ -58,6 +59,7 @@ Link is Udp {
 
   fn write(self, socket: net.Socket, bytes: [u8]) -> Udp.write {
     if wire.decode_probe(bytes)?.number == @breaks_at { return :closed }
+    if not wait_for_room(@caller_stalls) { return :timed_out }
     set_transit_time(1)
     Udp.write(socket, bytes)
   }
@@ -218,4 +220,33 @@ test "whenever its send queue is full, a reflector counts and stamps every probe
         or stalls.any(each => each.from <= sent.at + 2ms and sent.at + 1ms < each.until)
     }
   }
+}
+
+// Returns each outage's length, how many it lost and refused, and whether it's unfinished.
+fn outages_of(run: Journal) -> List<(Duration, Int, Int, Bool)> {
+  outages.of(run).all.map(each => (each.duration, each.lost, each.refused, each.is_unfinished))
+}
+
+test "a send queue that stays full is an unfinished outage of refused probes" {
+  // Probe 49 is due after 962 ms.
+  expect probe(options_for(1000), Link { caller_stalls: [stall(961ms, 1h)] }) == 0
+  expect Log.lines == ["the reflector has stopped answering, so the last losses can't be assigned"]
+
+  run = journal_in(Stdout.lines)
+  expect totals_of(run) == [48, 48, 0, 0, 0] and outages_of(run) == [(19_020ms, 0, 952, true)]
+}
+
+test "probes that were refused for a full send queue aren't sent once it has room" {
+  expect probe(options_for(1000), Link { caller_stalls: [stall(2001ms, 14_001ms)] }) == 0
+  expect Log.lines.is_empty()
+
+  run = journal_in(Stdout.lines)
+  expect totals_of(run) == [400, 400, 0, 0, 0] and outages_of(run) == [(12s, 0, 600, false)]
+  expect run.replies.last()?.reply.receipt.received == 402
+}
+
+test "an opening probe that can't leave is repeated for 10 seconds" {
+  began = Clock.now()
+  expect probe(options_for(1000), Link { caller_stalls: [stall(0s, 1h)] }) == 1
+  expect Log.lines == ["the reflector didn't answer"] and Clock.now() - began == 10s
 }
