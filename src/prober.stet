@@ -78,6 +78,9 @@ fn Prober.send(self, number: u32, sizes: Sizes) -> Entry {
       and probe.reply_size == sizes.back
   }
 
+  // Only a broken socket ends the run.
+  claim if fails { last Udp.write returned :closed | :malformed }
+
   datagram = Probe { number, session: @session, reply_size: u16(sizes.back) }.encode(sizes.outbound)
   probe = Sent { at: @now(), number, size: sizes.outbound, reply_size: sizes.back }
 

@@ -26,11 +26,13 @@ fn stall(from: Duration, until: Duration) -> Stall {
   Stall { from: Clock.now() + from, until: Clock.now() + until }
 }
 
-fn time_left(stalls: [Stall]) -> Duration {
-  now = Clock.now()
-  current = stalls.first_where(each => each.from <= now < each.until) else return 0s
-  current.until - now
+// Returns the first moment from `at` on that's in none of the stalls.
+fn end_of(stalls: [Stall], at: Moment) -> Moment {
+  current = stalls.first_where(each => each.from <= at < each.until) else return at
+  end_of(stalls, current.until)
 }
+
+fn time_left(stalls: [Stall]) -> Duration { end_of(stalls, Clock.now()) - Clock.now() }
 
 // A probe takes 1 ms to cross it. The caller's socket fails at the number `breaks_at`.
 type Link {
@@ -46,11 +48,7 @@ fn set_transit_time(ms: Int) {
 
 // Returns false if the sender gives up first.
 fn wait_for_room(stalls: [Stall]) -> Bool {
-  while time_left(stalls) > 0s {
-    if tasks.sleep(time_left(stalls)) is not :woke { return false }
-  }
-
-  true
+  time_left(stalls) == 0s or tasks.sleep(time_left(stalls)) is :woke
 }
 
 Link is Udp {
@@ -249,4 +247,19 @@ test "an opening probe that can't leave is repeated for 10 seconds" {
   began = Clock.now()
   expect probe(options_for(1000), Link { caller_stalls: [stall(0s, 1h)] }) == 1
   expect Log.lines == ["the reflector didn't answer"] and Clock.now() - began == 10s
+}
+
+test "whenever its send queue is full, a run goes on, and sends just the probes that can leave" (
+  spans: Spans,
+) {
+  stalls = stalls_in(spans)
+  expect probe(Options { ..options_for(15), wait: 0s }, Link { caller_stalls: stalls }) == 0
+  expect Log.lines.is_empty()
+
+  run = journal_in(Stdout.lines)
+  sent = 15 - run.unsent.size
+  expect totals_of(run) == [sent, sent, 0, 0, 0] and outages.of(run).run_time == 280ms
+  expect run.replies.last()?.reply.receipt.received == u32(sent + 2)
+  expect run.departures.all(each => end_of(stalls, each.probe.at) - each.probe.at <= 10ms)
+  expect run.unsent.all(each => end_of(stalls, each.at) - each.at >= 10ms)
 }
