@@ -29,7 +29,7 @@
 13. With neither `--from` nor `--until`, or with times that cover every probe, the report is exactly
     the whole run's.
 14. A slow reader of the journal never causes a loss or adds to a delay.
-15. A full send queue never stops the reflector from counting probes.
+15. A full send queue never ends a run that has opened, or stops the reflector from counting probes.
 
 ## Other rules
 - Anyone may probe. A session doesn't follow its caller to a new address, so that no caller can
@@ -42,9 +42,9 @@
   after a restart or at another address, unless a reply shows that it did.
 - Times are taken by the program, so time in a socket's queue counts as delay on the path, and a
   packet that a full queue drops counts as lost on it.
-- `probe` repeats its opening and closing probes for 10 seconds. It fails if the opening one isn't
-  answered, and only warns if the closing one isn't. A reply that comes after the run has ended is
-  a loss on the way back.
+- `probe` repeats its opening and closing probes for 10 seconds, whether they're unanswered or can't
+  leave. It fails if the opening one isn't answered, and only warns if the closing one isn't. A reply
+  that comes after the run has ended is a loss on the way back, even if lines are still being written.
 - `probe` fails before its next probe if a write of its journal fails. A closed pipe ends it by
   SIGPIPE, as it does any filter. If its socket fails, it first writes the lines that are waiting.
 - A probe that the caller's own machine refuses, as when it's too large for the interface, is listed

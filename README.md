@@ -80,6 +80,9 @@ other failure. Loss isn't one.
   and is a loss on the way back. No probe is read during that wait, so for 10 ms after each drop, a reply
   leaves at once or not at all. Probes are still lost if a millisecond's worth overflows the receive
   queue. On one machine's loopback, with 1,400 bytes, that began between 50,000 and 100,000 a second.
+- If the caller's send queue is full, a probe that can't leave within 10 ms is put down as refused by this
+  machine, and is never sent later. The run goes on, but the next probe and any replies wait too. So a
+  shorter `--interval` is stretched to 10 ms meanwhile, and a delay may include that wait.
 - While more than 100,000 lines wait for their reader, `probe` pauses its probes, but still hears replies.
   That takes about 17 minutes at the default pace. An outage that's under way then takes in the pause.
   Lines that are waiting are lost if a signal, such as Ctrl-C, ends the run.
@@ -219,8 +222,9 @@ the wrong bytes in the reply's padding, and HEADER is its first 96 bytes in hex.
 
 **Proved of `probe`:** it measures nothing until it has queued the line for a reply to its opening probe.
 A probe is put down as sent just if the system took it, and no reply is read between sending a measured
-probe and queuing its line. The task that sends probes and times replies never writes to standard output,
-and `probe` writes there only by the call that lets other tasks run meanwhile.
+probe and queuing its line. Sending fails only if the socket itself is broken. The task that sends
+probes and times replies never writes to standard output, and `probe` writes there only by the call that
+lets other tasks run meanwhile.
 
 **Where the proofs stop:**
 - The reflector is proved apart from `report` and `outages`. So "no more losses than it had" assumes
@@ -242,6 +246,7 @@ and `probe` writes there only by the call that lets other tasks run meanwhile.
 - that an IPv4 address in IPv6 form is refused
 - the rest of `probe`, including that it saves every reply, and writing and parsing a journal's lines
 - that a reflector whose send queue is full stamps probes on time, and sends no reply late
+- that a run goes on past a probe that can't leave, after waiting 10 ms for it
 - that a slow reader changes no pace or delay, and gets every line in order
 - the report's percentages, reordering, duplicates, damage and delay, the layout of its tables, and
   its sentence on a size limit

@@ -15,6 +15,9 @@ import ./wire { DatagramSize, Probe }
 const retry_interval = 250ms
 const max_attempts = 40
 
+// A probe that finds no room in the send queue for this long is put down as refused.
+const max_send_wait = 10ms
+
 // A run makes up for a timer that fires late, but not for a stall, since a long burst of probes
 // would cause losses of its own.
 const max_catch_up = 2ms
@@ -84,16 +87,19 @@ fn Prober.send(self, number: u32, sizes: Sizes) -> Entry {
   datagram = Probe { number, session: @session, reply_size: u16(sizes.back) }.encode(sizes.outbound)
   probe = Sent { at: @now(), number, size: sizes.outbound, reply_size: sizes.back }
 
-  // One refusal may only be the network's report about an earlier datagram.
-  for _ in 0..2 {
-    match Udp.write(@socket, datagram) {
-      :sent => return :sent(probe)
-      :refused => {}
-      :closed | :timed_out | :canceled | :malformed => fail SocketFailed {}
+  tasks.limit_waits(max_send_wait, () => {
+    // One refusal may only be the network's report about an earlier datagram.
+    for _ in 0..2 {
+      match Udp.write(@socket, datagram) {
+        :sent => return Entry.sent(probe)
+        :refused => {}
+        :timed_out | :canceled => break
+        :closed | :malformed => fail SocketFailed {}
+      }
     }
-  }
 
-  :unsent(probe)
+    Entry.unsent(probe)
+  })
 }
 
 fn Prober.send_and_save(self, number: u32, sizes: Sizes) {
@@ -161,8 +167,9 @@ fn Prober.exchange(self, number: u32) -> Bool {
   }
 
   for _ in 0..max_attempts {
+    deadline = Clock.monotonic() + retry_interval
     _ = @send(number, smallest)
-    if @listen(Clock.monotonic() + retry_interval, awaited: number) { return true }
+    if @listen(deadline, awaited: number) { return true }
   }
 
   false

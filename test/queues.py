@@ -52,9 +52,16 @@ def check_reflector(error):
     assert report[3] == "lost on the way back 6000 100.00%", report
 
 
+def check_caller(error):
+    with reflector() as address:
+        report = report_on(address, ["--count=100", "--size=96", "--size=1400"], lambda: fail_large_sends(error))
+    assert report[1] == "answered 50 100.00%" and report[5] == "Refused by this machine 50", report
+
+
 if SENDTO is None:
     with open(os.environ["SKIP_FILE"], "w") as reason:
         reason.write("it needs Linux's seccomp")
 else:
     for each in (errno.ENOBUFS, errno.EAGAIN):
         check_reflector(each)
+        check_caller(each)
