@@ -404,6 +404,25 @@ test "each part of a long outage keeps its direction, in the totals and by size"
   })
 }
 
+test "an outage isn't reported as a size limit" {
+  route = each(runs.Route.lost_out, :lost_back, :refused)
+  saved = journal_of(
+    runs.thousand_probes(place => if place is 102..=600 { route } else { :answered }, [96, 1400])
+  )
+
+  with_server(() => {
+    result = report_on(saved, "02", "12")
+    expect rows_of(result, "Bytes on the way {if route is :lost_back { "back" } else { "out" }}")
+      == if route is :refused {
+        ["96 1 0 0 249 refused by this machine", "1400 0 0 0 250 refused by this machine"]
+      } else {
+        ["96 1 249 0", "1400 0 250 0"]
+      }
+
+    expect not result.stdout.contains("The largest")
+  })
+}
+
 test "a part that has no replies has no delays, and may lie across the wrap" {
   saved = journal_of(
     runs.thousand_probes(
