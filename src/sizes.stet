@@ -185,6 +185,13 @@ spec fn has_failed(row: SizeRow) -> Bool {
   row.arrived <= 0 and row.unproved == 0 and (row.lost > 0 or row.refused > 0 or row.cut_short > 0)
 }
 
+// Whether at least half of all the packets of up to this size arrived.
+spec fn mostly_arrived(rows: [SizeRow], size: Int) -> Bool {
+  up_to = rows.filter(row => row.size <= size)
+  up_to.sum(row => row.arrived)
+    >= up_to.sum(row => row.lost + row.unproved + row.refused + row.cut_short)
+}
+
 // Returns none unless some size got through and a larger one is known not to have.
 pub fn apparent_limit(rows: [SizeRow]) -> Limit? {
   proved require is_in_order(rows)
@@ -192,6 +199,7 @@ pub fn apparent_limit(rows: [SizeRow]) -> Limit? {
     small.arrived > 0
       and rows.all(row => row.size <= small.size or row.arrived <= 0)
       and rows.any(row => row.size > small.size and has_failed(row))
+      and mostly_arrived(rows, small.size)
   }
 
   claim if result is some(limit) {

@@ -15,6 +15,22 @@ test "a size isn't said to have failed while any of its packets may have got thr
   expect apparent_limit([row(100, 5, 0), row(200, 0, 4, unproved: 1), row(300, 0, 0)]) is none
 }
 
+// How many of a size's packets arrived, were lost, are unproved, were refused and were cut short.
+type Counts = [u8; 5]
+
+test "there's no limit if most packets of every size failed, in whatever ways" (
+  drawn: List<Counts>,
+) {
+  var rows = List<SizeRow>()
+  for index, [arrived, lost, unproved, refused, cut_short] in drawn {
+    if Int(arrived) < Int(lost) + unproved + refused + cut_short {
+      rows.push(SizeRow { size: 96 + index, arrived, lost, unproved, refused, cut_short })
+    }
+  }
+
+  expect apparent_limit(rows + [row(96 + drawn.size, 0, 1)]) is none
+}
+
 test "a part has just its own sizes, but a probe that was cut short outside it still casts doubt" {
   var path = FakePath()
   path.now = runs.began
