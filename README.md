@@ -52,6 +52,10 @@ replies get through to say what became of the rest.
 
     tmp/main probe --to 127.0.0.1:8620 --size 96 --size 1400 --size 1472:96 --size 1473:96 | tmp/main report
 
+A table by size names a limit if some size arrived, and a larger one is known not to have. It only does so
+if at least half of all the packets arrived, in the rows up to and including the largest size that did.
+Lost, unproved, refused and cut packets haven't arrived.
+
 A packet that was cut short isn't counted as arrived, lost or unproved in the tables by size. Its row
 ends with "N cut short", and it counts towards a size limit as a lost one does.
 - An answered probe was cut short if every reply to it shows fewer bytes than were sent.
@@ -70,6 +74,7 @@ other failure. Loss isn't one.
 ## Limits
 - A reply is cut to its probe's size, so a size limit on the way back can only be found if it's below
   the limit on the way out.
+- A short outage can still look like a size limit, and heavy loss can hide one.
 - Only a probe's own reply can show that it was cut short. So a probe whose reply was lost counts as
   arrived on the way out, and its reply as lost at the size that was ordered, unless another probe of
   its size was cut short. Then it's unproved in both tables.
@@ -208,8 +213,9 @@ the wrong bytes in the reply's padding, and HEADER is its first 96 bytes in hex.
 - A size only counts as arrived on the way back if a reply came with that many bytes. On the way
   out, a reply has to show that many, unless no probe of that size was answered.
 - A size limit is only found between a size that arrived and a larger one of which none did, among the
-  covered probes. It's marked as in doubt just if a larger size than the one that arrived has unproved
-  packets. That size was the cause isn't proved: an outage can look the same.
+  covered probes, and only if at least half of all the packets up to the first size arrived. It's marked
+  as in doubt just if a larger size than the one that arrived has unproved packets. That size was the
+  cause isn't proved: a short outage can look the same.
 - No journal of fewer than 2^63 lines makes it panic.
 
 **Proved of `outages`,** from the lines that it has parsed to the figures in its table:

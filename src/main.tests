@@ -423,6 +423,30 @@ test "an outage isn't reported as a size limit" {
   })
 }
 
+test "a part has a size limit if at least half of its small packets arrived" {
+  limit = "The largest to arrive had 96 bytes, and none of 1400 did."
+  all_lost = journal_of(
+    runs.thousand_probes(place => if place is 102..=600 { :lost_out } else { :answered }, [
+      96, 1400,
+    ])
+  )
+  large_lost = journal_of(
+    runs.thousand_probes(
+      place => if place is 102..=600 and place % 2 == 0 { :lost_out } else { :answered },
+      [96, 1400],
+    )
+  )
+
+  with_server(() => {
+    expect rows_of(report_on(all_lost, "02", "02.080"), "Bytes on the way out")
+      == ["96 1 1 0", "1400 0 2 0", limit]
+    expect rows_of(report_on(all_lost, "02", "02.100"), "Bytes on the way out")
+      == ["96 1 2 0", "1400 0 2 0"]
+    expect rows_of(report_on(large_lost, "02", "12"), "Bytes on the way out")
+      == ["96 250 0 0", "1400 0 250 0", limit]
+  })
+}
+
 test "a part that has no replies has no delays, and may lie across the wrap" {
   saved = journal_of(
     runs.thousand_probes(

@@ -194,6 +194,17 @@ fn report_on_thirty(carry: fn(edit FakePath, Sent), max_reply_size: DatagramSize
   render(path.run)
 }
 
+test "a size limit needs half of all the packets up to the largest that arrived, not of each size" {
+  also_lost = [u32(1), 4][..each(0..=2)]
+  figures = report_on_thirty((edit path, probe) => {
+    gets_through = probe.size == 96 or probe.number == 2
+    if gets_through and not also_lost.has(probe.number) { path.exchange_cut(probe) }
+  })
+
+  expect figures.contains("The largest to arrive had 1200 bytes, and none of 1400 did.")
+    == (also_lost.size < 2)
+}
+
 test "a probe that was cut short hasn't arrived, and its shortened reply is left out" {
   figures = report_on_thirty((edit path, probe) => path.exchange_cut(probe, outbound: 1200))
   expect figures.contains("  answered                  30  100.00%\n")

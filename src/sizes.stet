@@ -192,7 +192,8 @@ spec fn mostly_arrived(rows: [SizeRow], size: Int) -> Bool {
     >= up_to.sum(row => row.lost + row.unproved + row.refused + row.cut_short)
 }
 
-// Returns none unless some size got through and a larger one is known not to have.
+// Returns none unless some size got through and a larger one is known not to have. Up to that
+// size, at least half of the packets have to arrive, or an outage is the likelier cause.
 pub fn apparent_limit(rows: [SizeRow]) -> Limit? {
   proved require is_in_order(rows)
   claim (result is not none) == any small in rows {
@@ -221,6 +222,10 @@ pub fn apparent_limit(rows: [SizeRow]) -> Limit? {
   }
 
   passed = (try rows.last_where(row => row.arrived > 0)).size
+  up_to = rows.filter(row => row.size <= passed)
+  missing = up_to.sum(row => i128(row.lost) + row.unproved + row.refused + row.cut_short)
+  if up_to.sum(row => i128(row.arrived)) < missing { return none }
+
   failed = try rows.first_where(row => {
     row.size > passed
       and row.unproved == 0

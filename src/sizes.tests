@@ -6,7 +6,7 @@ fn row(size: Int, arrived: Int, lost: Int, unproved: Int = 0) -> SizeRow {
 }
 
 test "a limit lies above every size that got through" {
-  rows = [row(100, 0, 5), row(200, 1, 4), row(300, 0, 5), row(400, 0, 5)]
+  rows = [row(100, 0, 5), row(200, 9, 4), row(300, 0, 5), row(400, 0, 5)]
   expect apparent_limit(rows) == Limit { passed: 200, failed: 300 }
   expect apparent_limit(rows[..2]) is none and apparent_limit(rows[2..]) is none
 }
