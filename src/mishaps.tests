@@ -1,7 +1,7 @@
 import ./path { FakePath }
 import ./pattern { Damage }
 import ./runs
-import ./wire { Reply }
+import ./wire { DatagramSize, Reply }
 
 // Returns a path that has sent three probes across the wrap, a second apart, and their numbers.
 fn three_probes() -> (FakePath, List<u32>) {
@@ -73,6 +73,42 @@ test "changed bytes and changed sizes are damage" {
 
   found = of(path.run)
   expect found.outbound == Mishaps { damaged: 2 } and found.back == Mishaps { damaged: 3 }
+}
+
+// What a copy of a 200-byte reply looks like when it comes.
+table Condition | size: DatagramSize | damaged_bytes: u16 {
+  whole         | 200                | 0
+  flipped       | 200                | 1
+  cut           | 150                | 0
+}
+
+// Returns the mishaps of ten probes whose replies each come twice.
+fn with_two_copies(copies: [Condition; 2], probe_damage: Damage = Damage {}) -> PathMishaps {
+  var path = FakePath()
+  for number in 1..=10 {
+    path.send(u32(number), 200, 200)
+    reply = path.arrive(u32(number), 200) else panic("the probe is on time")
+    for each in copies {
+      path.hear(Reply { ..reply, damage: probe_damage }, each.size, each.damaged_bytes)
+    }
+  }
+
+  of(path.run)
+}
+
+test "each copy of a reply that's damaged or cut counts, whether it comes first or second" {
+  (copies, damaged) = each(
+    ([Condition.flipped, :whole], 10),
+    ([Condition.whole, :flipped], 10),
+    ([Condition.whole, :cut], 10),
+    ([Condition.flipped, :flipped], 20),
+  )
+  expect with_two_copies(copies) == PathMishaps { back: Mishaps { duplicated: 10, damaged } }
+}
+
+test "a reply's second copy adds nothing to the way out's counts" {
+  expect with_two_copies([:whole, :whole], Damage { count: 1, first_offset: 20 })
+    == PathMishaps { outbound: Mishaps { damaged: 10 }, back: Mishaps { duplicated: 10 } }
 }
 
 // A step leaves its datagram in flight, so a later one may deliver it again.
