@@ -4,12 +4,12 @@ import ./runs
 import ./wire { DatagramSize, Reply }
 
 // Returns a path that has sent three probes across the wrap, a second apart, and their numbers.
-fn three_probes() -> (FakePath, List<u32>) {
+fn three_probes(size: DatagramSize = 96) -> (FakePath, List<u32>) {
   var path = FakePath(0xffff_fffe)
   numbers: List<u32> = [0xffff_ffff, 0, 1]
   path.now = runs.began
   for number in numbers {
-    path.send(number)
+    path.send(number, size, size)
     path.now += 1s
   }
 
@@ -112,24 +112,27 @@ test "a reply's second copy adds nothing to the way out's counts" {
 }
 
 // A step leaves its datagram in flight, so a later one may deliver it again.
-type Step = deliver_probe(Pick) | deliver_reply(Pick)
+type Step = deliver_probe(Pick, is_damaged: Bool) | deliver_reply(Pick, Condition)
 type Pick = Int where 0 <= it <= 2
 
-test "reordering and duplicates agree with what the path really did" (steps: List<Step>) {
-  var (path, numbers) = three_probes()
+test "reordering, duplicates and damage agree with what the path really did" (steps: List<Step>) {
+  var (path, numbers) = three_probes(200)
   var expected = PathMishaps {}
   var arrivals = List<Int>()
   var replies = List<Reply>()
   var heard = List<Int>()
   for step in steps {
     match step {
-      :deliver_probe(probe) => {
+      :deliver_probe(probe, is_damaged) => {
         arrivals.push(probe)
-        replies.push(path.arrive(numbers[probe]) else panic("the probe is on time"))
+        reply = path.arrive(numbers[probe], 200) else panic("the probe is on time")
+        damage = if is_damaged { Damage { count: 1, first_offset: 20 } } else { Damage {} }
+        replies.push(Reply { ..reply, damage })
       }
-      :deliver_reply(back) => {
+      :deliver_reply(back, condition) => {
         at = replies.size - 1 - back
-        path.hear(replies.get(at) else continue)
+        path.hear(replies.get(at) else continue, condition.size, condition.damaged_bytes)
+        if condition is not :whole { expected.back.damaged += 1 }
         if heard.has(at) {
           expected.back.duplicated += 1
           continue
@@ -137,6 +140,7 @@ test "reordering and duplicates agree with what the path really did" (steps: Lis
 
         if heard.any(other => other > at) { expected.back.reordered += 1 }
         heard.push(at)
+        if replies[at].damage != Damage {} { expected.outbound.damaged += 1 }
         if arrivals[..at].has(arrivals[at]) {
           expected.outbound.duplicated += 1
         } else if arrivals[..at].any(other => other > arrivals[at]) {
