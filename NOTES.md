@@ -30,6 +30,7 @@
     the whole run's.
 14. A slow reader of the journal never causes a loss or adds to a delay.
 15. A full send queue never ends a run that has opened, or stops the reflector from counting probes.
+16. The counts of damage don't depend on the order in which a reply's copies come.
 
 ## Other rules
 - Anyone may probe. A session doesn't follow its caller to a new address, so that no caller can
@@ -52,6 +53,8 @@
 - Reordering, duplicates, damage and delay are counted only from replies that came back. A packet
   is reordered if one that was sent after it arrived first. Jitter is the mean change in delay from
   one answered probe to the next.
+- Each copy that's damaged or cut counts once as damaged, in either direction. A reply's further
+  copies add nothing to the way out's counts, since their headers are taken to be the same.
 - A packet's row in the tables by size is that of the size that was sent or ordered. A limit names
   "the largest known to arrive" just if a larger size has unproved packets.
 - If damage makes an epoch's maps run backward, two pairs of replies can hide the same probe. At most

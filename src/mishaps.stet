@@ -1,14 +1,15 @@
 // Counts the packets that were reordered, duplicated or damaged in each direction.
 import ./journal { Heard, Journal, Sent }
 import ./periods { Period, whole_run }
+import ./wire { Reply }
 
 // These are counted from the replies that came back, so they leave out any whose reply was lost.
 pub data Mishaps { reordered: Int = 0, duplicated: Int = 0, damaged: Int = 0 }
 
 pub data PathMishaps { outbound: Mishaps = Mishaps {}, back: Mishaps = Mishaps {} }
 
-fn PathMishaps.add_reply(edit self, probe: Sent, heard: Heard) {
-  reply = heard.reply
+// Counts what a reply says of its probe's way out.
+fn PathMishaps.add_outbound(edit self, probe: Sent, reply: Reply) {
   if reply.receipt.is_duplicate {
     @outbound.duplicated += 1
   } else if reply.receipt.seen.newest != reply.number {
@@ -16,10 +17,12 @@ fn PathMishaps.add_reply(edit self, probe: Sent, heard: Heard) {
   }
 
   if reply.damage.count > 0 or reply.probe_size != probe.size { @outbound.damaged += 1 }
+}
 
+fn was_damaged_on_way_back(probe: Sent, heard: Heard) -> Bool {
   // A probe that was cut short gets a shorter reply, which isn't the return path's doing.
-  reflected_size = min(Int(probe.reply_size), Int(reply.probe_size))
-  if heard.damaged_bytes > 0 or heard.size != reflected_size { @back.damaged += 1 }
+  reflected_size = min(Int(probe.reply_size), Int(heard.reply.probe_size))
+  heard.damaged_bytes > 0 or heard.size != reflected_size
 }
 
 // Only the covered probes' packets are counted, but any other may have overtaken them.
@@ -30,6 +33,8 @@ pub fn of(run: Journal, period: Period = whole_run) -> PathMishaps {
     // The probes that open and close a run aren't measured.
     probe = probes.get(heard.reply.number) else continue
     is_covered = period.covers(probe.at)
+    if is_covered and was_damaged_on_way_back(probe, heard) { found.back.damaged += 1 }
+
     receipt = heard.reply.receipt
     if not serials.add((receipt.epoch, receipt.serial)) {
       if is_covered { found.back.duplicated += 1 }
@@ -41,7 +46,7 @@ pub fn of(run: Journal, period: Period = whole_run) -> PathMishaps {
     highest = max(highest, receipt.serial)
     if not is_covered { continue }
     if receipt.serial < highest { found.back.reordered += 1 }
-    found.add_reply(probe, heard)
+    found.add_outbound(probe, heard.reply)
   }
 
   found
