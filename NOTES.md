@@ -1,12 +1,7 @@
 # Notes
 
 ## Open questions about the spec
-- **Should the parts' directions add up when a split falls among hidden probes of which only some
-  arrived?** They don't, since rules 4 and 9 come first. The counts say that K of N arrived, but not
-  which, so any sharing that added up could blame a part for losses that it didn't have. A part that
-  holds M of the N gets what an outage would: at least M - K on the way out, at least M - (N - K) on
-  the way back, and the rest unproved. Every other count still adds up, and so do these if K is 0 or N,
-  or one part holds all N.
+None.
 
 ## Rules that must always hold
 1. A reply is never larger than its request, and goes only to the sender, once.

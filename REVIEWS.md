@@ -1,4 +1,5 @@
 # Reviews
+Since mended: gaps 1, 3 and 4 at a380b2f, and gaps 1 and 2 at aae29fc. Gap 6 at aae29fc is settled as built.
 
 ## 2027-01-06, at a380b2f
 **No bug found.** This review looked where the one below didn't. Its seven gaps are still open.
