@@ -24,7 +24,8 @@ None.
 13. With neither `--from` nor `--until`, or with times that cover every probe, the report is exactly
     the whole run's.
 14. A slow reader of the journal never causes a loss or adds to a delay.
-15. A full send queue never ends a run that has opened, or stops the reflector from counting probes.
+15. A full send queue never ends a run that has opened, or stops the reflector from counting probes,
+    up to the rate in README.md's Limits.
 16. The counts of damage don't depend on the order in which a reply's copies come.
 
 ## Other rules

@@ -89,8 +89,8 @@ other failure. Loss isn't one.
   machine, and is never sent later. The run goes on, but the next probe and any replies wait too. So a
   shorter `--interval` is stretched to 10 ms meanwhile, and a delay may include that wait.
 - While more than 100,000 lines wait for their reader, `probe` pauses its probes, but still hears replies.
-  That takes about 17 minutes at the default pace. An outage that's under way then takes in the pause.
-  Lines that are waiting are lost if a signal, such as Ctrl-C, ends the run.
+  At the default pace, that many gather in about 17 minutes. If an outage is under way, its length includes
+  the pause. Lines that are waiting are lost if a signal, such as Ctrl-C, ends the run.
 - A map covers 256 numbers, which is 5 seconds at the default pace. The earlier losses of a longer
   outage are settled by the received counts, which say how many arrived, but not which. So in the
   tables by size, those losses only take a direction if all of them had the same one.
