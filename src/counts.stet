@@ -29,7 +29,7 @@ pub type Verdicts {
 
   // Counts never change a verdict that a map gave.
   claim every index, found in @gap_of {
-    if found is some(at) { at < @gaps.size and @fates[index] is :lost_unassigned }
+    if found is some(at) { at < @gaps.size and @fates[index] is :lost_unproved }
   }
 
 // How many of these departures the gap at `at` settles.
@@ -132,7 +132,7 @@ fn unmarked_arrivals(earlier: Receipt, later: Receipt) -> Int {
 }
 
 // Whether a departure left in a pair's epoch, and before the later of them was heard.
-pub spec fn is_covered(replies: [Heard], pair: Neighbors, departure: Departure) -> Bool {
+pub spec fn speaks_for(replies: [Heard], pair: Neighbors, departure: Departure) -> Bool {
   0 < departure.replies_before <= pair.later < replies.size
     and replies[departure.replies_before - 1].reply.receipt.epoch
       == replies[pair.later].reply.receipt.epoch
@@ -175,7 +175,7 @@ fn take_hidden(
   claim (result is not none)
     == (has_every_line(run, a, b) and every index, each in run.departures {
       if is_hidden(a, b, each.probe.number) {
-        (old is_open)[index] and is_covered(run.replies, pair, each)
+        (old is_open)[index] and speaks_for(run.replies, pair, each)
       }
     })
 
@@ -192,7 +192,7 @@ fn take_hidden(
     is_open[index] == (old is_open)[index]
       or (not is_open[index]
         and is_hidden(a, b, each.probe.number)
-        and is_covered(run.replies, pair, each))
+        and speaks_for(run.replies, pair, each))
   }
 
   claim never panics
@@ -208,7 +208,7 @@ fn take_hidden(
         hidden.has(index)
           and (old is_open)[index]
           and not is_open[index]
-          and is_covered(run.replies, pair, each)
+          and speaks_for(run.replies, pair, each)
       } else {
         not hidden.has(index) and is_open[index] == (old is_open)[index]
       }
@@ -267,7 +267,7 @@ pub spec fn gives_count(run: Journal, fates: [Fate], pair: Neighbors, arrived: I
     and (arrived == 0 or not hides_opening_probe(run, a.seen, b.seen))
     and every index, each in run.departures {
       if hides(run, pair, each.probe.number) {
-        fates.get(index) == :lost_unassigned and is_covered(run.replies, pair, each)
+        fates.get(index) == :lost_unproved and speaks_for(run.replies, pair, each)
       }
     }
 }
@@ -289,7 +289,7 @@ pub spec fn can_settle(run: Journal, fates: [Fate], pair: Neighbors) -> Bool {
 pub spec fn lays_claim(run: Journal, pair: Neighbors, departure: Departure) -> Bool {
   are_neighbors(run.replies, pair)
     and hides(run, pair, departure.probe.number)
-    and is_covered(run.replies, pair, departure)
+    and speaks_for(run.replies, pair, departure)
 }
 
 pub spec fn is_settled(run: Journal, gap_of: [Size?], pair: Neighbors) -> Bool {
@@ -322,15 +322,15 @@ pub fn settle(run: Journal) -> Verdicts {
 
   fates = losses.fates(run)
   refused = Set.of(run.unsent.map(probe => probe.number))
-  var is_open = fates.map(fate => fate is :lost_unassigned)
+  var is_open = fates.map(fate => fate is :lost_unproved)
   var gaps = List<Gap>(), gap_of: List<Size?> = List.filled(fates.size, none)
   spec var pairs: [Neighbors] = []
   neighbors = neighbors_in(run.replies)
   for turn, pair in neighbors {
     invariant is_open.size == gap_of.size == fates.size and pairs.size == gaps.size
     invariant every index, found in gap_of {
-      (if is_open[index] { found is none and fates[index] is :lost_unassigned })
-        and if found is some(at) { at < gaps.size and fates[index] is :lost_unassigned }
+      (if is_open[index] { found is none and fates[index] is :lost_unproved })
+        and if found is some(at) { at < gaps.size and fates[index] is :lost_unproved }
     }
 
     // A later pair leaves each gap with just the probes that its own pair hides.
@@ -341,7 +341,7 @@ pub fn settle(run: Journal) -> Verdicts {
     }
 
     invariant every index, each in run.departures {
-      if fates[index] is :lost_unassigned and not is_open[index] {
+      if fates[index] is :lost_unproved and not is_open[index] {
         any done in 0..turn { lays_claim(run, neighbors[done], each) }
       }
     }
@@ -383,14 +383,14 @@ fn assign(edit gap_of: [Size?], hidden: [Size], gap: Size) {
 }
 
 // How many of some probes are proved to have had each fate.
-pub data Totals { answered: Int, outbound: Int, returning: Int, unproved: Int }
+pub data Totals { answered: Int, outbound: Int, back: Int, unproved: Int }
 
 pub fn Totals.of(self, fate: Fate) -> Int {
   match fate {
     :answered => @answered
     :lost_outbound => @outbound
-    :lost_returning => @returning
-    :lost_unassigned => @unproved
+    :lost_back => @back
+    :lost_unproved => @unproved
   }
 }
 
@@ -399,33 +399,33 @@ pub spec fn added_outbound(gaps: [Gap], among: [Size?]) -> Int {
   range_list(0, gaps.size).sum(at => max(held(among, at) - gaps[at].arrived, 0))
 }
 
-pub spec fn added_returning(gaps: [Gap], among: [Size?]) -> Int {
+pub spec fn added_back(gaps: [Gap], among: [Size?]) -> Int {
   range_list(0, gaps.size).sum(at => max(held(among, at) - (gaps[at].hidden - gaps[at].arrived), 0))
 }
 
 // Whether these are the maps' verdicts, once this many unproved ones have moved to each direction.
-pub spec fn Totals.are_of(self, fates: [Fate], outbound: Int, returning: Int) -> Bool {
+pub spec fn Totals.are_of(self, fates: [Fate], outbound: Int, back: Int) -> Bool {
   @answered == fates.count_of(:answered)
     and @outbound == fates.count_of(:lost_outbound) + outbound
-    and @returning == fates.count_of(:lost_returning) + returning
-    and @unproved == fates.count_of(:lost_unassigned) - outbound - returning
+    and @back == fates.count_of(:lost_back) + back
+    and @unproved == fates.count_of(:lost_unproved) - outbound - back
 }
 
 // Returns the totals of some departures, given the maps' verdicts on them, and their gaps. They may
 // hold just part of a gap.
 fn totals_of(gaps: [Gap], fates: [Fate], among: [Size?]) -> Totals {
   proved require is_part(gaps, fates, among)
-  claim result.are_of(fates, added_outbound(gaps, among), added_returning(gaps, among))
-  claim result.answered + result.outbound + result.returning + result.unproved == fates.size
+  claim result.are_of(fates, added_outbound(gaps, among), added_back(gaps, among))
+  claim result.answered + result.outbound + result.back + result.unproved == fates.size
   claim result.unproved >= 0
   claim never panics
 
-  var passed = Map<Int, Int>(), outbound = 0, returning = 0
+  var passed = Map<Int, Int>(), outbound = 0, back = 0
   for index, found in among {
     invariant every at: Int { (passed.get(at) else 0) == held(among[..index], at) }
-    invariant 0 <= outbound <= index and 0 <= returning <= index
+    invariant 0 <= outbound <= index and 0 <= back <= index
     invariant outbound == added_outbound(gaps, among[..index])
-    invariant returning == added_returning(gaps, among[..index])
+    invariant back == added_back(gaps, among[..index])
 
     proof one_more_departure(gaps, among[..index], found)
     prove among[..index + 1] == among[..index] + [found]
@@ -437,7 +437,7 @@ fn totals_of(gaps: [Gap], fates: [Fate], among: [Size?]) -> Totals {
     // Once they outnumber the probes that went one way, each one more proves a loss the other way.
     gap = gaps[at]
     if count > gap.arrived { outbound += 1 }
-    if count > gap.hidden - gap.arrived { returning += 1 }
+    if count > gap.hidden - gap.arrived { back += 1 }
   }
 
   proof only_unproved_losses_move(gaps, fates, among)
@@ -446,8 +446,8 @@ fn totals_of(gaps: [Gap], fates: [Fate], among: [Size?]) -> Totals {
   Totals {
     answered: fates.count(fate => fate is :answered),
     outbound: fates.count(fate => fate is :lost_outbound) + outbound,
-    returning: fates.count(fate => fate is :lost_returning) + returning,
-    unproved: fates.count(fate => fate is :lost_unassigned) - outbound - returning,
+    back: fates.count(fate => fate is :lost_back) + back,
+    unproved: fates.count(fate => fate is :lost_unproved) - outbound - back,
   }
 }
 
@@ -455,12 +455,8 @@ fn totals_of(gaps: [Gap], fates: [Fate], among: [Size?]) -> Totals {
 pub fn Verdicts.totals_among(self, start: Int, end: Int) -> Totals {
   require 0 <= start <= end <= @fates.size
   spec among = @gap_of[start..end]
-  claim result.are_of(
-    @fates[start..end],
-    added_outbound(@gaps, among),
-    added_returning(@gaps, among),
-  )
-  claim result.answered + result.outbound + result.returning + result.unproved == end - start
+  claim result.are_of(@fates[start..end], added_outbound(@gaps, among), added_back(@gaps, among))
+  claim result.answered + result.outbound + result.back + result.unproved == end - start
   claim result.unproved >= 0
   claim never panics
 
@@ -474,9 +470,9 @@ pub fn Verdicts.totals(self, chosen: [Size]) -> Totals {
   claim result.are_of(
     chosen.map(index => @fates[index]),
     added_outbound(@gaps, among),
-    added_returning(@gaps, among),
+    added_back(@gaps, among),
   )
-  claim result.answered + result.outbound + result.returning + result.unproved == chosen.size
+  claim result.answered + result.outbound + result.back + result.unproved == chosen.size
   claim result.unproved >= 0
 
   // The whole run gets each gap's K and N - K.
@@ -484,7 +480,7 @@ pub fn Verdicts.totals(self, chosen: [Size]) -> Totals {
     result.are_of(
       @fates,
       outbound: @gaps.sum(gap => gap.hidden - gap.arrived),
-      returning: @gaps.sum(gap => gap.arrived),
+      back: @gaps.sum(gap => gap.arrived),
     )
   }
 
@@ -503,15 +499,14 @@ pub fn Verdicts.totals(self, chosen: [Size]) -> Totals {
 
 // Whether each departure could have had this real fate, for all that the maps and counts say.
 pub spec fn Verdicts.allow(self, real: [Fate]) -> Bool {
-  maps_allow(@fates, real) and every at, gap in @gaps {
-    held(only(:lost_returning, real, @gap_of), at) == gap.arrived
-  }
+  maps_allow(@fates, real)
+    and every at, gap in @gaps { held(only(:lost_back, real, @gap_of), at) == gap.arrived }
 }
 
 pub spec fn maps_allow(fates: [Fate], real: [Fate]) -> Bool {
   real.size == fates.size and every index, fate in fates {
-    if fate is :lost_unassigned {
-      real[index] is :lost_outbound | :lost_returning
+    if fate is :lost_unproved {
+      real[index] is :lost_outbound | :lost_back
     } else {
       real[index] == fate
     }
@@ -528,12 +523,12 @@ pub spec fn only(fate: Fate, real: [Fate], gap_of: [Size?]) -> [Size?] {
 pub proof fn no_direction_is_overblamed(verdicts: Verdicts, real: [Fate], start: Int, end: Int) {
   require verdicts.allow(real) and 0 <= start <= end <= real.size
   claim verdicts.totals_among(start, end).outbound <= real[start..end].count_of(:lost_outbound)
-  claim verdicts.totals_among(start, end).returning <= real[start..end].count_of(:lost_returning)
+  claim verdicts.totals_among(start, end).back <= real[start..end].count_of(:lost_back)
 
   counts_allow_the_whole(verdicts, real)
   a_part_holds_no_more(verdicts.gap_of, start, end)
   a_part_had_no_more(:lost_outbound, real, verdicts.gap_of, start, end)
-  a_part_had_no_more(:lost_returning, real, verdicts.gap_of, start, end)
+  a_part_had_no_more(:lost_back, real, verdicts.gap_of, start, end)
   (fates, among) = (verdicts.fates[start..end], verdicts.gap_of[start..end])
   gaps_prove_no_more_than_they_had(verdicts.gaps, fates, among, real[start..end])
 }
@@ -543,12 +538,12 @@ pub proof fn no_total_is_overblamed(verdicts: Verdicts, real: [Fate], chosen: [S
 
   spec had = chosen.map(index => real[index])
   claim verdicts.totals(chosen).outbound <= had.count_of(:lost_outbound)
-  claim verdicts.totals(chosen).returning <= had.count_of(:lost_returning)
+  claim verdicts.totals(chosen).back <= had.count_of(:lost_back)
 
   counts_allow_the_whole(verdicts, real)
   a_choice_holds_no_more(verdicts.gap_of, chosen, real.size)
   a_choice_had_no_more(:lost_outbound, real, verdicts.gap_of, chosen)
-  a_choice_had_no_more(:lost_returning, real, verdicts.gap_of, chosen)
+  a_choice_had_no_more(:lost_back, real, verdicts.gap_of, chosen)
   fates = chosen.map(index => verdicts.fates[index])
   among = chosen.map(index => verdicts.gap_of[index])
   gaps_prove_no_more_than_they_had(verdicts.gaps, fates, among, had)
@@ -559,9 +554,9 @@ fn Gap.fate(self) -> Fate {
   if @arrived == 0 {
     :lost_outbound
   } else if @arrived == @hidden {
-    :lost_returning
+    :lost_back
   } else {
-    :lost_unassigned
+    :lost_unproved
   }
 }
 
@@ -571,7 +566,7 @@ pub fn Verdicts.known_fates(self) -> List<Fate> {
   claim every index, fate in result {
     fate == match @gap_of[index] {
       some(at) if @gaps[at].arrived == 0 => :lost_outbound
-      some(at) if @gaps[at].arrived == @gaps[at].hidden => :lost_returning
+      some(at) if @gaps[at].arrived == @gaps[at].hidden => :lost_back
       else => @fates[index]
     }
   }

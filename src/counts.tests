@@ -7,7 +7,7 @@ import ./wire { Receipt, Reply }
 // Returns the losses on the way out, on the way back, and unproved.
 fn losses_in(run: Journal, period: Period = whole_run) -> (Int, Int, Int) {
   totals = settle(run).totals(period.departures_in(run))
-  (totals.outbound, totals.returning, totals.unproved)
+  (totals.outbound, totals.back, totals.unproved)
 }
 
 fn journal_of(entries: [Entry]) -> Journal {
@@ -27,7 +27,7 @@ test "the counts settle a long outage in either direction" {
   expect settle(runs.outbound_outage().run).gaps == [Gap { hidden: 245, arrived: 0 }]
   expect losses_in(runs.outbound_outage().run) == (500, 0, 0)
 
-  wrapped = runs.returning_outage_across_the_wrap().run
+  wrapped = runs.back_outage_across_the_wrap().run
   expect settle(wrapped).gaps == [Gap { hidden: 245, arrived: 245 }]
   expect losses_in(wrapped) == (0, 500, 0)
 }
@@ -39,14 +39,14 @@ test "a probe that's lost just before an outage is hidden with it" {
 
 test "part of a long outage keeps the direction that all of its hidden probes had" {
   expect losses_in(runs.outbound_outage().run, runs.period(3s, 5s)) == (100, 0, 0)
-  expect losses_in(runs.returning_outage_across_the_wrap().run, runs.period(3s, 5s)) == (0, 100, 0)
+  expect losses_in(runs.back_outage_across_the_wrap().run, runs.period(3s, 5s)) == (0, 100, 0)
 }
 
 test "a split among hidden probes doesn't guess which part had the ones that arrived" {
   // Wherever the three arrivals lie, the replies' maps and counts are the same.
   first = each(101, 301)
   run = runs.thousand_probes(place => match place {
-    101..=600 => if first <= place < first + 3 { :lost_back } else { :lost_out }
+    101..=600 => if first <= place < first + 3 { :lost_back } else { :lost_outbound }
     else => :answered
   }).run
 
@@ -62,7 +62,7 @@ test "a split among hidden probes doesn't guess which part had the ones that arr
 test "the counts take over just where the maps stop" {
   (early, last) = (each(36, 37), each(290..294))
   path = runs.thousand_probes(place => {
-    if place == early or 101 <= place <= last { :lost_out } else { :answered }
+    if place == early or 101 <= place <= last { :lost_outbound } else { :answered }
   })
 
   hidden = if early == 37 and last >= 292 { 1 } else { 0 }

@@ -13,14 +13,14 @@ pub fn forbid(socket: net.Socket) {
   }
 }
 
-// Whether `forbid` covers what a socket at `own` sends to this caller. One on [::] also hears IPv4
-// callers, but Linux keeps the option apart for each family.
-pub fn covers(own: Addr, caller: net.Peer) -> Bool {
+// Whether `forbid` applies to what a socket at `own` sends to this caller. One on [::] also hears
+// IPv4 callers, but Linux keeps the option apart for each family.
+pub fn can_send_whole(own: Addr, caller: net.Peer) -> Bool {
   own is :v4(_) or caller.endpoint()?.address is some(:v6(_, _))
 }
 
 // Whether a host is an IPv4 address in IPv6 form, such as ::ffff:127.0.0.1. Its socket would be an
-// IPv6 one that sends IPv4 packets, which `forbid` doesn't cover.
+// IPv6 one that sends IPv4 packets, to which `forbid` doesn't apply.
 pub fn is_ipv4_mapped(host: Str) -> Bool {
   addr.parse_with_zone(host) is some((address, _)) and address.unmapped() != address
 }

@@ -44,7 +44,7 @@ pub spec fn is_true(map: SeenMap, counted: [u32]) -> Bool {
     match map.finding(number) {
       :arrived => counted.has(number)
       :missed => not counted.has(number) and is_too_late(counted, number)
-      :unsettled => true
+      :unknown => true
     }
   }
 }

@@ -2,11 +2,11 @@
 import ./journal { Departure, Entry, Heard, Journal, probes_in, replies_in }
 import ./seen { map_size }
 
-pub table Fate    | label: Str {
-  answered        | "answered"
-  lost_outbound   | "lost on the way out"
-  lost_returning  | "lost on the way back"
-  lost_unassigned | "lost, direction unproved"
+pub table Fate  | label: Str {
+  answered      | "answered"
+  lost_outbound | "lost on the way out"
+  lost_back     | "lost on the way back"
+  lost_unproved | "lost, direction unproved"
 }
 
 // Whether a reply that came after the probe left shows that it arrived.
@@ -30,8 +30,8 @@ spec fn is_shown_to_be_missed(replies: [Heard], departure: Departure) -> Bool {
 // The fate that README.md's rules give a probe.
 pub spec fn fate_of(replies: [Heard], departure: Departure) -> Fate {
   if replies.any(heard => heard.reply.number == departure.probe.number) { return :answered }
-  if is_shown_to_arrive(replies, departure) { return :lost_returning }
-  if is_shown_to_be_missed(replies, departure) { :lost_outbound } else { :lost_unassigned }
+  if is_shown_to_arrive(replies, departure) { return :lost_back }
+  if is_shown_to_be_missed(replies, departure) { :lost_outbound } else { :lost_unproved }
 }
 
 // Whether there's a fate for each departure, which is `answered` just if the journal has a reply to
@@ -45,13 +45,13 @@ pub spec fn tells_answered(found: [Fate], run: Journal) -> Bool {
 
 // Returns what the reply at `index` proves about a probe that has no reply of its own.
 fn verdict_of(replies: [Heard], index: Int, departure: Departure) -> Fate {
-  if index < departure.replies_before { return :lost_unassigned }
+  if index < departure.replies_before { return :lost_unproved }
   receipt = replies[index].reply.receipt
   match receipt.seen.finding(departure.probe.number) {
-    :arrived => :lost_returning
+    :arrived => :lost_back
     // In another epoch, the probe may have been answered before a restart, or at another address.
     :missed if receipt.epoch == epoch_at(replies, departure) => :lost_outbound
-    :missed | :unsettled => :lost_unassigned
+    :missed | :unknown => :lost_unproved
   }
 }
 
@@ -89,21 +89,21 @@ fn index_maps(replies: [Heard]) -> MapIndex {
 // Whether `fate` takes in all that the reply at `index` proves.
 spec fn allows_for(fate: Fate, replies: [Heard], index: Int, departure: Departure) -> Bool {
   match verdict_of(replies, index, departure) {
-    :lost_returning => false
+    :lost_back => false
     :lost_outbound => fate is :lost_outbound
-    :answered | :lost_unassigned => true
+    :answered | :lost_unproved => true
   }
 }
 
 fn assign_loss(replies: [Heard], maps: MapIndex, departure: Departure) -> Fate {
   proved require is_index_of(maps, replies)
   claim result is not :answered
-  claim (result is :lost_returning) == is_shown_to_arrive(replies, departure)
-  claim if result is not :lost_returning {
+  claim (result is :lost_back) == is_shown_to_arrive(replies, departure)
+  claim if result is not :lost_back {
     (result is :lost_outbound) == is_shown_to_be_missed(replies, departure)
   }
 
-  var fate: Fate = :lost_unassigned
+  var fate: Fate = :lost_unproved
   for age in 0..map_size {
     invariant every index, heard in replies {
       if heard.reply.receipt.seen.age(departure.probe.number) < age {
@@ -118,9 +118,9 @@ fn assign_loss(replies: [Heard], maps: MapIndex, departure: Departure) -> Fate {
       invariant every done in listed[..at] { allows_for(fate, replies, done, departure) }
 
       match verdict_of(replies, index, departure) {
-        :lost_returning => return :lost_returning  // An arrival in any epoch outweighs a gap.
+        :lost_back => return :lost_back  // An arrival in any epoch outweighs a miss.
         :lost_outbound => fate = :lost_outbound
-        :answered | :lost_unassigned => {}
+        :answered | :lost_unproved => {}
       }
     }
   }
@@ -134,7 +134,7 @@ pub fn fates(run: Journal) -> List<Fate> {
 
   // A loss is assigned to one direction only when a later reply proves it.
   claim every index, departure in run.departures {
-    if result[index] is :lost_returning { is_shown_to_arrive(run.replies, departure) }
+    if result[index] is :lost_back { is_shown_to_arrive(run.replies, departure) }
   }
 
   claim every index, departure in run.departures {

@@ -5,14 +5,14 @@ test "a lost reply is proved by the next one, and a lost probe once it would be 
   var path = FakePath()
   for number in [u32(1), 2, 3] { path.send(number) }
   _ = path.arrive(2)
-  expect fates(path.run) == [:lost_unassigned, :lost_unassigned, :lost_unassigned]
+  expect fates(path.run) == [:lost_unproved, :lost_unproved, :lost_unproved]
 
   path.exchange(3)
-  expect fates(path.run) == [:lost_unassigned, :lost_returning, :answered]
+  expect fates(path.run) == [:lost_unproved, :lost_back, :answered]
   path.exchange(64)
-  expect fates(path.run) == [:lost_unassigned, :lost_returning, :answered]
+  expect fates(path.run) == [:lost_unproved, :lost_back, :answered]
   path.exchange(65)
-  expect fates(path.run) == [:lost_outbound, :lost_returning, :answered]
+  expect fates(path.run) == [:lost_outbound, :lost_back, :answered]
 }
 
 test "a probe that was only overtaken isn't lost on the way out" {
@@ -20,16 +20,16 @@ test "a probe that was only overtaken isn't lost on the way out" {
   for number in [u32(1), 2] { path.send(number) }
   path.exchange(2)
   _ = path.arrive(1)
-  expect fates(path.run) == [:lost_unassigned, :answered]
+  expect fates(path.run) == [:lost_unproved, :answered]
   path.exchange(66)
-  expect fates(path.run) == [:lost_returning, :answered]
+  expect fates(path.run) == [:lost_back, :answered]
 }
 
 test "a map proves nothing beyond its edge" {
   var path = FakePath()
   for number in [u32(1), 2] { path.send(number) }
   path.exchange(257)
-  expect fates(path.run) == [:lost_unassigned, :lost_outbound]
+  expect fates(path.run) == [:lost_unproved, :lost_outbound]
 }
 
 test "a reply that was heard before a probe left proves nothing about it" {
@@ -37,9 +37,9 @@ test "a reply that was heard before a probe left proves nothing about it" {
   _ = path.arrive(1)
   path.exchange(100)
   for number in [u32(1), 2] { path.send(number) }
-  expect fates(path.run) == [:lost_unassigned, :lost_unassigned]
+  expect fates(path.run) == [:lost_unproved, :lost_unproved]
   path.exchange(101)
-  expect fates(path.run) == [:lost_returning, :lost_outbound]
+  expect fates(path.run) == [:lost_back, :lost_outbound]
 }
 
 test "a reflector that has restarted can't say that an earlier probe never came" {
@@ -50,7 +50,7 @@ test "a reflector that has restarted can't say that an earlier probe never came"
   path.exchange(1)
   path.send(3)
   path.exchange(67)
-  expect fates(path.run) == [:answered, :lost_unassigned, :lost_outbound]
+  expect fates(path.run) == [:answered, :lost_unproved, :lost_outbound]
 }
 
 test "a probe that came too late stays lost on the way out, though a restarted reflector takes it" {
@@ -71,12 +71,12 @@ test "a probe that was answered at another address isn't lost on the way out" {
   _ = path.arrive(2)
   path.address = 0
   path.exchange(66)
-  expect fates(path.run) == [:lost_returning, :lost_unassigned]
+  expect fates(path.run) == [:lost_back, :lost_unproved]
 
-  // Once the caller has heard from its old address again, gaps prove losses as before.
+  // Once the caller has heard from its old address again, maps prove losses as before.
   path.send(67)
   path.exchange(131)
-  expect fates(path.run) == [:lost_returning, :lost_unassigned, :lost_outbound]
+  expect fates(path.run) == [:lost_back, :lost_unproved, :lost_outbound]
 }
 
 // A step that picks a datagram leaves it in flight, so it can be duplicated, overtaken or lost.
@@ -128,7 +128,7 @@ test "no loss is ever blamed on the wrong direction" (start: i8, steps: List<Ste
       expect not has_one_epoch or not path.reflected.has(probe)
     }
 
-    if fate is :lost_returning { expect path.reflected.has(probe) }
-    if fate is :lost_unassigned { expect not has_one_epoch or number -% probe >= 192 }
+    if fate is :lost_back { expect path.reflected.has(probe) }
+    if fate is :lost_unproved { expect not has_one_epoch or number -% probe >= 192 }
   }
 }

@@ -309,7 +309,7 @@ test "a journal that can't be trusted gets no figures" {
 
 test "outages of a second or more are listed, from a file or from standard input" {
   path = runs.thousand_probes(place => {
-    if place is 101..=149 | 201..=250 { :lost_out } else { :answered }
+    if place is 101..=149 | 201..=250 { :lost_outbound } else { :answered }
   })
 
   saved = path.entries.map(entry => entry.line()).join("\n")
@@ -377,7 +377,7 @@ fn totals_in(result: CommandResult) -> List<Int> {
 
 test "a part has the losses of the probes from its start, and before its end" {
   saved = journal_of(runs.thousand_probes(place => match place {
-    100 | 101 | 150 => :lost_out
+    100 | 101 | 150 => :lost_outbound
     200 | 201 => :lost_back
     else => :answered
   }))
@@ -405,7 +405,7 @@ test "each part of a long outage keeps its direction, in the totals and by size"
 }
 
 test "an outage isn't reported as a size limit" {
-  route = each(runs.Route.lost_out, :lost_back, :refused)
+  route = each(runs.Route.lost_outbound, :lost_back, :refused)
   saved = journal_of(
     runs.thousand_probes(place => if place is 102..=600 { route } else { :answered }, [96, 1400])
   )
@@ -426,13 +426,13 @@ test "an outage isn't reported as a size limit" {
 test "a part has a size limit if at least half of its small packets arrived" {
   limit = "The largest to arrive had 96 bytes, and none of 1400 did."
   all_lost = journal_of(
-    runs.thousand_probes(place => if place is 102..=600 { :lost_out } else { :answered }, [
+    runs.thousand_probes(place => if place is 102..=600 { :lost_outbound } else { :answered }, [
       96, 1400,
     ])
   )
   large_lost = journal_of(
     runs.thousand_probes(
-      place => if place is 102..=600 and place % 2 == 0 { :lost_out } else { :answered },
+      place => if place is 102..=600 and place % 2 == 0 { :lost_outbound } else { :answered },
       [96, 1400],
     )
   )

@@ -23,28 +23,28 @@ fn path_of(routes: [Route]) -> FakePath {
 
 test "an outage lasts until the next probe, or else until its own last one" {
   expect times_in(path_of([:answered])) == []
-  expect times_in(path_of([:lost_out])) == [(0, 0, true)]
-  expect times_in(path_of([:lost_out, :answered, :lost_back, :lost_out]))
+  expect times_in(path_of([:lost_outbound])) == [(0, 0, true)]
+  expect times_in(path_of([:lost_outbound, :answered, :lost_back, :lost_outbound]))
     == [(0, 1000, false), (2000, 1000, true)]
 }
 
 test "refused probes belong to outages, but aren't lost" {
-  path = path_of([:refused, :answered, :refused, :lost_out, :refused, :answered, :refused])
+  path = path_of([:refused, :answered, :refused, :lost_outbound, :refused, :answered, :refused])
   expect times_in(path) == [(0, 1000, false), (2000, 3000, false), (6000, 0, true)]
   expect of(path.run).all.map(outage => (outage.lost, outage.refused)) == [(0, 1), (1, 2), (0, 1)]
   expect of(path.run).run_time == 6s
 }
 
 test "a reply breaks an outage at its probe's line, however late it comes" {
-  var path = path_of([:lost_out, :lost_out, :lost_out, :answered])
+  var path = path_of([:lost_outbound, :lost_outbound, :lost_outbound, :answered])
   path.exchange(2)
   expect times_in(path) == [(0, 1000, false), (2000, 1000, false)]
 }
 
 test "an outage only takes the directions that its share of the hidden probes must have" {
   expect of(runs.mixed_outage().run).all.map(outage => outage.losses) == [
-    Totals { answered: 0, outbound: 0, returning: 0, unproved: 1 },
-    Totals { answered: 0, outbound: 497, returning: 2, unproved: 1 },
+    Totals { answered: 0, outbound: 0, back: 0, unproved: 1 },
+    Totals { answered: 0, outbound: 497, back: 2, unproved: 1 },
   ]
 }
 
@@ -60,7 +60,7 @@ test "one outage can hold the hidden probes of several pairs of replies" {
 
   path.exchange(863)
   expect of(path.run).all.map(outage => outage.losses)
-    == [Totals { answered: 0, outbound: 399, returning: 399, unproved: 0 }]
+    == [Totals { answered: 0, outbound: 399, back: 399, unproved: 0 }]
 }
 
 // A late step picks a number that's this far behind the last, or else the opening probe.
@@ -125,15 +125,15 @@ fn World.take_step(edit self, step: Step) {
 fn World.bears_out(self, totals: Totals, places: [Int]) -> Bool {
   sent = places.map(place => @number(place)).filter(number => @path.run.positions.has(number))
   totals.outbound <= sent.count(number => not @on_time.has(number))
-    and totals.returning <= sent.count(number => @path.reflected.has(number))
+    and totals.back <= sent.count(number => @path.reflected.has(number))
     and totals.unproved >= 0
-    and totals.outbound + totals.returning + totals.unproved == sent.size
+    and totals.outbound + totals.back + totals.unproved == sent.size
 }
 
 test "no total or outage blames a direction for more than it lost" (start: i8, steps: [Step; 8]) {
   var world = World { path: FakePath(u32.wrap(start)), first: u32.wrap(start) }
   for step in steps { world.take_step(step) }
-  world.send(:lost_out)
+  world.send(:lost_outbound)
   world.path.exchange(world.number(world.last + 64))
 
   run = world.path.run

@@ -15,7 +15,7 @@ spec fn has_reached(replies: [Heard], number: u32, size: Int) -> Bool {
 }
 
 // Whether such a reply also came back with that many bytes.
-spec fn has_returned(replies: [Heard], number: u32, size: Int) -> Bool {
+spec fn has_come_back(replies: [Heard], number: u32, size: Int) -> Bool {
   replies.any(heard => {
     heard.reply.number == number and heard.reply.probe_size >= size and heard.size >= size
   })
@@ -34,19 +34,19 @@ spec fn outbound_passage(run: Journal, fates: [Fate], probe: Sent, fate: Fate) -
   match fate {
     :answered if has_reached(run.replies, probe.number, probe.size) => :arrived
     :answered => :cut_short
-    :lost_returning => if has_cut_probe(run, fates, probe.size) { :unproved } else { :arrived }
+    :lost_back => if has_cut_probe(run, fates, probe.size) { :unproved } else { :arrived }
     :lost_outbound => :lost
-    :lost_unassigned => :unproved
+    :lost_unproved => :unproved
   }
 }
 
 spec fn back_passage(run: Journal, fates: [Fate], probe: Sent, fate: Fate) -> Passage {
   match fate {
-    :answered if has_returned(run.replies, probe.number, probe.reply_size) => :arrived
+    :answered if has_come_back(run.replies, probe.number, probe.reply_size) => :arrived
     :answered if has_reached(run.replies, probe.number, probe.reply_size) => :cut_short
     :answered | :lost_outbound => :left_out
-    :lost_returning => if has_cut_probe(run, fates, probe.size) { :unproved } else { :lost }
-    :lost_unassigned => :unproved
+    :lost_back => if has_cut_probe(run, fates, probe.size) { :unproved } else { :lost }
+    :lost_unproved => :unproved
   }
 }
 
@@ -66,7 +66,7 @@ spec fn summarizes(reaches: Map<u32, Reach>, replies: [Heard]) -> Bool {
     every size: DatagramSize {
       reach = reaches.get(number) else Reach {}
       (reach.outbound >= size) == has_reached(replies, number, size)
-        and (reach.both_ways >= size) == has_returned(replies, number, size)
+        and (reach.both_ways >= size) == has_come_back(replies, number, size)
     }
   }
 }
@@ -94,9 +94,9 @@ fn judge(probe: Sent, fate: Fate, reach: Reach) -> (Passage, Passage) {
     :answered if reach.outbound < probe.reply_size => (:cut_short, :left_out)
     :answered =>
       (whole_or_cut(reach.outbound, probe.size), whole_or_cut(reach.both_ways, probe.reply_size))
-    :lost_returning => (:arrived, :lost)
+    :lost_back => (:arrived, :lost)
     :lost_outbound => (:lost, :left_out)  // There was no reply to lose.
-    :lost_unassigned => (:unproved, :unproved)
+    :lost_unproved => (:unproved, :unproved)
   }
 }
 
@@ -115,7 +115,7 @@ pub fn of(run: Journal, fates: [Fate]) -> Passages {
     invariant outbound.size == back.size == index
     invariant every done in 0..index {
       earlier = run.departures[done].probe
-      if fates[done] is :lost_returning {
+      if fates[done] is :lost_back {
         outbound[done] is :arrived and back[done] is :lost
       } else {
         outbound[done] == outbound_passage(run, fates, earlier, fates[done])
@@ -139,7 +139,7 @@ pub fn of(run: Journal, fates: [Fate]) -> Passages {
   for index, departure in run.departures {
     invariant outbound.size == back.size == fates.size
     invariant every at, each in run.departures {
-      if at >= index and fates[at] is :lost_returning {
+      if at >= index and fates[at] is :lost_back {
         outbound[at] is :arrived and back[at] is :lost
       } else {
         outbound[at] == outbound_passage(run, fates, each.probe, fates[at])
@@ -147,7 +147,7 @@ pub fn of(run: Journal, fates: [Fate]) -> Passages {
       }
     }
 
-    if fates[index] is :lost_returning and cut_sizes.has(departure.probe.size) {
+    if fates[index] is :lost_back and cut_sizes.has(departure.probe.size) {
       outbound[index] = :unproved
       back[index] = :unproved
     }

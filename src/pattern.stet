@@ -2,10 +2,10 @@
 // padding that was moved, or swapped with a neighboring probe's, doesn't match.
 
 // A prime, so that the pattern doesn't line up with any buffer or block.
-const period = 251
+const cycle_size = 251
 
 // Every datagram's padding is a slice of this.
-const pattern: List<u8> = List.filled_by(period + (1 << 16), i => u8(i % period))
+const pattern: List<u8> = List.filled_by(cycle_size + (1 << 16), i => u8(i % cycle_size))
 
 // The bytes of a datagram's padding that don't follow the pattern.
 pub data Damage {
@@ -15,7 +15,7 @@ pub data Damage {
 
 // Returns the pattern for the first `size` bytes of a datagram, as if it had no header.
 fn pattern_for(number: u32, size: u16) -> [u8] {
-  start = Int(number) % period
+  start = Int(number) % cycle_size
   pattern[start..start + size]
 }
 

@@ -54,7 +54,7 @@ fn journal_of(options: Options, script: [Treatment]) -> Journal {
 table fate_after(treatment: Treatment) -> Fate {
   :carry or :hold_up or :damage_reply => :answered
   :lose_probe                         => :lost_outbound
-  :lose_reply or :answer_another_run  => :lost_returning
+  :lose_reply or :answer_another_run  => :lost_back
 }
 
 type Script = List<Treatment> where 1 <= it.size <= 30
@@ -77,7 +77,7 @@ test "a run assigns every loss rightly, though its opening and closing probes ar
 test "an outage that's longer than a map leaves just its oldest losses unproved" {
   outage = List.filled(300, each(Treatment.lose_probe, :lose_reply))
   fates = losses.fates(journal_of(options_for(301), [Treatment.carry] + outage))
-  expect fates[..45].all(fate => fate is :lost_unassigned) and fates[300] == :answered
+  expect fates[..45].all(fate => fate is :lost_unproved) and fates[300] == :answered
   expect fates[45..300].all(fate => fate == fate_after(outage[0]))
 }
 

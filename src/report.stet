@@ -63,7 +63,7 @@ fn loss_table(run: Journal, period: Period, totals: Totals) -> Text {
     and shows_count(rows[0], "Probes sent", period.count_sent(run))
     and shows_count(rows[1], "  answered", totals.answered)
     and shows_count(rows[2], "  lost on the way out", totals.outbound)
-    and shows_count(rows[3], "  lost on the way back", totals.returning)
+    and shows_count(rows[3], "  lost on the way back", totals.back)
     and shows_count(rows[4], "  lost, direction unproved", totals.unproved)
     and (rows.size == 5
       or shows_count(rows[5], "Refused by this machine", period.count_refused(run)))
@@ -240,7 +240,7 @@ spec fn shows_outage(cells: [Text], outage: Outage) -> Bool {
     and cells[1] == seconds_text(outage.duration.micros())
     and cells[2].bytes == signed_decimal(outage.lost)
     and cells[3].bytes == signed_decimal(outage.losses.outbound)
-    and cells[4].bytes == signed_decimal(outage.losses.returning)
+    and cells[4].bytes == signed_decimal(outage.losses.back)
     and cells[5].bytes == signed_decimal(outage.losses.unproved)
     and (outage.refused <= 0
       or cells[6].bytes == signed_decimal(outage.refused) + " refused by this machine".bytes)
@@ -255,7 +255,7 @@ fn outage_row(outage: Outage) -> List<Text> {
     seconds_text(outage.duration.micros()),
     "{outage.lost}",
     "{outage.losses.outbound}",
-    "{outage.losses.returning}",
+    "{outage.losses.back}",
     "{outage.losses.unproved}",
   ]
 

@@ -337,7 +337,7 @@ test "an outage is listed with its time, its length and its losses by direction"
     Outages: 1, for 10.000 of 19.980 seconds.
 
     """
-  expect render_outages(runs.returning_outage_across_the_wrap().run, 1s).lines()[1..] == [
+  expect render_outages(runs.back_outage_across_the_wrap().run, 1s).lines()[1..] == [
     "2027-01-06 09:00:02.000   10.000   500        0       500         0",
     "Outages: 1, for 10.000 of 19.980 seconds.",
   ]
@@ -389,7 +389,12 @@ fn outages_at(probes: [(Int, runs.Route)]) -> List<Text> {
 }
 
 test "times are added up exactly, and then rounded down" {
-  expect outages_at([(-1, :lost_out), (1998, :answered), (2999, :refused), (4998, :refused)])[1..]
+  expect outages_at([
+    (-1, :lost_outbound),
+    (1998, :answered),
+    (2999, :refused),
+    (4998, :refused),
+  ])[1..]
     == [
       "1969-12-31 23:59:59.999 0.001 1 0 0 1",
       "1970-01-01 00:00:00.002 0.001 0 0 0 0 2 refused by this machine unfinished",
@@ -398,14 +403,14 @@ test "times are added up exactly, and then rounded down" {
 }
 
 test "times that run backward, or lie at the ends of the clock's range, are shown as they are" {
-  expect outages_at([(1, :lost_out), (0, :answered)])
+  expect outages_at([(1, :lost_outbound), (0, :answered)])
     == ["Outages: 0, for 0.000 of -0.001 seconds."]
 
   probes = List.filled_by(20, i => {
     if i % 2 == 0 { (-(1 << 59), runs.Route.refused) } else { (1 << 59, runs.Route.answered) }
   })
 
-  expect outages_at(probes + [(1 << 59, :lost_out)])[10..] == [
+  expect outages_at(probes + [(1 << 59, :lost_outbound)])[10..] == [
     "-16298-09-08 13:14:56.576 1152921504606.846 0 0 0 0 1 refused by this machine",
     "20237-04-25 10:45:03.423 0.000 1 0 0 1 unfinished",
     "Outages: 11, for 11529215046068.469 of 1152921504606.846 seconds.",

@@ -4,7 +4,7 @@ import ./path { FakePath }
 import ./periods { Period, When }
 import ./wire { DatagramSize, Reply }
 
-pub type Route = answered | lost_out | lost_back | doubled_and_lost_back | refused | restart
+pub type Route = answered | lost_outbound | lost_back | doubled_and_lost_back | refused | restart
 
 pub const began = Moment.from_seconds(1_799_226_000)  // 2027-01-06 09:00:00 UTC
 
@@ -39,10 +39,10 @@ pub fn thousand_timed_probes(delays: fn(Int) -> (Duration, Duration)) -> FakePat
   var events = List<(Moment, Stage, u32)>()
   for place in 1..=1000 {
     (at, number) = (began + (place - 1) * 20ms, u32(place))
-    (out, back) = delays(place)
+    (outbound, back) = delays(place)
     events.push((at, :sent, number))
-    events.push((at + out, :arrived, number))
-    events.push((at + out + back, :heard, number))
+    events.push((at + outbound, :arrived, number))
+    events.push((at + outbound + back, :heard, number))
   }
 
   var path = FakePath(), replies = Map<u32, Reply>()
@@ -63,7 +63,7 @@ pub fn carry(edit path: FakePath, probe: Sent, route: Route) {
   path.save(if route is :refused { :unsent(probe) } else { :sent(probe) })
   match route {
     :answered => path.exchange_cut(probe)
-    :lost_out | :refused => {}
+    :lost_outbound | :refused => {}
     :lost_back => _ = path.arrive(probe.number)
     :doubled_and_lost_back => for _ in 0..2 { _ = path.arrive(probe.number) }
     :restart => path.restart_reflector()  // and the probe is lost
@@ -71,10 +71,10 @@ pub fn carry(edit path: FakePath, probe: Sent, route: Route) {
 }
 
 pub fn outbound_outage() -> FakePath {
-  thousand_probes(place => if place is 101..=600 { :lost_out } else { :answered }, [96, 1400])
+  thousand_probes(place => if place is 101..=600 { :lost_outbound } else { :answered }, [96, 1400])
 }
 
-pub fn returning_outage_across_the_wrap() -> FakePath {
+pub fn back_outage_across_the_wrap() -> FakePath {
   thousand_probes(
     place => if place is 101..=600 { :doubled_and_lost_back } else { :answered },
     first: 4_294_967_096,
@@ -84,7 +84,7 @@ pub fn returning_outage_across_the_wrap() -> FakePath {
 pub fn mixed_outage() -> FakePath {
   thousand_probes(
     place => match place {
-      90 | 104..=600 => :lost_out
+      90 | 104..=600 => :lost_outbound
       101..=103 => :lost_back
       else => :answered
     },
@@ -95,7 +95,7 @@ pub fn mixed_outage() -> FakePath {
 pub fn outage_with_a_restart() -> FakePath {
   thousand_probes(place => match place {
     300 => :restart
-    101..=600 => :lost_out
+    101..=600 => :lost_outbound
     else => :answered
   })
 }
@@ -103,7 +103,7 @@ pub fn outage_with_a_restart() -> FakePath {
 pub fn outage_with_refusals() -> FakePath {
   thousand_probes(place => match place {
     101..=200 => :refused
-    201..=600 => :lost_out
+    201..=600 => :lost_outbound
     951..=1000 => :lost_back
     else => :answered
   })

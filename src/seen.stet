@@ -10,8 +10,8 @@ pub data SeenMap { newest: u32, words: [u64; 4] }
 
 pub type Finding =
   | arrived
-  | missed     // It didn't arrive, and would be ignored if it did now.
-  | unsettled  // It may still arrive, or the map doesn't reach it.
+  | missed   // It didn't arrive, and would be ignored if it did now.
+  | unknown  // It may still arrive, or the map doesn't reach it.
 
 pub fn SeenMap.only(number: u32) -> SeenMap { SeenMap { newest: number, words: [1, 0, 0, 0] } }
 
@@ -34,7 +34,7 @@ pub fn SeenMap.finding(self, number: u32) -> Finding {
   } else if reorder_limit <= age < map_size {
     :missed
   } else {
-    :unsettled
+    :unknown
   }
 }
 

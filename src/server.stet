@@ -169,7 +169,7 @@ fn answer_probes(socket: net.Socket, own: Addr) -> Bool {
     match Udp.receive(socket, edit buffer, wire.max_datagram_size) {
       :ok(size, sender) => {
         if size != buffer.size { host_miscounted() }
-        if not fragments.covers(own, sender) { continue }
+        if not fragments.can_send_whole(own, sender) { continue }
 
         // A reply that can't be sent is a loss on the way back, which the next reply will show.
         reply = reflect(edit callers, sender, buffer) else continue
@@ -192,7 +192,7 @@ pub fn run(address: net.Address) -> u8 {
       and own == local.address
   }
 
-  // "Don't fragment" only covers the socket's own family, so an IPv6 socket answers no IPv4 caller.
+  // "Don't fragment" is only set for a socket's own family, so an IPv6 one answers no IPv4 caller.
   claim before Udp.reply(_, caller, _) {
     last Datagrams.local_address returned some(:ip(own, _))
       and not (own.address is :v6(_, _) and caller.endpoint()?.address is some(:v4(_)))

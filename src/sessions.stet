@@ -47,7 +47,7 @@ fn Session.record(edit self, number: u32, has_moved: Bool) -> Receipt? {
   arrival = @tally.record(number)
   if arrival is :too_late { return none }
 
-  // Probes that went by another address left gaps in this map, which mustn't pass for losses.
+  // Probes that went by another address are unmarked in this map, and mustn't pass for losses.
   if has_moved { @epoch +%= 1 }
   @serial +%= 1
   receipt = receipt_for(@tally, @epoch, @serial, is_duplicate: arrival is :duplicate)

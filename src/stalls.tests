@@ -130,7 +130,7 @@ fn journal_in(lines: [Text]) -> Journal {
 // Returns how many were sent, answered, lost on the way out, lost on the way back, and unproved.
 fn totals_of(run: Journal) -> List<Int> {
   totals = counts.settle(run).totals(whole_run.departures_in(run))
-  [run.departures.size, totals.answered, totals.outbound, totals.returning, totals.unproved]
+  [run.departures.size, totals.answered, totals.outbound, totals.back, totals.unproved]
 }
 
 test "a run keeps its pace, and times its replies as they come, while its output is unread" {
@@ -191,8 +191,7 @@ test "replies that the reflector can't send are lost on the way back, for every 
   link = Link { reflector_stalls: [stall(2002ms, 8002ms)] }
   for run in probe_together([options_for(1000), options_for(1000)], link) {
     expect totals_of(run) == [1000, 700, 0, 300, 0]
-    expect outages.of(run).all.map(outage => (outage.duration, outage.losses.returning))
-      == [(6s, 300)]
+    expect outages.of(run).all.map(outage => (outage.duration, outage.losses.back)) == [(6s, 300)]
     expect delays.of(run).all(delay => delay.outbound == 1ms and delay.back == 1ms)
   }
 }

@@ -19,11 +19,11 @@ test "leaps around the numbers don't make an old probe new" {
   expect tally.received == 2
 }
 
-test "a gap is settled just when its probe would be too late" {
+test "a map gives up on a probe just when it would be too late" {
   var tally = Tally.new(0)
   expect tally.record(65) == :fresh
   expect tally.seen.finding(1) == :missed and tally.record(1) == :too_late
-  expect tally.seen.finding(2) == :unsettled and tally.record(2) == :fresh
+  expect tally.seen.finding(2) == :unknown and tally.record(2) == :fresh
 }
 
 // How far a probe is from the newest. The small steps make for duplicates and reordering.
@@ -60,7 +60,7 @@ test "a tally agrees with a set of positions" (start: i8, steps: List<Step>) {
       } else if 64 <= behind < 256 {
         :missed
       } else {
-        :unsettled
+        :unknown
       }
 
       expect tally.seen.finding(u32.wrap(first + newest - behind)) == finding

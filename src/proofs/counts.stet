@@ -31,8 +31,8 @@ proof fn one_more_departure(gaps: [Gap], among: [Size?], found: Size?) {
 
   claim added_outbound(gaps, among + [found])
     == added_outbound(gaps, among) + Int(found is some(at) and held(among, at) >= gaps[at].arrived)
-  claim added_returning(gaps, among + [found])
-    == added_returning(gaps, among)
+  claim added_back(gaps, among + [found])
+    == added_back(gaps, among)
       + Int(found is some(at) and held(among, at) >= gaps[at].hidden - gaps[at].arrived)
 
   if found is some(changed) {
@@ -90,8 +90,8 @@ proof fn positions_leave_room(chosen: [Size], size: Int) {
 proof fn each_has_one_fate(fates: [Fate]) {
   claim fates.count_of(:answered)
       + fates.count_of(:lost_outbound)
-      + fates.count_of(:lost_returning)
-      + fates.count_of(:lost_unassigned)
+      + fates.count_of(:lost_back)
+      + fates.count_of(:lost_unproved)
     == fates.size
 }
 
@@ -100,36 +100,35 @@ spec fn is_part(gaps: [Gap], fates: [Fate], among: [Size?]) -> Bool {
   among.size == fates.size
     and (every at, gap in gaps { held(among, at) <= gap.hidden })
     and every index, found in among {
-      if found is some(at) { at < gaps.size and fates[index] is :lost_unassigned }
+      if found is some(at) { at < gaps.size and fates[index] is :lost_unproved }
     }
 }
 
 proof fn only_unproved_losses_move(gaps: [Gap], fates: [Fate], among: [Size?]) {
   require is_part(gaps, fates, among)
-  claim added_outbound(gaps, among) + added_returning(gaps, among)
-    <= fates.count_of(:lost_unassigned)
+  claim added_outbound(gaps, among) + added_back(gaps, among) <= fates.count_of(:lost_unproved)
 
   each_is_held_once(among, gaps.size)
-  prove added_outbound(gaps, among) + added_returning(gaps, among) <= all_held(among, gaps.size)
+  prove added_outbound(gaps, among) + added_back(gaps, among) <= all_held(among, gaps.size)
 }
 
 proof fn whole_gaps_add_up(verdicts: Verdicts) {
   claim added_outbound(verdicts.gaps, verdicts.gap_of)
     == verdicts.gaps.sum(gap => gap.hidden - gap.arrived)
-  claim added_returning(verdicts.gaps, verdicts.gap_of) == verdicts.gaps.sum(gap => gap.arrived)
+  claim added_back(verdicts.gaps, verdicts.gap_of) == verdicts.gaps.sum(gap => gap.arrived)
 }
 
 proof fn each_went_one_way(gaps: [Gap], fates: [Fate], among: [Size?], real: [Fate], at: Int) {
   require is_part(gaps, fates, among) and maps_allow(fates, real)
   claim held(among, at)
-    == held(only(:lost_outbound, real, among), at) + held(only(:lost_returning, real, among), at)
+    == held(only(:lost_outbound, real, among), at) + held(only(:lost_back, real, among), at)
 }
 
 // Whether no gap has more of these departures' real losses in either direction than its counts say.
 spec fn counts_allow(gaps: [Gap], among: [Size?], real: [Fate]) -> Bool {
   every at, gap in gaps {
     held(only(:lost_outbound, real, among), at) <= gap.hidden - gap.arrived
-      and held(only(:lost_returning, real, among), at) <= gap.arrived
+      and held(only(:lost_back, real, among), at) <= gap.arrived
   }
 }
 
@@ -168,10 +167,9 @@ proof fn gaps_prove_no_more_than_they_had(
     and counts_allow(gaps, among, real)
   claim fates.count_of(:lost_outbound) + added_outbound(gaps, among)
     <= real.count_of(:lost_outbound)
-  claim fates.count_of(:lost_returning) + added_returning(gaps, among)
-    <= real.count_of(:lost_returning)
+  claim fates.count_of(:lost_back) + added_back(gaps, among) <= real.count_of(:lost_back)
 
-  (out, back) = (only(:lost_outbound, real, among), only(:lost_returning, real, among))
+  (out, back) = (only(:lost_outbound, real, among), only(:lost_back, real, among))
   prove every at, gap in gaps {
     held(among, at) - gap.arrived <= held(out, at)
       and held(among, at) - (gap.hidden - gap.arrived) <= held(back, at)
@@ -181,9 +179,9 @@ proof fn gaps_prove_no_more_than_they_had(
 
   // So the gaps add no more than their probes really lost in each direction.
   prove added_outbound(gaps, among) <= all_held(out, gaps.size)
-  prove added_returning(gaps, among) <= all_held(back, gaps.size)
+  prove added_back(gaps, among) <= all_held(back, gaps.size)
   gaps_and_maps_share_no_probe(gaps, fates, among, real, :lost_outbound)
-  gaps_and_maps_share_no_probe(gaps, fates, among, real, :lost_returning)  // in either direction
+  gaps_and_maps_share_no_probe(gaps, fates, among, real, :lost_back)  // in either direction
 }
 
 proof fn gaps_and_maps_share_no_probe(
@@ -193,7 +191,7 @@ proof fn gaps_and_maps_share_no_probe(
   real: [Fate],
   fate: Fate,
 ) {
-  require is_part(gaps, fates, among) and maps_allow(fates, real) and fate is not :lost_unassigned
+  require is_part(gaps, fates, among) and maps_allow(fates, real) and fate is not :lost_unproved
   claim fates.count_of(fate) + all_held(only(fate, real, among), gaps.size) <= real.count_of(fate)
 
   each_is_held_once(only(fate, real, among), gaps.size)
@@ -213,12 +211,11 @@ proof fn one_way_gaps_move_each_probe(
   }
 
   spec out = added_outbound(gaps, among[..end])
-  spec back = added_returning(gaps, among[..end])
+  spec back = added_back(gaps, among[..end])
   claim known[..end].count_of(:answered) == fates[..end].count_of(:answered)
   claim known[..end].count_of(:lost_outbound) == fates[..end].count_of(:lost_outbound) + out
-  claim known[..end].count_of(:lost_returning) == fates[..end].count_of(:lost_returning) + back
-  claim known[..end].count_of(:lost_unassigned)
-    == fates[..end].count_of(:lost_unassigned) - out - back
+  claim known[..end].count_of(:lost_back) == fates[..end].count_of(:lost_back) + back
+  claim known[..end].count_of(:lost_unproved) == fates[..end].count_of(:lost_unproved) - out - back
 
   decreases end
 
