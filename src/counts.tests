@@ -1,45 +1,31 @@
-import ./journal { Entry }
 import ./path { FakePath }
-import ./periods { Period, whole_run }
-import ./runs
+import ./runs { totals_in }
 import ./wire { Receipt, Reply }
 
-// Returns the losses on the way out, on the way back, and unproved.
-fn losses_in(run: Journal, period: Period = whole_run) -> (Int, Int, Int) {
-  totals = settle(run).totals(period.departures_in(run))
-  (totals.outbound, totals.back, totals.unproved)
-}
-
-fn journal_of(entries: [Entry]) -> Journal {
-  var run = Journal()
-  for entry in entries {
-    run.add(entry) catch _ { panic("the entries are of one run") }
-  }
-
-  run
-}
-
 fn without_probe(path: FakePath, number: u32) -> Journal {
-  journal_of(path.entries.filter(entry => not (entry is :sent(probe) and probe.number == number)))
+  journal.of_entries(
+    path.entries.filter(entry => not (entry is :sent(probe) and probe.number == number))
+  )
 }
 
 test "the counts settle a long outage in either direction" {
   expect settle(runs.outbound_outage().run).gaps == [Gap { hidden: 245, arrived: 0 }]
-  expect losses_in(runs.outbound_outage().run) == (500, 0, 0)
+  expect totals_in(runs.outbound_outage().run) == [1000, 500, 500, 0, 0]
 
   wrapped = runs.back_outage_across_the_wrap().run
   expect settle(wrapped).gaps == [Gap { hidden: 245, arrived: 245 }]
-  expect losses_in(wrapped) == (0, 500, 0)
+  expect totals_in(wrapped) == [1000, 500, 0, 500, 0]
 }
 
 test "a probe that's lost just before an outage is hidden with it" {
   expect settle(runs.mixed_outage().run).gaps == [Gap { hidden: 246, arrived: 3 }]
-  expect losses_in(runs.mixed_outage().run) == (498, 3, 0)
+  expect totals_in(runs.mixed_outage().run) == [1000, 499, 498, 3, 0]
 }
 
 test "part of a long outage keeps the direction that all of its hidden probes had" {
-  expect losses_in(runs.outbound_outage().run, runs.period(3s, 5s)) == (100, 0, 0)
-  expect losses_in(runs.back_outage_across_the_wrap().run, runs.period(3s, 5s)) == (0, 100, 0)
+  expect totals_in(runs.outbound_outage().run, runs.period(3s, 5s)) == [100, 0, 100, 0, 0]
+  expect totals_in(runs.back_outage_across_the_wrap().run, runs.period(3s, 5s))
+    == [100, 0, 0, 100, 0]
 }
 
 test "a split among hidden probes doesn't guess which part had the ones that arrived" {
@@ -50,13 +36,13 @@ test "a split among hidden probes doesn't guess which part had the ones that arr
     else => :answered
   }).run
 
-  expect losses_in(run) == (497, 3, 0)
-  expect losses_in(run, runs.period(0s, 4s)) == (97, 0, 3)
-  expect losses_in(run, runs.period(4s, 20s)) == (397, 0, 3)
+  expect totals_in(run) == [1000, 500, 497, 3, 0]
+  expect totals_in(run, runs.period(0s, 4s)) == [200, 100, 97, 0, 3]
+  expect totals_in(run, runs.period(4s, 20s)) == [800, 400, 397, 0, 3]
 
   // This split leaves all the hidden probes in one part.
-  expect losses_in(run, runs.period(0s, 8s)) == (297, 3, 0)
-  expect losses_in(run, runs.period(8s, 20s)) == (200, 0, 0)
+  expect totals_in(run, runs.period(0s, 8s)) == [400, 100, 297, 3, 0]
+  expect totals_in(run, runs.period(8s, 20s)) == [600, 400, 200, 0, 0]
 }
 
 test "the counts take over just where the maps stop" {
@@ -67,28 +53,28 @@ test "the counts take over just where the maps stop" {
 
   hidden = if early == 37 and last >= 292 { 1 } else { 0 }
   expect settle(path.run).gaps.sum(gap => gap.hidden) == hidden
-  expect losses_in(path.run) == (last - 99, 0, 0)
+  expect totals_in(path.run) == [1000, 1099 - last, last - 99, 0, 0]
 }
 
 test "nothing is settled across a restart" {
-  expect losses_in(runs.outage_with_a_restart().run) == (0, 0, 500)
+  expect totals_in(runs.outage_with_a_restart().run) == [1000, 500, 0, 0, 500]
 }
 
 test "refused probes aren't hidden, and don't keep the others from being settled" {
-  expect losses_in(runs.outage_with_refusals().run) == (400, 50, 0)
+  expect totals_in(runs.outage_with_refusals().run) == [900, 450, 400, 50, 0]
 }
 
 test "the opening and closing replies are enough, unless a probe's line is missing" {
   path = runs.every_reply_lost()
   expect settle(path.run).gaps == [Gap { hidden: 808, arrived: 808 }]
-  expect losses_in(path.run) == (0, 1000, 0)
-  expect losses_in(without_probe(path, 400)) == (0, 192, 807)
+  expect totals_in(path.run) == [1000, 0, 0, 1000, 0]
+  expect totals_in(without_probe(path, 400)) == [999, 0, 0, 192, 807]
 }
 
 test "a missing line only matters if it's too old for the later map" {
   path = runs.outbound_outage()
-  expect losses_in(without_probe(path, each(101, 345))) == (255, 0, 244)
-  expect losses_in(without_probe(path, 346)) == (499, 0, 0)
+  expect totals_in(without_probe(path, each(101, 345))) == [999, 500, 255, 0, 244]
+  expect totals_in(without_probe(path, 346)) == [999, 500, 499, 0, 0]
 }
 
 // Returns a path on which these probes have left, and none has arrived yet.
@@ -106,7 +92,7 @@ test "replies are neighbors by serial, whatever order they come in and however o
   for reply in [last, first, last, first] { path.hear(reply) }
   path.exchange(464)
   expect settle(path.run).gaps == [Gap { hidden: 143, arrived: 1 }]
-  expect losses_in(path.run) == (397, 1, 0)
+  expect totals_in(path.run) == [400, 2, 397, 1, 0]
 }
 
 test "a count that the hidden probes can't explain settles nothing" {
@@ -133,7 +119,7 @@ test "a later epoch's counts settle its own outages" {
     else => :answered
   })
 
-  expect losses_in(path.run) == (0, 500, 1)
+  expect totals_in(path.run) == [1000, 499, 0, 500, 1]
 }
 
 test "counts don't overrule another reflector's reply or map" {
@@ -153,14 +139,14 @@ test "a late copy of the opening probe doesn't pass for a hidden probe's arrival
   if is_copied { expect path.arrive(0) is not none }
   for number in 2..=400 { path.send(u32(number)) }
   path.exchange(464)
-  expect losses_in(path.run) == if is_copied { (192, 0, 207) } else { (399, 0, 0) }
+  expect totals_in(path.run) == if is_copied { [400, 1, 192, 0, 207] } else { [400, 1, 399, 0, 0] }
 }
 
 test "a count that was heard before a probe left proves nothing about it" {
   var path = FakePath()
   path.exchange(400)
   for number in 1..=399 { path.send(u32(number)) }
-  expect losses_in(path.run) == (0, 0, 399)
+  expect totals_in(path.run) == [399, 0, 0, 0, 399]
 }
 
 test "maps that run backward can't have a probe settled twice" {
@@ -171,5 +157,5 @@ test "maps that run backward can't have a probe settled twice" {
     path.hear(Reply { ..reply, receipt: Receipt { ..reply.receipt, serial: u64(serial + 1) } })
   }
 
-  expect losses_in(path.run) == (400, 0, 0)
+  expect totals_in(path.run) == [400, 0, 400, 0, 0]
 }

@@ -1,3 +1,16 @@
+pub fn of_entries(entries: [Entry]) -> Journal {
+  var run = Journal()
+  for entry in entries {
+    run.add(entry) catch _ { panic("the entries are of one run") }
+  }
+
+  run
+}
+
+pub fn of_text(text: Str) -> Journal {
+  of_entries(text.lines().map(line => parse_line(line) else panic("a line can't be read")))
+}
+
 test "an entry reads back as it was written" (entry: Entry) {
   expect parse_line(entry.line()) == entry
 }

@@ -7,8 +7,7 @@ import server/scenarios {
   CommandResult, checkpoint, run_command, send_sigterm, start_command, wait, udp_connect_to,
   write_bytes, write_file,
 }
-import ./journal { Entry }
-import ./path { FakePath }
+import ./journal
 import ./pattern { Damage }
 import ./runs
 import ./wire { DatagramSize, Probe, Receipt, Reply }
@@ -181,10 +180,6 @@ test "two reflectors serve both families on one port, as README.md says" {
   })
 }
 
-fn entries_in(output: Str) -> List<Entry> {
-  output.lines().map(line => journal.parse_line(line) else panic("a line can't be read"))
-}
-
 test "a run sends its sizes in turn at a steady pace, and saves every reply" {
   with_server(() => {
     run = run_command(
@@ -192,15 +187,14 @@ test "a run sends its sizes in turn at a steady pace, and saves every reply" {
     )
     expect run.exit_code == 0 and run.stderr == ""
 
-    entries = entries_in(run.stdout)
-    sent = entries.filter_map(entry => if entry is :sent(probe) { probe } else { none })
+    saved = journal.of_text(run.stdout)
+    sent = saved.departures.map(departure => departure.probe)
     expect sent.map(probe => (probe.number, Int(probe.size)))
       == [(0xffff_ffff, 500), (0, 300), (1, 500)]
     expect sent[2].at - sent[0].at == 40ms
 
     // The first and last replies open and close the run.
-    heard = entries.filter_map(entry => if entry is :heard(reply) { reply } else { none })
-    expect heard.map(each => (each.reply.number, Int(each.size)))
+    expect saved.replies.map(each => (each.reply.number, Int(each.size)))
       == [(0xffff_fffe, 96), (0xffff_ffff, 100), (0, 300), (1, 100), (65, 96)]
   })
 }
@@ -208,7 +202,7 @@ test "a run sends its sizes in turn at a steady pace, and saves every reply" {
 test "a run needn't pause between probes, or after them" {
   with_server(() => {
     run = run_command("probe --to 127.0.0.1:8090 --count 3 --interval 0s --wait 0s")
-    expect run.exit_code == 0 and entries_in(run.stdout).count(entry => entry is :heard(_)) == 5
+    expect run.exit_code == 0 and journal.of_text(run.stdout).replies.size == 5
   })
 }
 
@@ -216,7 +210,8 @@ test "a ready reader gets each line at once, and a closed pipe ends the run quie
   with_server(() => {
     run = start_command("probe --to 127.0.0.1:8090 --interval 1s")
     wait(1500ms)
-    expect entries_in(run.stdout()).size == 5
+    saved = journal.of_text(run.stdout())
+    expect saved.was_sent == [true, true] and saved.replies.size == 3
     run.close_output()
     expect run.wait_for_exit(1s) == 141 and run.stderr() == ""
   })
@@ -312,7 +307,7 @@ test "outages of a second or more are listed, from a file or from standard input
     if place is 101..=149 | 201..=250 { :lost_outbound } else { :answered }
   })
 
-  saved = path.entries.map(entry => entry.line()).join("\n")
+  saved = path.journal_text()
   with_server(() => {
     write_file("run.txt", saved)
     result = run_command("outages run.txt")
@@ -325,7 +320,7 @@ test "outages of a second or more are listed, from a file or from standard input
 }
 
 test "a run without outages gets one line, and a negative --min is a bad option" {
-  saved = runs.thousand_probes(_ => :answered).entries.map(entry => entry.line()).join("\n")
+  saved = runs.thousand_probes(_ => :answered).journal_text()
   with_server(() => {
     expect run_command(each("outages", "outages --min 0s"), input: saved)
       == CommandResult { exit_code: 0, stdout: "Outages: 0, for 0.000 of 19.980 seconds.\n" }
@@ -352,8 +347,6 @@ test "if the reflector stops partway through, the losses after that aren't assig
   })
 }
 
-fn journal_of(path: FakePath) -> Text { path.entries.map(entry => "{entry.line()}\n").join("") }
-
 // Each time is the seconds past 09:00, or is empty if its option is left out.
 fn report_on(saved: Str, from: Str = "", until: Str = "") -> CommandResult {
   var command = "report"
@@ -370,45 +363,47 @@ fn rows_of(result: CommandResult, title: Str) -> List<Text> {
 }
 
 // Returns how many were sent, answered, lost on the way out, lost on the way back, and unproved.
-fn totals_in(result: CommandResult) -> List<Int> {
+fn printed_totals(result: CommandResult) -> List<Int> {
   expect result.exit_code == 0 and result.stderr == ""
   result.stdout.lines()[..5].map(line => line.words().filter_map(word => word.to_int())[0])
 }
 
 test "a part has the losses of the probes from its start, and before its end" {
-  saved = journal_of(runs.thousand_probes(place => match place {
-    100 | 101 | 150 => :lost_outbound
-    200 | 201 => :lost_back
-    else => :answered
-  }))
+  saved = runs
+    .thousand_probes(place => match place {
+      100 | 101 | 150 => :lost_outbound
+      200 | 201 => :lost_back
+      else => :answered
+    })
+    .journal_text()
 
   with_server(() => {
-    expect totals_in(report_on(saved, until: "02")) == [100, 99, 1, 0, 0]
+    expect printed_totals(report_on(saved, until: "02")) == [100, 99, 1, 0, 0]
     middle = report_on(saved, "02", "04")
-    expect totals_in(middle) == [100, 97, 2, 1, 0] and middle.stdout.contains(" 97  97.00%\n")
-    expect totals_in(report_on(saved, from: "04")) == [800, 799, 0, 1, 0]
-    expect totals_in(report_on(saved, "02.001", "04.001")) == [100, 97, 1, 2, 0]
+    expect printed_totals(middle) == [100, 97, 2, 1, 0] and middle.stdout.contains(" 97  97.00%\n")
+    expect printed_totals(report_on(saved, from: "04")) == [800, 799, 0, 1, 0]
+    expect printed_totals(report_on(saved, "02.001", "04.001")) == [100, 97, 1, 2, 0]
   })
 }
 
 test "each part of a long outage keeps its direction, in the totals and by size" {
-  saved = journal_of(runs.outbound_outage())
+  saved = runs.outbound_outage().journal_text()
   with_server(() => {
     early = report_on(saved, until: "04")
-    expect totals_in(early) == [200, 100, 100, 0, 0]
+    expect printed_totals(early) == [200, 100, 100, 0, 0]
     expect rows_of(early, "Bytes on the way out") == ["96 50 50 0", "1400 50 50 0"]
-    expect totals_in(report_on(saved, from: "04")) == [800, 400, 400, 0, 0]
+    expect printed_totals(report_on(saved, from: "04")) == [800, 400, 400, 0, 0]
 
     first = report_on(saved, until: "00.020")
-    expect totals_in(first) == [1, 1, 0, 0, 0] and not first.stdout.contains("Bytes")
+    expect printed_totals(first) == [1, 1, 0, 0, 0] and not first.stdout.contains("Bytes")
   })
 }
 
 test "an outage isn't reported as a size limit" {
   route = each(runs.Route.lost_outbound, :lost_back, :refused)
-  saved = journal_of(
-    runs.thousand_probes(place => if place is 102..=600 { route } else { :answered }, [96, 1400])
-  )
+  saved = runs
+    .thousand_probes(place => if place is 102..=600 { route } else { :answered }, [96, 1400])
+    .journal_text()
 
   with_server(() => {
     result = report_on(saved, "02", "12")
@@ -425,17 +420,17 @@ test "an outage isn't reported as a size limit" {
 
 test "a part has a size limit if at least half of its small packets arrived" {
   limit = "The largest to arrive had 96 bytes, and none of 1400 did."
-  all_lost = journal_of(
-    runs.thousand_probes(place => if place is 102..=600 { :lost_outbound } else { :answered }, [
+  all_lost = runs
+    .thousand_probes(place => if place is 102..=600 { :lost_outbound } else { :answered }, [
       96, 1400,
     ])
-  )
-  large_lost = journal_of(
-    runs.thousand_probes(
+    .journal_text()
+  large_lost = runs
+    .thousand_probes(
       place => if place is 102..=600 and place % 2 == 0 { :lost_outbound } else { :answered },
       [96, 1400],
     )
-  )
+    .journal_text()
 
   with_server(() => {
     expect rows_of(report_on(all_lost, "02", "02.080"), "Bytes on the way out")
@@ -448,22 +443,22 @@ test "a part has a size limit if at least half of its small packets arrived" {
 }
 
 test "a part that has no replies has no delays, and may lie across the wrap" {
-  saved = journal_of(
-    runs.thousand_probes(
+  saved = runs
+    .thousand_probes(
       place => if place is 101..=600 { :lost_back } else { :answered },
       first: 4_294_967_096,
     )
-  )
+    .journal_text()
 
   with_server(() => {
     result = report_on(saved, "03", "05")
-    expect totals_in(result) == [100, 0, 0, 100, 0] and not result.stdout.contains("Delay")
+    expect printed_totals(result) == [100, 0, 0, 100, 0] and not result.stdout.contains("Delay")
   })
 }
 
 test "a part's delay and jitter come from its own probes" {
   saved =
-    journal_of(runs.thousand_timed_probes(place => (if place > 500 { 5ms } else { 1ms }, 1ms)))
+    runs.thousand_timed_probes(place => (if place > 500 { 5ms } else { 1ms }, 1ms)).journal_text()
   with_server(() => {
     expect rows_of(report_on(saved, from: "10"), "Delay")[1]
       == "on the way out 5.000 5.000 5.000 5.000 0.000"
@@ -473,41 +468,47 @@ test "a part's delay and jitter come from its own probes" {
 }
 
 test "a packet is reordered in its own part, though one from the next part overtook it" {
-  saved = journal_of(runs.thousand_timed_probes(place => match place {
-    100 => (30ms, 1ms)
-    200 => (1ms, 30ms)
-    else => (1ms, 1ms)
-  }))
+  saved = runs
+    .thousand_timed_probes(place => match place {
+      100 => (30ms, 1ms)
+      200 => (1ms, 30ms)
+      else => (1ms, 1ms)
+    })
+    .journal_text()
 
   with_server(() => {
     (early, middle) = (report_on(saved, until: "02"), report_on(saved, "02", "04"))
     expect rows_of(early, "Packets") == ["on the way out 1 0 0", "on the way back 0 0 0"]
     expect rows_of(middle, "Packets") == ["on the way out 0 0 0", "on the way back 1 0 0"]
-    expect totals_in(early) == [100, 100, 0, 0, 0] and totals_in(middle) == [100, 100, 0, 0, 0]
+    expect printed_totals(early) == [100, 100, 0, 0, 0]
+      and printed_totals(middle) == [100, 100, 0, 0, 0]
     expect rows_of(report_on(saved, from: "04"), "Packets")
       == ["on the way out 0 0 0", "on the way back 0 0 0"]
   })
 }
 
 test "a part counts its own refused probes, and needs no others" {
-  saved =
-    journal_of(runs.thousand_probes(place => if place is 101..=200 { :refused } else { :answered }))
+  saved = runs
+    .thousand_probes(place => if place is 101..=200 { :refused } else { :answered })
+    .journal_text()
   with_server(() => {
     mixed = report_on(saved, "03", "05")
-    expect totals_in(mixed) == [50, 50, 0, 0, 0]
+    expect printed_totals(mixed) == [50, 50, 0, 0, 0]
     expect rows_of(mixed, "Probes sent")[4] == "Refused by this machine 50"
 
     refused = report_on(saved, "02", "04")
-    expect totals_in(refused) == [0, 0, 0, 0, 0]
+    expect printed_totals(refused) == [0, 0, 0, 0, 0]
     expect rows_of(refused, "Probes sent")[4] == "Refused by this machine 100"
     expect not report_on(saved, from: "04").stdout.contains("Refused")
   })
 }
 
 test "times that cover every probe give the whole run's report" {
-  saved = journal_of(
-    each(runs.thousand_probes(_ => :answered), runs.mixed_outage(), runs.outage_with_refusals())
-  )
+  saved = each(
+    runs.thousand_probes(_ => :answered),
+    runs.mixed_outage(),
+    runs.outage_with_refusals(),
+  ).journal_text()
   with_server(() => {
     whole = report_on(saved)
     expect whole.exit_code == 0 and report_on(saved, "00", "20") == whole
@@ -515,7 +516,7 @@ test "times that cover every probe give the whole run's report" {
 }
 
 test "a part gets no figures if it has no probes, or if any line of the journal is bad" {
-  saved = journal_of(runs.thousand_probes(_ => :answered))
+  saved = runs.thousand_probes(_ => :answered).journal_text()
   with_server(() => {
     expect report_on(saved, from: "20") == failure("no probes in that time")
     expect report_on(saved, until: "00") == failure("no probes in that time")

@@ -6,11 +6,11 @@ import ./sessions { Sessions, max_sessions }
 import ./wire { DatagramSize, Reply }
 
 pub type FakePath {
-  pub run: Journal = Journal.new(),
-  pub entries: List<Entry> = [],  // all that the run holds, in order
+  pub readonly run: Journal = Journal.new(),
+  pub readonly entries: List<Entry> = [],  // all that the run holds, in order
   pub now: Moment = Moment.epoch(),
-  pub reflected: Set<u32> = Set(),  // the probes that the reflector has answered
-  pub address: u8 = 0,              // the caller's, as the reflector sees it
+  pub readonly reflected: Set<u32> = Set(),  // the probes that the reflector has answered
+  pub address: u8 = 0,                       // the caller's, as the reflector sees it
   sessions: Sessions<u8> = Sessions.new(max_sessions),
 }
 
@@ -26,6 +26,9 @@ pub fn FakePath.save(edit self, entry: Entry) {
   @entries.push(entry)
 }
 
+// Returns the run as `probe` would have written it.
+pub fn FakePath.journal_text(self) -> Text { @entries.map(entry => "{entry.line()}\n").join("") }
+
 pub fn FakePath.send(
   edit self,
   number: u32,
@@ -33,6 +36,10 @@ pub fn FakePath.send(
   reply_size: DatagramSize = 96,
 ) {
   @save(:sent(Sent { at: @now, number, size, reply_size }))
+}
+
+pub fn FakePath.refuse(edit self, number: u32, size: DatagramSize = 96) {
+  @save(:unsent(Sent { at: @now, number, size, reply_size: 96 }))
 }
 
 pub fn FakePath.arrive(edit self, number: u32, size: DatagramSize = 96) -> Reply? {

@@ -5,6 +5,7 @@ import system { FakeLog, FakeStdout }
 import ./journal { Journal }
 import ./losses { Fate }
 import ./path { FakePath }
+import ./runs { totals_in }
 import ./wire { Reply }
 
 with fake_net
@@ -34,21 +35,15 @@ fn far_end(socket: net.Socket, first: u32, script: [Treatment]) {
   }
 }
 
-fn options_for(count: Count, first: u32 = 0) -> Options {
+pub fn options_for(count: Count, interval: Pause = 20ms) -> Options {
   to = settings.parse_peer("127.0.0.1:8620") else panic("it's an address")
-  Options { to, count, size: [], first }
+  Options { to, count, interval, size: [] }
 }
 
-fn journal_of(options: Options, script: [Treatment]) -> Journal {
+fn probe_far_end(options: Options, script: [Treatment]) -> Journal {
   socket = net.listen_udp("127.0.0.1", 8620)
   expect tasks.cancel_when(() => run(options), () => far_end(socket, options.first, script)) == 0
-
-  var saved = Journal()
-  for line in Stdout.out.utf8_lossy().lines() {
-    saved.add(journal.parse_line(line) else panic("a line can't be read"))
-  }
-
-  saved
+  journal.of_text(Stdout.out.utf8_lossy())
 }
 
 table fate_after(treatment: Treatment) -> Fate {
@@ -70,34 +65,37 @@ test "a run assigns every loss rightly, though its opening and closing probes ar
     + [:carry]
     + measured
     + List.filled(closing, Treatment.lose_reply)
-  saved = journal_of(options_for(measured.size, u32.wrap(first)), script)
+  saved = probe_far_end(Options { ..options_for(measured.size), first: u32.wrap(first) }, script)
   expect losses.fates(saved) == measured.map(treatment => fate_after(treatment))
 }
 
-test "an outage that's longer than a map leaves just its oldest losses unproved" {
-  outage = List.filled(300, each(Treatment.lose_probe, :lose_reply))
-  fates = losses.fates(journal_of(options_for(301), [Treatment.carry] + outage))
-  expect fates[..45].all(fate => fate is :lost_unproved) and fates[300] == :answered
-  expect fates[45..300].all(fate => fate == fate_after(outage[0]))
+test "the maps leave just a long outage's oldest losses unproved, and the counts settle those" {
+  (treatment, outbound, back) = each((Treatment.lose_probe, 300, 0), (Treatment.lose_reply, 0, 300))
+  saved = probe_far_end(options_for(301), [Treatment.carry] + List.filled(300, treatment))
+
+  by_maps = losses.fates(saved)
+  expect by_maps[..45].all(fate => fate is :lost_unproved) and by_maps[300] == :answered
+  expect by_maps[45..300].all(fate => fate == fate_after(treatment))
+  expect totals_in(saved) == [301, 1, outbound, back, 0]
 }
 
 test "damage to a reply's padding is saved" {
-  saved = journal_of(options_for(2), [:carry, :damage_reply])
+  saved = probe_far_end(options_for(2), [:carry, :damage_reply])
   expect saved.replies.map(heard => heard.damaged_bytes) == [0, 1, 0, 0]
 }
 
 test "the closing probe waits, so that it doesn't make a slow probe too late" {
-  saved = journal_of(Options { ..options_for(1), wait: 3s }, [])
+  saved = probe_far_end(Options { ..options_for(1), wait: 3s }, [])
   expect saved.replies[2].reply.arrived - saved.departures[0].probe.at >= 3s
 }
 
 test "a run with no pauses reads the replies that are waiting" {
-  _ = journal_of(Options { ..options_for(3), interval: 0s }, [])
+  _ = probe_far_end(Options { ..options_for(3), interval: 0s }, [])
   expect Udp.receive_now.calls.size >= 3
 }
 
 test "a run doesn't make up for a stall with a burst" {
-  saved = with Udp = Stalling { until: Clock.now() + 1s } { journal_of(options_for(5), []) }
+  saved = with Udp = Stalling { until: Clock.now() + 1s } { probe_far_end(options_for(5), []) }
   times = saved.departures.map(departure => departure.probe.at)
   expect times[1] - times[0] >= 1s and times[2] - times[1] >= 18ms and times[3] - times[2] == 20ms
 }

@@ -69,7 +69,7 @@ test "each direction's size limit is found" {
     if size <= 1200 { path.hear(reply, size) }
   }
 
-  path.run.add(:unsent(Sent { at: path.now, number: 7, size: 9000, reply_size: 96 }))
+  path.refuse(7, 9000)
   path.exchange(71)
   expect render(path.run).contains("Refused by this machine     1\n")
   expect render(path.run).ends_with("""
@@ -138,7 +138,7 @@ test "no size is called the largest to arrive while a larger one may have" {
   path.hear(reply)
   path.send(2, 1400)
   expect path.arrive(2, 1400) is not none
-  path.run.add(:unsent(Sent { at: path.now, number: 3, size: 9000, reply_size: 96 }))
+  path.refuse(3, 9000)
   expect render(path.run).ends_with("""
     Bytes on the way out  arrived  lost  unproved
       1200                      1     0         0

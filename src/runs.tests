@@ -1,7 +1,8 @@
 // Runs of 1,000 probes, for the tests of both commands that read a journal.
-import ./journal { Sent }
+import ./counts
+import ./journal { Journal, Sent }
 import ./path { FakePath }
-import ./periods { Period, When }
+import ./periods { Period, When, whole_run }
 import ./wire { DatagramSize, Reply }
 
 pub type Route = answered | lost_outbound | lost_back | doubled_and_lost_back | refused | restart
@@ -11,6 +12,12 @@ pub const began = Moment.from_seconds(1_799_226_000)  // 2027-01-06 09:00:00 UTC
 // Both times count from a run's first probe.
 pub fn period(from: Duration, until: Duration) -> Period {
   Period { from: When { at: began + from }, until: When { at: began + until } }
+}
+
+// Returns how many were sent, answered, lost on the way out, lost on the way back, and unproved.
+pub fn totals_in(run: Journal, part: Period = whole_run) -> List<Int> {
+  found = counts.settle(run).totals(part.departures_in(run))
+  [part.count_sent(run), found.answered, found.outbound, found.back, found.unproved]
 }
 
 // The probes leave 20 ms apart. `route` is given each one's place, from 1.

@@ -40,7 +40,7 @@ test "a part has just its own sizes, but a probe that was cut short outside it s
   path.send(2, 300, 200)
   reply = path.arrive(2, 200)
   path.hear(reply, 200)
-  path.save(:unsent(Sent { at: path.now, number: 3, size: 9000, reply_size: 96 }))
+  path.refuse(3, 9000)
 
   fates = losses.fates(path.run)
   doubted = row(300, 0, 0, unproved: 1)

@@ -6,12 +6,11 @@ import settings
 import sim
 import system { FakeEnv, FakeLog, FakeStdout }
 import tasks
-import ./counts
 import ./delays
 import ./journal { Journal }
 import ./outages
-import ./periods { whole_run }
-import ./prober { Count, Options, Sizes }
+import ./prober { Options, Sizes, options_for }
+import ./runs { totals_in }
 import ./server
 import ./wire
 
@@ -70,7 +69,7 @@ Link is Udp {
 }
 
 // Standard output, as a pipe that has no room whenever its reader stalls.
-shared type Pipe { stalls: List<Stall> = [], lines: List<Text> = [] }
+shared type Pipe { stalls: List<Stall> = [], text: Text = "" }
 
 Pipe is Stdout {
   fn write(self, _data: [u8]) { panic("a journal isn't buffered") }
@@ -78,16 +77,12 @@ Pipe is Stdout {
   fn write_unbuffered(edit self, data: [u8], _more_ms: Int) -> Stdout.write_unbuffered {
     wait = time_left(@stalls)
     if wait > 0s { Sim.delay(wait.ms()) }
-    for line in data.utf8_lossy().lines() { @lines.push(line) }
+    expect data.ends_with("\n")  // A run that's killed mustn't leave part of a line.
+    @text.add(data.utf8_lossy())
     :done
   }
 
   fn flush(self) -> Stdout.flush { :done }
-}
-
-fn options_for(count: Count, interval: prober.Pause = 20ms) -> Options {
-  to = settings.parse_peer("127.0.0.1:8620") else panic("it's an address")
-  Options { to, count, interval, size: [Sizes { outbound: 1400, back: 1400 }] }
 }
 
 fn reflect() {
@@ -95,11 +90,16 @@ fn reflect() {
   _ = server.run(address else panic("it's an address")) catch _ { panic("the port is free") }
 }
 
-// Returns the prober's exit code.
+// Every probe and reply has 1,400 bytes. Returns the exit code.
+fn run_caller(options: Options, line_limit: Size = 100_000) -> u8 {
+  prober.run(Options { ..options, size: [Sizes { outbound: 1400, back: 1400 }] }, line_limit)
+}
+
+// Returns the exit code of a single caller, whose journal goes to the test's own pipe.
 fn probe(options: Options, link: Link, line_limit: Size = 100_000) -> u8 {
   sim.set_max_delay(0ms)
   with Udp = link {
-    tasks.cancel_when(() => prober.run(options, line_limit), reflect)
+    tasks.cancel_when(() => run_caller(options, line_limit), reflect)
   }
 }
 
@@ -107,30 +107,15 @@ fn probe(options: Options, link: Link, line_limit: Size = 100_000) -> u8 {
 fn probe_together(callers: [Options], link: Link) -> List<Journal> {
   sim.set_max_delay(0ms)
   with Udp = link {
-    tasks.cancel_when(() => tasks.map(callers, journal_of), reflect)
+    tasks.cancel_when(() => tasks.map(callers, run_caller_with_own_pipe), reflect)
   }
 }
 
-fn journal_of(options: Options) -> Journal {
+fn run_caller_with_own_pipe(options: Options) -> Journal {
   with Stdout = Pipe {} {
-    expect prober.run(options) == 0
-    journal_in(Stdout.lines)
+    expect run_caller(options) == 0
+    journal.of_text(Stdout.text)
   }
-}
-
-fn journal_in(lines: [Text]) -> Journal {
-  var run = Journal()
-  for line in lines {
-    run.add(journal.parse_line(line) else panic("a line can't be read"))
-  }
-
-  run
-}
-
-// Returns how many were sent, answered, lost on the way out, lost on the way back, and unproved.
-fn totals_of(run: Journal) -> List<Int> {
-  totals = counts.settle(run).totals(whole_run.departures_in(run))
-  [run.departures.size, totals.answered, totals.outbound, totals.back, totals.unproved]
 }
 
 test "a run keeps its pace, and times its replies as they come, while its output is unread" {
@@ -138,8 +123,8 @@ test "a run keeps its pace, and times its replies as they come, while its output
   Stdout.stalls = [stall(500ms, unread)]  // The pipe takes a while to fill.
   expect probe(options_for(count, interval), Link { reply_ms: 200 }) == 0
 
-  run = journal_in(Stdout.lines)
-  expect totals_of(run) == [count, count, 0, 0, 0] and outages.of(run).all.is_empty()
+  run = journal.of_text(Stdout.text)
+  expect totals_in(run) == [count, count, 0, 0, 0] and outages.of(run).all.is_empty()
   expect outages.of(run).run_time == interval * (count - 1)
   expect delays.of(run).all(delay => delay.outbound == 1ms and delay.back == 200ms)
 }
@@ -162,9 +147,9 @@ test "however its reader stalls, a journal has every line in order, and just the
   Stdout.stalls = stalls_in(spans)
   expect probe(Options { ..options_for(30, interval), wait: 0s }, Link { reply_ms }) == 0
 
-  run = journal_in(Stdout.lines)
-  expect totals_of(run) == [30, 30, 0, 0, 0] and run.replies.size == 32
-  expect Stdout.lines.filter_map(line => line.words().get(1)?.to_int()).is_sorted()
+  run = journal.of_text(Stdout.text)
+  expect totals_in(run) == [30, 30, 0, 0, 0] and run.replies.size == 32
+  expect Stdout.text.lines().filter_map(line => line.words().get(1)?.to_int()).is_sorted()
   expect outages.of(run).run_time == interval * 29
   expect delays.of(run).all(delay => delay.outbound == 1ms and delay.back == reply_ms * 1ms)
 }
@@ -173,24 +158,24 @@ test "beyond its limit of waiting lines, a run pauses its probes, and still hear
   Stdout.stalls = [stall(0s, 5s)]
   expect probe(options_for(30, 10ms), Link { reply_ms: 200 }, line_limit: 10) == 0
 
-  run = journal_in(Stdout.lines)
+  run = journal.of_text(Stdout.text)
   times = run.departures.map(departure => departure.probe.at)
   expect times[10] - times[0] == 100ms and times[11] - times[10] > 4s
   expect times[12] - times[11] >= 8ms and times[29] - times[12] == 170ms
-  expect totals_of(run) == [30, 30, 0, 0, 0] and delays.of(run).all(delay => delay.back == 200ms)
+  expect totals_in(run) == [30, 30, 0, 0, 0] and delays.of(run).all(delay => delay.back == 200ms)
 }
 
 test "the lines that are waiting when a run's socket fails are still written" {
   Stdout.stalls = [stall(0s, 5s)]
   expect (probe(options_for(30), Link { breaks_at: 21 }) catch _ { 1 }) == 1
-  expect totals_of(journal_in(Stdout.lines)) == [20, 20, 0, 0, 0]
+  expect totals_in(journal.of_text(Stdout.text)) == [20, 20, 0, 0, 0]
 }
 
 test "replies that the reflector can't send are lost on the way back, for every caller" {
   // Probe 101 arrives after 2,003 ms.
   link = Link { reflector_stalls: [stall(2002ms, 8002ms)] }
   for run in probe_together([options_for(1000), options_for(1000)], link) {
-    expect totals_of(run) == [1000, 700, 0, 300, 0]
+    expect totals_in(run) == [1000, 700, 0, 300, 0]
     expect outages.of(run).all.map(outage => (outage.duration, outage.losses.back)) == [(6s, 300)]
     expect delays.of(run).all(delay => delay.outbound == 1ms and delay.back == 1ms)
   }
@@ -206,7 +191,7 @@ test "whenever its send queue is full, a reflector counts and stamps every probe
   stalls = stalls_in(spans)
   callers = paces.map(pace => options_for(60, pace * 1ms))
   for run in probe_together(callers, Link { reflector_stalls: stalls }) {
-    expect totals_of(run) is [60, _, 0, _, 0]
+    expect totals_in(run) is [60, _, 0, _, 0]
     expect run.replies.last()?.reply.receipt.received == 62
     expect delays.of(run).all(delay => delay.outbound <= 2ms and delay.back <= 2ms)
 
@@ -229,16 +214,16 @@ test "a send queue that stays full is an unfinished outage of refused probes" {
   expect probe(options_for(1000), Link { caller_stalls: [stall(961ms, 1h)] }) == 0
   expect Log.lines == ["the reflector has stopped answering, so the last losses can't be assigned"]
 
-  run = journal_in(Stdout.lines)
-  expect totals_of(run) == [48, 48, 0, 0, 0] and outages_of(run) == [(19_020ms, 0, 952, true)]
+  run = journal.of_text(Stdout.text)
+  expect totals_in(run) == [48, 48, 0, 0, 0] and outages_of(run) == [(19_020ms, 0, 952, true)]
 }
 
 test "probes that were refused for a full send queue aren't sent once it has room" {
   expect probe(options_for(1000), Link { caller_stalls: [stall(2001ms, 14_001ms)] }) == 0
   expect Log.lines.is_empty()
 
-  run = journal_in(Stdout.lines)
-  expect totals_of(run) == [400, 400, 0, 0, 0] and outages_of(run) == [(12s, 0, 600, false)]
+  run = journal.of_text(Stdout.text)
+  expect totals_in(run) == [400, 400, 0, 0, 0] and outages_of(run) == [(12s, 0, 600, false)]
   expect run.replies.last()?.reply.receipt.received == 402
 }
 
@@ -255,9 +240,9 @@ test "whenever its send queue is full, a run goes on, and sends just the probes 
   expect probe(Options { ..options_for(15), wait: 0s }, Link { caller_stalls: stalls }) == 0
   expect Log.lines.is_empty()
 
-  run = journal_in(Stdout.lines)
+  run = journal.of_text(Stdout.text)
   sent = 15 - run.unsent.size
-  expect totals_of(run) == [sent, sent, 0, 0, 0] and outages.of(run).run_time == 280ms
+  expect totals_in(run) == [sent, sent, 0, 0, 0] and outages.of(run).run_time == 280ms
   expect run.replies.last()?.reply.receipt.received == u32(sent + 2)
   expect run.departures.all(each => end_of(stalls, each.probe.at) - each.probe.at <= 10ms)
   expect run.unsent.all(each => end_of(stalls, each.at) - each.at >= 10ms)
