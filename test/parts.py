@@ -4,7 +4,9 @@ import collections
 import random
 import re
 
-from outages import Reply, losses_among, probe_line, random_events, run, settled_by_counts, verdicts_by_maps, when
+from journals import Reply, probe_line, random_events, when
+from model import losses_among, settled_by_counts, verdicts_by_maps
+from program import output_of
 
 
 def counts_in(report):
@@ -30,17 +32,17 @@ def check_parts():
         gaps = list(settled_by_counts(events, verdicts, epochs))
         shifts = {n: rng.randint(-spread, spread) for n in verdicts}
         # Every reply shows 96 bytes, so the larger probes are damaged and cut short.
-        lines = [
+        journal = "".join(
             each.line(0) if isinstance(each, Reply) else probe_line(*each, 0, shifts[each[1]], 96 + each[1] % 2)
             for each in events
-        ]
+        )
         cuts = [-10**6, *sorted(rng.sample(range(0, 20 * max(verdicts) + 1, 20), 2)), 10**6]
         reports = []
         for start, end in zip(cuts, cuts[1:]):
             places = [n for n in verdicts if 1000 * start <= 20_000 * (n - 1) + shifts[n] < 1000 * end]
             if not places:
                 continue
-            report = run(["report", "--from", when(start), "--until", when(end)], lines)
+            report = output_of(["report", "--from", when(start), "--until", when(end)], journal)
             answered, refused = (sum(verdicts[n] == each for n in places) for each in ("answered", "refused"))
             totals = [int(line.split()[-2]) for line in report[1:5]]
             assert report[0] == f"Probes sent {len(places) - refused}", seed
@@ -50,12 +52,12 @@ def check_parts():
             reports.append(report)
 
         # A part that has only one size has no table to add.
-        whole = run(["report"], lines)
+        whole = output_of(["report"], journal)
         titles = set(whole).intersection(*reports)
         added, expected = sum(map(counts_in, reports), collections.Counter()), counts_in(whole)
         assert all(added[key] == expected[key] for key in added | expected if key[0] in titles), seed
         with_sizes += any(key[0].startswith("Bytes") and key[0] in titles for key in added)
-        assert run(["report", "--from", when(cuts[0]), "--until", when(cuts[-1])], lines) == whole, seed
+        assert output_of(["report", "--from", when(cuts[0]), "--until", when(cuts[-1])], journal) == whole, seed
     assert split_gaps >= 20 and with_sizes >= 100, (split_gaps, with_sizes)
 
 

@@ -1,6 +1,5 @@
 #!/usr/bin/env python3
 """Gives the built program a send queue that has no room for large packets, which loopback's always has."""
-import contextlib
 import ctypes
 import errno
 import os
@@ -8,7 +7,7 @@ import platform
 import struct
 import subprocess
 
-from outages import PROGRAM, run
+from program import output_of, probe_command, reflector
 
 SENDTO = {("Linux", "x86_64"): 44, ("Linux", "aarch64"): 206}.get((platform.system(), platform.machine()))
 
@@ -30,31 +29,21 @@ def fail_large_sends(error):
     assert prctl(set_seccomp, by_filter, struct.pack("HP", len(steps), ctypes.addressof(code))) == 0
 
 
-@contextlib.contextmanager
-def reflector(prepare=None):
-    command = [PROGRAM, "serve", "--listen", "127.0.0.1:0"]
-    with subprocess.Popen(command, stdout=subprocess.PIPE, preexec_fn=prepare) as server:
-        try:
-            yield server.stdout.readline().split()[-1].decode()
-        finally:
-            server.kill()
-
-
-def report_on(address, options, prepare=None):
-    command = [PROGRAM, "probe", "--to", address, "--wait=0s", *options]
-    return run(["report"], [subprocess.check_output(command, text=True, timeout=60, preexec_fn=prepare)])
+def report_on(port, options, prepare=None):
+    command = probe_command(port, "--wait=0s", *options)
+    return output_of(["report"], subprocess.check_output(command, text=True, timeout=60, preexec_fn=prepare))
 
 
 def check_reflector(error):
     """The probes come faster than a reflector could read them if each reply waited a millisecond."""
-    with reflector(lambda: fail_large_sends(error)) as address:
-        report = report_on(address, ["--count=6000", "--interval=500us", "--size=1400"])
+    with reflector(lambda: fail_large_sends(error)) as port:
+        report = report_on(port, ["--count=6000", "--interval=500us", "--size=1400"])
     assert report[3] == "lost on the way back 6000 100.00%", report
 
 
 def check_caller(error):
-    with reflector() as address:
-        report = report_on(address, ["--count=100", "--size=96", "--size=1400"], lambda: fail_large_sends(error))
+    with reflector() as port:
+        report = report_on(port, ["--count=100", "--size=96", "--size=1400"], lambda: fail_large_sends(error))
     assert report[1] == "answered 50 100.00%" and report[5] == "Refused by this machine 50", report
 
 

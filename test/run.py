@@ -1,15 +1,14 @@
 #!/usr/bin/env python3
 """Runs the built program on real sockets, through a faulty relay and at its largest sizes."""
-import os
 import random
-import re
 import select
 import socket
 import struct
 import subprocess
 import threading
 
-PROGRAM = os.environ["PROGRAM"]
+from program import PROGRAM, output_of, probe_command, reflector
+
 LARGEST = 65507  # the most that UDP carries over IPv4
 
 
@@ -36,37 +35,35 @@ def report_through_relay(port, options, outbound, back):
     """Probes through a relay. Each function takes a number and a datagram, and lists what to pass on."""
     front = socket.socket(socket.AF_INET, socket.SOCK_DGRAM)
     front.bind(("127.0.0.1", 0))
-    reflector = connect(port)
+    far_end = connect(port)
     done = threading.Event()
 
     def relay():
         caller = None
         while not done.is_set():
-            for source in select.select([front, reflector], [], [], 0.05)[0]:
+            for source in select.select([front, far_end], [], [], 0.05)[0]:
                 datagram, sender = source.recvfrom(65535)
                 number = struct.unpack_from(">I", datagram, 4)[0]
                 if source is front:
                     caller = sender
                     for each in outbound(number, datagram):
-                        reflector.send(each)
+                        far_end.send(each)
                 else:
                     for each in back(number, datagram):
                         front.sendto(each, caller)
 
     thread = threading.Thread(target=relay, daemon=True)
     thread.start()
-    address = f"127.0.0.1:{front.getsockname()[1]}"
-    command = [PROGRAM, "probe", "--to", address, "--interval", "5ms", *options]
-    journal = subprocess.check_output(command, timeout=60)
+    command = probe_command(front.getsockname()[1], "--interval", "5ms", *options)
+    journal = subprocess.check_output(command, text=True, timeout=60)
     done.set()
     thread.join()
-    report = subprocess.check_output([PROGRAM, "report"], input=journal, timeout=60)
-    return re.sub(" +", " ", report.decode())
+    return "".join(line + "\n" for line in output_of(["report"], journal))
 
 
 def expect_lines(report, *lines):
     for line in lines:
-        assert line in [each.strip() for each in report.splitlines()], f"no {line!r} in\n{report}"
+        assert line in report.splitlines(), f"no {line!r} in\n{report}"
 
 
 def faults(lost, duplicated, overtaken, damaged):
@@ -148,7 +145,7 @@ def check_ipv4_in_ipv6_form(port):
 
 def check_full_disk(port):
     """A run of half an hour stops at once if its journal can't be saved."""
-    command = [PROGRAM, "probe", "--to", f"127.0.0.1:{port}", "--count", "100000"]
+    command = probe_command(port, "--count", "100000")
     with open("/dev/full", "wb") as full:
         run = subprocess.run(command, stdout=full, stderr=subprocess.PIPE, timeout=10)
     assert run.returncode == 1 and b"the journal can't be written" in run.stderr, run
@@ -168,21 +165,11 @@ def check_flood(port):
         assert received_count(regular.recv(65535)) == batch + 1
 
 
-def main():
-    server = subprocess.Popen([PROGRAM, "serve", "--listen", "127.0.0.1:0"], stdout=subprocess.PIPE)
-    try:
-        port = int(server.stdout.readline().rsplit(b":", 1)[1])
-        check_faults_across_the_wrap(port)
-        check_size_limits(port)
-        check_cut_packets(port)
-        check_largest_datagram(port)
-        check_ipv4_in_ipv6_form(port)
-        check_full_disk(port)
-        check_flood(port)
-        server.terminate()
-        assert server.wait(10) == 0
-    finally:
-        server.kill()
-
-
-main()
+with reflector() as port:
+    check_faults_across_the_wrap(port)
+    check_size_limits(port)
+    check_cut_packets(port)
+    check_largest_datagram(port)
+    check_ipv4_in_ipv6_form(port)
+    check_full_disk(port)
+    check_flood(port)

@@ -5,25 +5,15 @@ import contextlib
 import os
 import signal
 import socket
-import subprocess
 import time
 
-PROGRAM = os.environ["PROGRAM"]
-
-
-@contextlib.contextmanager
-def running(command, stdout=subprocess.PIPE):
-    with subprocess.Popen(command, stdout=stdout) as process:
-        try:
-            yield process
-        finally:
-            process.kill()
+from program import probe_command, reflector, running
 
 
 def journal_after_stall(port, options, channel, seconds):
     """Returns each line's words, and the time when reading began, in microseconds."""
     reader, writer = channel()
-    with running([PROGRAM, "probe", "--to", f"127.0.0.1:{port}", *options], writer) as run:
+    with running(probe_command(port, *options), writer) as run:
         os.close(writer)
         time.sleep(seconds)
         resumed, output = time.time() * 1e6, bytearray()
@@ -58,14 +48,13 @@ def check_limit(port):
 
 
 def check_closed_pipe(port):
-    with running([PROGRAM, "probe", "--to", f"127.0.0.1:{port}", "--count=1000000", "--interval=1ms"]) as run:
+    with running(probe_command(port, "--count=1000000", "--interval=1ms")) as run:
         time.sleep(2)  # The pipe fills.
         run.stdout.close()
         assert run.wait(10) == -signal.SIGPIPE
 
 
-with running([PROGRAM, "serve", "--listen", "127.0.0.1:0"]) as server:
-    port = int(server.stdout.readline().rsplit(b":", 1)[1])
+with reflector() as port:
     with concurrent.futures.ThreadPoolExecutor() as pool:
         list(pool.map(lambda channel: check_unread_output(port, channel), [os.pipe, socket_pair, os.openpty]))
     check_limit(port)
