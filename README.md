@@ -179,6 +179,7 @@ the wrong bytes in the reply's padding, and HEADER is its first 96 bytes in hex.
 - Apart from that, each probe that isn't too late is answered before the next is read. The reply names
   the probe, and has the size that was ordered, as far as that's allowed. Anything else is ignored.
   In this list, a probe is "answered" once its reply is offered to the system, even if it can't leave.
+  A reply is only offered a second time if the first try ran out of time.
 - A reply's count is the number of different probes that its own session has had answered,
   whatever their order and wherever their numbers wrap. Its map marks the recent ones among those,
   and no others. Its serial and duplicate flag are right.

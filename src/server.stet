@@ -112,8 +112,15 @@ spec fn is_served(own: Addr, caller: net.Peer) -> Bool {
 }
 
 fn send(socket: net.Socket, caller: net.Peer, reply: [u8], may_wait: Bool) -> Udp.reply {
+  // A reply is always offered, and is only offered again if it didn't leave the first time.
+  claim 1 <= Udp.reply.calls.size <= 2
+  claim before Udp.reply(_, _, _) { Udp.reply never called or last Udp.reply returned :timed_out }
+
   if may_wait {
-    return tasks.limit_waits(max_reply_wait, () => Udp.reply(socket, caller, reply))
+    outcome = tasks.limit_waits(max_reply_wait, () => Udp.reply(socket, caller, reply))
+
+    // On a busy machine, the time can run out before the send is even tried.
+    if outcome is not :timed_out { return outcome }
   }
 
   // A time limit won't do here. With 0s nothing is sent, and any other lasts a millisecond or more.
@@ -127,7 +134,9 @@ fn answer_probes(socket: net.Socket, own: Addr) -> Bool {
     last Udp.receive returned :ok(size, sender) and to == sender and reply.size <= size
   }
 
-  claim before Udp.reply(_, _, _) { Udp.reply.calls.size < Udp.receive.calls.size }
+  // There are never more replies than datagrams, and only `send` offers one.
+  claim before send(_, _, _, _) { send.calls.size < Udp.receive.calls.size }
+  claim never uses Udp.reply except [send]
 
   // An IPv4 caller of an IPv6 socket gets no reply, and starts no session.
   claim before Udp.reply(_, caller, _) { is_served(own, caller) }
@@ -146,7 +155,7 @@ fn answer_probes(socket: net.Socket, own: Addr) -> Bool {
   claim before Udp.receive(_, _, _) {
     reflect.calls.size
         == Udp.receive.calls.count(call => call.result is :ok(_, sender) and is_served(own, sender))
-      and Udp.reply.calls.size == reflect.calls.count(call => call.result is some(some(_)))
+      and send.calls.size == reflect.calls.count(call => call.result is some(some(_)))
   }
 
   // One table serves for the whole run, and only `reflect` changes it.

@@ -1,4 +1,4 @@
-// These tests make the server's own socket misbehave, which a scene in main.tests can't.
+// These tests make the server's own socket misbehave, which a scene in commands/serve.tests can't.
 import fake_net
 
 with fake_net
@@ -15,12 +15,31 @@ fn ask(caller: net.Socket, number: u32) -> Receipt? {
 test "a reply that can't be sent doesn't stop the server, and the next one shows its probe" {
   socket = net.listen_udp("127.0.0.1", 8620)
   :ok(caller) = Udp.connect("127.0.0.1", 8620) else panic("the network is up")
-  Udp.reply.answer_next(each(:refused, :timed_out))
+  if each(false, true) {
+    Udp.reply.answer_next(:refused)
+  } else {
+    // A queue that stays full has no room for the second offer either.
+    Udp.reply.answer_next(:timed_out)
+    Udp.reply.answer_next(:canceled)
+  }
+
   tasks.cancel_when(
     () => {
       expect ask(caller, 1) is none
       receipt = ask(caller, 2) else panic("there was no reply")
       expect receipt.received == 2 and receipt.seen.finding(1) == :arrived
+    },
+    () => { _ = answer_probes(socket, loopback) },
+  )
+}
+
+test "a reply that runs out of time still leaves, once, if there's room for it by then" {
+  socket = net.listen_udp("127.0.0.1", 8620)
+  :ok(caller) = Udp.connect("127.0.0.1", 8620) else panic("the network is up")
+  Udp.reply.answer_next(:timed_out)
+  tasks.cancel_when(
+    () => {
+      expect ask(caller, 1)?.received == 1 and ask(caller, 2)?.received == 2
     },
     () => { _ = answer_probes(socket, loopback) },
   )

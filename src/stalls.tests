@@ -39,6 +39,7 @@ type Link {
   breaks_at: u32? = none,
   caller_stalls: List<Stall> = [],  // when its send queue is full
   reflector_stalls: List<Stall> = [],
+  reflector_pause: Duration = 0s,  // how long its machine holds it up, just before each send
 }
 
 fn set_transit_time(ms: Int) {
@@ -62,6 +63,7 @@ Link is Udp {
   }
 
   fn reply(self, socket: net.Socket, to: net.Peer, bytes: [u8]) -> Udp.reply {
+    if @reflector_pause > 0s { Timer.block_core(@reflector_pause) }
     if not wait_for_room(@reflector_stalls) { return :timed_out }
     set_transit_time(@reply_ms)
     Udp.reply(socket, to, bytes)
@@ -179,6 +181,13 @@ test "replies that the reflector can't send are lost on the way back, for every 
     expect outages.of(run).all.map(outage => (outage.duration, outage.losses.back)) == [(6s, 300)]
     expect delays.of(run).all(delay => delay.outbound == 1ms and delay.back == 1ms)
   }
+}
+
+test "a reflector whose machine holds it up still answers, since its send queue has room" {
+  expect probe(options_for(30), Link { reflector_pause: 5ms }) == 0
+
+  run = journal.of_text(Stdout.text)
+  expect totals_in(run) == [30, 30, 0, 0, 0] and run.replies.size == 32
 }
 
 type Pace = Int where 1 <= it <= 20

@@ -18,9 +18,9 @@ def running(command, stdout=subprocess.PIPE, prepare=None):
 
 @contextlib.contextmanager
 def reflector(prepare=None):
-    """Yields the port of a reflector on loopback, which has to stop cleanly afterward."""
+    """Yields a reflector on loopback and its port. It has to stop cleanly afterward."""
     with running([PROGRAM, "serve", "--listen", "127.0.0.1:0"], prepare=prepare) as server:
-        yield int(server.stdout.readline().rsplit(b":", 1)[1])
+        yield server, int(server.stdout.readline().rsplit(b":", 1)[1])
         server.terminate()
         assert server.wait(10) == 0
 

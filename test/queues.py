@@ -36,13 +36,13 @@ def report_on(port, options, prepare=None):
 
 def check_reflector(error):
     """The probes come faster than a reflector could read them if each reply waited a millisecond."""
-    with reflector(lambda: fail_large_sends(error)) as port:
+    with reflector(lambda: fail_large_sends(error)) as (_, port):
         report = report_on(port, ["--count=6000", "--interval=500us", "--size=1400"])
     assert report[3] == "lost on the way back 6000 100.00%", report
 
 
 def check_caller(error):
-    with reflector() as port:
+    with reflector() as (_, port):
         report = report_on(port, ["--count=100", "--size=96", "--size=1400"], lambda: fail_large_sends(error))
     assert report[1] == "answered 50 100.00%" and report[5] == "Refused by this machine 50", report
 

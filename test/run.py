@@ -2,10 +2,12 @@
 """Runs the built program on real sockets, through a faulty relay and at its largest sizes."""
 import random
 import select
+import signal
 import socket
 import struct
 import subprocess
 import threading
+import time
 
 from program import PROGRAM, output_of, probe_command, reflector
 
@@ -165,7 +167,22 @@ def check_flood(port):
         assert received_count(regular.recv(65535)) == batch + 1
 
 
-with reflector() as port:
+def check_pauses(server, port):
+    """A busy machine can pause the reflector anywhere, even just before it sends a reply."""
+    caller = connect(port)
+    burst = [probe(0, session) for session in range(1, 51)]
+    for _ in range(1000):
+        server.send_signal(signal.SIGSTOP)
+        for datagram in burst:
+            caller.send(datagram)
+        for signal_number, seconds in [(signal.SIGCONT, 0.00005), (signal.SIGSTOP, 0.002), (signal.SIGCONT, 0)]:
+            server.send_signal(signal_number)
+            time.sleep(seconds)
+        for datagram in burst:
+            assert caller.recv(65535)[4:16] == datagram[4:16]
+
+
+with reflector() as (server, port):
     check_faults_across_the_wrap(port)
     check_size_limits(port)
     check_cut_packets(port)
@@ -173,3 +190,4 @@ with reflector() as port:
     check_ipv4_in_ipv6_form(port)
     check_full_disk(port)
     check_flood(port)
+    check_pauses(server, port)

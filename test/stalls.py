@@ -54,7 +54,7 @@ def check_closed_pipe(port):
         assert run.wait(10) == -signal.SIGPIPE
 
 
-with reflector() as port:
+with reflector() as (_, port):
     with concurrent.futures.ThreadPoolExecutor() as pool:
         list(pool.map(lambda channel: check_unread_output(port, channel), [os.pipe, socket_pair, os.openpty]))
     check_limit(port)
