@@ -58,3 +58,16 @@ test "a journal that can't be trusted gets no figures" {
     expect run_command("{command} missing.txt").exit_code == 1
   })
 }
+
+test "a journal's lines may end in CR LF, and its last needs no end, but has to be whole" {
+  command = each("report", "outages")
+  with_server(() => {
+    saved = run_command("probe --to 127.0.0.1:8090 --count 3").stdout
+    result = run_command(command, input: saved)
+    expect saved.lines().size == 8 and result.exit_code == 0
+    expect run_command(command, input: saved.replace("\n", "\r\n")) == result
+    expect run_command(command, input: saved[..saved.size - 1]) == result
+    expect run_command(command, input: saved[..saved.size - 3])
+      == failure("error: line 8 isn't a probe or a reply")
+  })
+}

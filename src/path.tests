@@ -9,8 +9,9 @@ pub type FakePath {
   pub readonly run: Journal = Journal.new(),
   pub readonly entries: List<Entry> = [],  // all that the run holds, in order
   pub now: Moment = Moment.epoch(),
+  pub clock_lead: Duration = 0s,  // how far the reflector's clock is ahead of the caller's
   pub readonly reflected: Set<u32> = Set(),  // the probes that the reflector has answered
-  pub address: u8 = 0,                       // the caller's, as the reflector sees it
+  pub address: u8 = 0,  // the caller's, as the reflector sees it
   sessions: Sessions<u8> = Sessions.new(max_sessions),
 }
 
@@ -48,8 +49,8 @@ pub fn FakePath.arrive(edit self, number: u32, size: DatagramSize = 96) -> Reply
   Reply {
     number,
     session: 7,
-    arrived: @now,
-    departed: @now,
+    arrived: @now + @clock_lead,
+    departed: @now + @clock_lead,
     probe_size: u16(size),
     damage: Damage {},
     receipt,

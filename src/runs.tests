@@ -1,4 +1,4 @@
-// Runs of 1,000 probes, for the tests of both commands that read a journal.
+// Made-up runs, mostly of 1,000 probes, for the tests of both commands that read a journal.
 import ./counts
 import ./journal { Journal, Sent }
 import ./path { FakePath }
@@ -41,7 +41,8 @@ pub fn thousand_probes(
 
 type Stage = sent | arrived | heard
 
-// Nothing is lost. `delays` says how long the probe at each place takes, and then its reply.
+// `delays` says how long the probe at each place takes, and then its reply. Nothing is lost, unless
+// it comes too late.
 pub fn thousand_timed_probes(delays: fn(Int) -> (Duration, Duration)) -> FakePath {
   var events = List<(Moment, Stage, u32)>()
   for place in 1..=1000 {
@@ -57,7 +58,7 @@ pub fn thousand_timed_probes(delays: fn(Int) -> (Duration, Duration)) -> FakePat
     path.now = at
     match stage {
       :sent => path.send(number)
-      :arrived => replies[number] = path.arrive(number) else panic("the probe is on time")
+      :arrived => if path.arrive(number) is some(reply) { replies[number] = reply }
       :heard => path.hear(replies.get(number))
     }
   }
@@ -117,3 +118,24 @@ pub fn outage_with_refusals() -> FakePath {
 }
 
 pub fn every_reply_lost() -> FakePath { thousand_probes(_ => :lost_back) }
+
+// The way out fails for three seconds, but lets a probe through every half second.
+pub fn flapping_line() -> FakePath {
+  thousand_probes(place => {
+    if place is 101..=249 and place % 25 != 0 { :lost_outbound } else { :answered }
+  })
+}
+
+// The second of three probes is put down as refused, yet it's answered, and the later maps mark it.
+pub fn refused_but_answered() -> FakePath {
+  var path = FakePath()
+  path.now = began
+  for number in [u32(1), 2, 3] {
+    if number == 2 { path.refuse(number) } else { path.send(number) }
+    path.exchange(number)
+    path.now += 20ms
+  }
+
+  path.exchange(67)
+  path
+}

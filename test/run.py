@@ -145,12 +145,22 @@ def check_ipv4_in_ipv6_form(port):
         assert run.returncode == 2 and not run.stdout and b"plain IPv4 address" in run.stderr, run
 
 
+def check_address_in_use(port):
+    run = subprocess.run([PROGRAM, "serve", "--listen", f"127.0.0.1:{port}"], capture_output=True, timeout=10)
+    assert run.returncode == 1 and b"the address is already in use" in run.stderr, run
+
+
 def check_full_disk(port):
-    """A run of half an hour stops at once if its journal can't be saved."""
-    command = probe_command(port, "--count", "100000")
-    with open("/dev/full", "wb") as full:
-        run = subprocess.run(command, stdout=full, stderr=subprocess.PIPE, timeout=10)
-    assert run.returncode == 1 and b"the journal can't be written" in run.stderr, run
+    """Every command fails if its output can't be saved, and a run of half an hour does so at once."""
+    journal = subprocess.check_output(probe_command(port, "--count=3", "--wait=0s"), timeout=60)
+    for command, message in [
+        (probe_command(port, "--count", "100000"), b"the journal can't be written"),
+        ([PROGRAM, "report"], b"the disk is full"),
+        ([PROGRAM, "outages"], b"the disk is full"),
+    ]:
+        with open("/dev/full", "wb") as full:
+            run = subprocess.run(command, input=journal, stdout=full, stderr=subprocess.PIPE, timeout=10)
+        assert run.returncode == 1 and message in run.stderr, run
 
 
 def check_flood(port):
@@ -188,6 +198,7 @@ with reflector() as (server, port):
     check_cut_packets(port)
     check_largest_datagram(port)
     check_ipv4_in_ipv6_form(port)
+    check_address_in_use(port)
     check_full_disk(port)
     check_flood(port)
     check_pauses(server, port)

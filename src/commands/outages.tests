@@ -32,3 +32,32 @@ test "a run without outages gets one line, and a negative --min is a bad option"
     expect refused.exit_code == 2 and refused.stdout == ""
   })
 }
+
+test "a line that flaps may have no outage as long as --min" {
+  saved = runs.flapping_line().journal_text()
+  with_server(() => {
+    expect run_command("outages", input: saved).stdout
+      == "Outages: 0, for 0.000 of 19.980 seconds.\n"
+    expect run_command("outages --min 100ms", input: saved).stdout == """
+      Began (UTC)              seconds  lost  way out  way back  unproved
+      2027-01-06 09:00:02.000    0.480    24       24         0         0
+      2027-01-06 09:00:02.500    0.480    24       24         0         0
+      2027-01-06 09:00:03.000    0.480    24       24         0         0
+      2027-01-06 09:00:03.500    0.480    24       24         0         0
+      2027-01-06 09:00:04.000    0.480    24       24         0         0
+      2027-01-06 09:00:04.500    0.480    24       24         0         0
+      Outages: 6, for 2.880 of 19.980 seconds.
+
+      """
+  })
+}
+
+test "a refused probe is an outage, even if the journal has a reply with its number" {
+  saved = runs.refused_but_answered().journal_text()
+  with_server(() => {
+    expect run_command("outages --min 0s", input: saved).stdout.lines()[1..] == [
+      "2027-01-06 09:00:00.020    0.020     0        0         0         0  1 refused by this machine",
+      "Outages: 1, for 0.020 of 0.040 seconds.",
+    ]
+  })
+}

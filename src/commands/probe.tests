@@ -5,6 +5,22 @@ import /src/main { with_server }
 
 with scenarios
 
+test "a run that's given only --to sends 100 small probes, between its opening and closing ones" {
+  with_server(() => {
+    run = run_command("probe --to 127.0.0.1:8090")
+    expect run.exit_code == 0 and run.stdout.lines().size == 202
+
+    saved = journal.of_text(run.stdout)
+    sent = saved.departures.map(departure => departure.probe)
+    expect sent.map(probe => probe.number) == List.filled_by(100, index => u32(index + 1))
+    expect sent.all(probe => probe.size == 96 and probe.reply_size == 96)
+    expect saved.replies.first()?.reply.number == 0
+    expect saved.replies.last() is some(last)
+      and last.reply.number == 164
+      and last.reply.receipt.received == 102
+  })
+}
+
 test "a run sends its sizes in turn at a steady pace, and saves every reply" {
   with_server(() => {
     run = run_command(

@@ -1,6 +1,7 @@
 // These tests run `report` through the real main.
 import server/scenarios { CommandResult, run_command, write_file }
 import /src/main { failure, with_server }
+import /src/path { FakePath }
 import /src/runs
 
 with scenarios
@@ -46,6 +47,60 @@ test "a journal that an earlier version saved is still read" {
     expect result.stdout.contains("on the way out   0.015   0.049  0.081  0.082   0.067")
     expect result.stdout.contains("on the way back  0.010   0.028  0.045  0.045   0.035")
     expect result.stdout.ends_with("The largest to arrive had 200 bytes, and none of 65535 did.\n")
+  })
+}
+
+test "a probe that's 64 behind is lost on the way out, but a reply may be as late as that" {
+  // Probe 164 arrives 1,281 ms after probe 100 has left.
+  (delays, totals, outbound, back) = each(
+    ((1270ms, 1ms), [1000, 1000, 0, 0, 0], 1, 0),
+    ((1290ms, 1ms), [1000, 999, 1, 0, 0], 0, 0),
+    ((1ms, 1290ms), [1000, 1000, 0, 0, 0], 0, 1),
+  )
+  path = runs.thousand_timed_probes(place => if place == 100 { delays } else { (1ms, 1ms) })
+  with_server(() => {
+    result = report_on(path.journal_text())
+    expect printed_totals(result) == totals
+    expect rows_of(result, "Packets")
+      == ["on the way out {outbound} 0 0", "on the way back {back} 0 0"]
+  })
+}
+
+test "a step in the reflector's clock shows as one-way jitter, and leaves the round trip alone" {
+  var path = FakePath()
+  for place in 1..=101 {
+    path.now = runs.began + (place - 1) * 20ms
+    path.send(u32(place))
+    path.now += 1ms
+    if place == 52 { path.clock_lead = 1s }
+    reply = path.arrive(u32(place))
+    path.now += 1ms
+    path.hear(reply)
+  }
+
+  path.exchange(165)
+  with_server(() => {
+    expect rows_of(report_on(path.journal_text()), "Delay")[..3] == [
+      "round trip 2.000 2.000 2.000 2.000 0.000",
+      "on the way out 1.000 1.000 1001.000 1001.000 10.000",
+      "on the way back -999.000 1.000 1.000 1.000 10.000",
+    ]
+  })
+}
+
+test "every loss of a line that flaps is counted" {
+  saved = runs.flapping_line().journal_text()
+  with_server(() => {
+    expect printed_totals(report_on(saved)) == [1000, 856, 144, 0, 0]
+  })
+}
+
+test "a refused probe isn't answered, even if the journal has a reply with its number" {
+  saved = runs.refused_but_answered().journal_text()
+  with_server(() => {
+    result = report_on(saved)
+    expect printed_totals(result) == [2, 2, 0, 0, 0]
+    expect rows_of(result, "Probes sent")[4] == "Refused by this machine 1"
   })
 }
 
