@@ -1,5 +1,6 @@
 // The saved record of a run: a line for each probe and each reply, in the order that they happened.
 import codec
+import io
 import ./wire { DatagramSize, Reply }
 
 pub data Sent { at: Moment, number: u32, size: DatagramSize, reply_size: DatagramSize }
@@ -165,3 +166,37 @@ fn parse_heard(at: Moment, size: [u8], damaged_bytes: [u8], header: [u8]) -> Hea
     reply: try wire.decode_reply(try codec.from_hex(header)),
   }
 }
+
+// Far longer than any line of a journal, even one that has a whole reply in hex.
+const max_line_size = 1 << 20
+
+type BadLine { number: Int, flaw: Flaw }
+
+BadLine is Shown {
+  fn text(self) -> LogLine { "line {@number} {@flaw.message}" }
+}
+
+fn too_many_lines() -> never { panic("a journal has fewer than 2^63 lines") }
+
+// Reads a file, or else standard input.
+pub fn read(path: Path?) -> Journal {
+  // Each line that's parsed is added before the next, and a bad one refuses the whole journal.
+  claim before Journal.add(_, entry) { last parse_line returned some(parsed) and entry == parsed }
+
+  claim if succeeds {
+    Journal.add never failed and result.entries.size == parse_line.calls.size
+  }
+
+  var run = Journal(), number = 0
+  io.reader_or_stdin(path).each_line(max_line_size, line => {
+    number = number.checked_add(1) else too_many_lines()
+    if line.trim().is_empty() { return }
+    entry = parse_line(line) else fail BadLine { number, flaw: :unreadable }
+    run.add(entry) catch flaw { fail BadLine { number, flaw } }
+  })
+
+  run
+}
+
+// Says that a journal has nothing to show, and returns the exit code.
+pub fn refuse_empty() -> u8 { io.report(1, "the journal has no probes") }

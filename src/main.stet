@@ -2,6 +2,7 @@
 import cli
 import net
 import ./fragments
+import ./outage_listing
 import ./periods { Period }
 import ./prober
 import ./report
@@ -37,6 +38,6 @@ fn main() -> u8 {
     :serve(options) => server.run(options.listen)
     :probe(options) => prober.run(options)
     :report(journal, period) => report.print(journal?.path(), period)
-    :outages(journal, listing) => report.print_outages(journal?.path(), listing.min)
+    :outages(journal, listing) => outage_listing.print(journal?.path(), listing.min)
   }
 }

@@ -1,56 +1,13 @@
-// Turns a saved journal into figures that a person can read.
+// The `report` command, which turns a saved journal into figures that a person can read.
 import io
-import unicode
 import ./counts { Totals }
 import ./delays { Delay }
-import ./journal { Flaw, Journal }
+import ./journal { Journal }
 import ./losses { Fate }
 import ./mishaps { Mishaps, PathMishaps }
-import ./outages { Outage }
-import ./periods { Period, moment_text, whole_run }
+import ./periods { Period, whole_run }
 import ./sizes { SizeRow }
-
-// Far longer than any line of a journal, even one that has a whole reply in hex.
-const max_line_size = 1 << 20
-
-type BadLine { number: Int, flaw: Flaw }
-
-BadLine is Shown {
-  fn text(self) -> LogLine { "line {@number} {@flaw.message}" }
-}
-
-fn too_many_lines() -> never { panic("a journal has fewer than 2^63 lines") }
-
-fn read_journal(path: Path?) -> Journal {
-  // Each line that's parsed is added before the next, and a bad one refuses the whole journal.
-  claim before Journal.add(_, entry) {
-    last journal.parse_line returned some(parsed) and entry == parsed
-  }
-
-  claim if succeeds {
-    Journal.add never failed and result.entries.size == journal.parse_line.calls.size
-  }
-
-  var run = Journal(), number = 0
-  io.reader_or_stdin(path).each_line(max_line_size, line => {
-    number = number.checked_add(1) else too_many_lines()
-    if line.trim().is_empty() { return }
-    entry = journal.parse_line(line) else fail BadLine { number, flaw: :unreadable }
-    run.add(entry) catch flaw { fail BadLine { number, flaw } }
-  })
-
-  run
-}
-
-// Lays out rows that each have a label and then numbers.
-fn table_of(rows: [List<Text>]) -> Text {
-  columns = rows.map(row => row.size).max() else 0
-  unicode.format_table(rows, List.filled_by(columns, i => if i == 0 {
-    unicode.Align.left
-  } else {
-    :right
-  }))
-}
+import ./tables { table_of }
 
 spec fn shows_count(row: [Text], label: Str, count: Int) -> Bool {
   row.size >= 2 and row[0] == label and row[1].bytes == signed_decimal(count)
@@ -194,12 +151,10 @@ fn render(run: Journal, period: Period = whole_run) -> Text {
   sections.join("\n")
 }
 
-fn refuse_empty_journal() -> u8 { io.report(1, "the journal has no probes") }
-
 // Reports on a file, or else on standard input, and returns the exit code.
 pub fn print(path: Path?, period: Period) -> u8 {
   claim before io.write_stdout(text) {
-    last read_journal returned saved
+    last journal.read returned saved
       and last render(run, part) returned figures
       and identical(run, saved)
       and part == period
@@ -212,120 +167,18 @@ pub fn print(path: Path?, period: Period) -> u8 {
   }
 
   claim if succeeds {
-    last read_journal returned saved
+    last journal.read returned saved
       and (result == 0) == (period.count_sent(saved) + period.count_refused(saved) > 0)
   }
 
-  claim never panics except [too_many_lines]
+  claim never panics except [journal.too_many_lines]
 
-  saved = read_journal(path)
-  if not saved.has_probes() { return refuse_empty_journal() }
+  saved = journal.read(path)
+  if not saved.has_probes() { return journal.refuse_empty() }
   if period.count_sent(saved) + period.count_refused(saved) == 0 {
     return io.report(1, "no probes in that time")
   }
 
   io.write_stdout(render(saved, period))
-  0
-}
-
-// Shows microseconds as seconds, rounded down to milliseconds.
-fn seconds_text(micros: i128) -> Text {
-  ms = micros.floor_div(1000)
-  "{if ms < 0 { "-" } else { "" }}{ms.abs() / 1000}.{Int(ms.abs() % 1000).zero_pad(3)}"
-}
-
-spec fn shows_outage(cells: [Text], outage: Outage) -> Bool {
-  cells.size == 6 + Int(outage.refused > 0) + Int(outage.is_unfinished)
-    and cells[0] == moment_text(outage.began)
-    and cells[1] == seconds_text(outage.duration.micros())
-    and cells[2].bytes == signed_decimal(outage.lost)
-    and cells[3].bytes == signed_decimal(outage.losses.outbound)
-    and cells[4].bytes == signed_decimal(outage.losses.back)
-    and cells[5].bytes == signed_decimal(outage.losses.unproved)
-    and (outage.refused <= 0
-      or cells[6].bytes == signed_decimal(outage.refused) + " refused by this machine".bytes)
-    and (not outage.is_unfinished or cells[cells.size - 1] == "unfinished")
-}
-
-fn outage_row(outage: Outage) -> List<Text> {
-  claim shows_outage(result, outage)
-
-  var cells: List<Text> = [
-    moment_text(outage.began),
-    seconds_text(outage.duration.micros()),
-    "{outage.lost}",
-    "{outage.losses.outbound}",
-    "{outage.losses.back}",
-    "{outage.losses.unproved}",
-  ]
-
-  if outage.refused > 0 { cells.push("{outage.refused} refused by this machine") }
-  if outage.is_unfinished { cells.push("unfinished") }
-  cells
-}
-
-fn outage_table(listed: [Outage]) -> Text {
-  claim last table_of(rows) returned text
-    and text == result
-    and rows.size == listed.size + 1
-    and rows[0] == ["Began (UTC)", "seconds", "lost", "way out", "way back", "unproved"]
-    and every index, outage in listed { shows_outage(rows[index + 1], outage) }
-
-  var rows: List<List<Text>> = [
-    ["Began (UTC)", "seconds", "lost", "way out", "way back", "unproved"],
-  ]
-  for index, outage in listed {
-    invariant rows.size == index + 1
-    invariant every done in 0..index { shows_outage(rows[done + 1], listed[done]) }
-
-    rows.push(outage_row(outage))
-  }
-
-  table_of(rows)
-}
-
-fn render_outages(run: Journal, shortest: Duration) -> Text {
-  require run.has_probes()
-
-  // The table has just the outages that last long enough, and is left out if there are none.
-  spec long_enough = outages.of(run).all.filter(outage => outage.duration >= shortest)
-  claim if long_enough.is_empty() {
-    outage_table never called
-  } else {
-    last outage_table(rows) returned text and rows == long_enough and result.starts_with(text)
-  }
-
-  claim never panics
-
-  found = outages.of(run)
-  listed = found.all.filter(outage => outage.duration >= shortest)
-  down = seconds_text(listed.sum(outage => i128(outage.duration.micros())))
-  summary =
-    "Outages: {listed.size}, for {down} of {seconds_text(found.run_time.micros())} seconds.\n"
-  if listed.is_empty() { summary } else { outage_table(listed) + summary }
-}
-
-// Lists the outages in a file, or else in standard input, and returns the exit code.
-pub fn print_outages(path: Path?, shortest: Duration) -> u8 {
-  claim before io.write_stdout(text) {
-    last read_journal returned saved
-      and last render_outages(run, limit) returned listing
-      and identical(run, saved)
-      and limit == shortest
-      and text == listing.bytes
-  }
-
-  // Any journal that has a probe gets its list.
-  claim if succeeds and result == 0 { io.write_stdout returned _ }
-  claim if succeeds {
-    last read_journal returned saved
-      and (result == 0) == (saved.departures.size + saved.unsent.size > 0)
-  }
-
-  claim never panics except [too_many_lines]
-
-  saved = read_journal(path)
-  if not saved.has_probes() { return refuse_empty_journal() }
-  io.write_stdout(render_outages(saved, shortest))
   0
 }
