@@ -3,8 +3,8 @@ part proofs/counts
 
 import ./journal { Departure, Heard, Journal }
 import ./losses { Fate }
-import ./periods { are_positions }
 import ./seen { SeenMap, map_size, reorder_limit }
+import ./selections { is_selection }
 import ./tally { distance }
 import ./wire { Receipt }
 
@@ -411,72 +411,17 @@ pub spec fn Totals.are_of(self, fates: [Fate], outbound: Int, back: Int) -> Bool
     and @unproved == fates.count_of(:lost_unproved) - outbound - back
 }
 
-// Returns the totals of some departures, given the maps' verdicts on them, and their gaps. They may
-// hold just part of a gap.
-fn totals_of(gaps: [Gap], fates: [Fate], among: [Size?]) -> Totals {
-  proved require is_part(gaps, fates, among)
-  claim result.are_of(fates, added_outbound(gaps, among), added_back(gaps, among))
-  claim result.answered + result.outbound + result.back + result.unproved == fates.size
-  claim result.unproved >= 0
-  claim never panics
-
-  var passed = Map<Int, Int>(), outbound = 0, back = 0
-  for index, found in among {
-    invariant every at: Int { (passed.get(at) else 0) == held(among[..index], at) }
-    invariant 0 <= outbound <= index and 0 <= back <= index
-    invariant outbound == added_outbound(gaps, among[..index])
-    invariant back == added_back(gaps, among[..index])
-
-    proof one_more_departure(gaps, among[..index], found)
-    prove among[..index + 1] == among[..index] + [found]
-
-    at = found else continue
-    edit count = passed.get_or_insert(at, 0)
-    count += 1
-
-    // Once they outnumber the probes that went one way, each one more proves a loss the other way.
-    gap = gaps[at]
-    if count > gap.arrived { outbound += 1 }
-    if count > gap.hidden - gap.arrived { back += 1 }
-  }
-
-  proof only_unproved_losses_move(gaps, fates, among)
-  proof each_has_one_fate(fates)
-
-  Totals {
-    answered: fates.count(fate => fate is :answered),
-    outbound: fates.count(fate => fate is :lost_outbound) + outbound,
-    back: fates.count(fate => fate is :lost_back) + back,
-    unproved: fates.count(fate => fate is :lost_unproved) - outbound - back,
-  }
-}
-
-// Returns the totals of the departures from `start` up to `end`.
-pub fn Verdicts.totals_among(self, start: Int, end: Int) -> Totals {
-  require 0 <= start <= end <= @fates.size
-  spec among = @gap_of[start..end]
-  claim result.are_of(@fates[start..end], added_outbound(@gaps, among), added_back(@gaps, among))
-  claim result.answered + result.outbound + result.back + result.unproved == end - start
-  claim result.unproved >= 0
-  claim never panics
-
-  totals_of(@gaps, @fates[start..end], @gap_of[start..end])
-}
-
-// Returns the totals of the departures at these positions.
-pub fn Verdicts.totals(self, chosen: [Size]) -> Totals {
-  proved require are_positions(chosen, @fates.size)
-  spec among = chosen.map(index => @gap_of[index])
-  claim result.are_of(
-    chosen.map(index => @fates[index]),
-    added_outbound(@gaps, among),
-    added_back(@gaps, among),
-  )
-  claim result.answered + result.outbound + result.back + result.unproved == chosen.size
+// Returns the totals of the selected departures, which may hold just some of a gap.
+pub fn Verdicts.totals(self, selection: [Size]) -> Totals {
+  proved require is_selection(selection, @fates.size)
+  spec fates = selection.map(index => @fates[index])
+  spec among = selection.map(index => @gap_of[index])
+  claim result.are_of(fates, added_outbound(@gaps, among), added_back(@gaps, among))
+  claim result.answered + result.outbound + result.back + result.unproved == selection.size
   claim result.unproved >= 0
 
   // The whole run gets each gap's K and N - K.
-  claim if chosen.size == @fates.size {
+  claim if selection.size == @fates.size {
     result.are_of(
       @fates,
       outbound: @gaps.sum(gap => gap.hidden - gap.arrived),
@@ -486,15 +431,62 @@ pub fn Verdicts.totals(self, chosen: [Size]) -> Totals {
 
   claim never panics
 
-  proof a_choice_holds_no_more(@gap_of, chosen, @fates.size)
-  prove if chosen.size == @fates.size {
-    among == @gap_of and chosen.map(index => @fates[index]) == @fates
-  } by {
-    positions_leave_room(chosen, @fates.size)
+  proof a_selection_holds_no_more(@gap_of, selection, @fates.size)
+  prove if selection.size == @fates.size { among == @gap_of and fates == @fates } by {
+    selections.positions_leave_room(selection, @fates.size)
   }
 
   proof whole_gaps_add_up(self)
-  totals_of(@gaps, chosen.map(index => @fates[index]), chosen.map(index => @gap_of[index]))
+  proof only_unproved_losses_move(@gaps, fates, among)
+  proof each_has_one_fate(fates)
+
+  (outbound, back) = added_by_counts(self, selection)
+  Totals {
+    answered: count_by_maps(self, selection, :answered),
+    outbound: count_by_maps(self, selection, :lost_outbound) + outbound,
+    back: count_by_maps(self, selection, :lost_back) + back,
+    unproved: count_by_maps(self, selection, :lost_unproved) - outbound - back,
+  }
+}
+
+fn count_by_maps(verdicts: Verdicts, selection: [Size], fate: Fate) -> Int {
+  proved require is_selection(selection, verdicts.fates.size)
+  claim result == selection.map(index => verdicts.fates[index]).count_of(fate)
+
+  selection.count(index => verdicts.fates[index] == fate)
+}
+
+// Returns how many more of the selected departures the counts prove lost on the way out, and back.
+fn added_by_counts(verdicts: Verdicts, selection: [Size]) -> (Int, Int) {
+  proved require is_selection(selection, verdicts.fates.size)
+  spec among = selection.map(index => verdicts.gap_of[index])
+  claim result.0 == added_outbound(verdicts.gaps, among)
+  claim result.1 == added_back(verdicts.gaps, among)
+  claim 0 <= result.0 <= selection.size and 0 <= result.1 <= selection.size
+  claim never panics
+
+  var passed = Map<Int, Int>(), outbound = 0, back = 0
+  for done, index in selection {
+    invariant every at: Int { (passed.get(at) else 0) == held(among[..done], at) }
+    invariant 0 <= outbound <= done and 0 <= back <= done
+    invariant outbound == added_outbound(verdicts.gaps, among[..done])
+    invariant back == added_back(verdicts.gaps, among[..done])
+
+    found = verdicts.gap_of[index]
+    proof one_more_departure(verdicts.gaps, among[..done], found)
+    prove among[..done + 1] == among[..done] + [found]
+
+    at = found else continue
+    edit count = passed.get_or_insert(at, 0)
+    count += 1
+
+    // Once they outnumber the probes that went one way, each one more proves a loss the other way.
+    gap = verdicts.gaps[at]
+    if count > gap.arrived { outbound += 1 }
+    if count > gap.hidden - gap.arrived { back += 1 }
+  }
+
+  (outbound, back)
 }
 
 // Whether each departure could have had this real fate, for all that the maps and counts say.
@@ -520,32 +512,19 @@ pub spec fn only(fate: Fate, real: [Fate], gap_of: [Size?]) -> [Size?] {
 }
 
 // No direction is given more losses than it had, whichever hidden probes really arrived.
-pub proof fn no_direction_is_overblamed(verdicts: Verdicts, real: [Fate], start: Int, end: Int) {
-  require verdicts.allow(real) and 0 <= start <= end <= real.size
-  claim verdicts.totals_among(start, end).outbound <= real[start..end].count_of(:lost_outbound)
-  claim verdicts.totals_among(start, end).back <= real[start..end].count_of(:lost_back)
+pub proof fn no_direction_is_overblamed(verdicts: Verdicts, real: [Fate], selection: [Size]) {
+  require verdicts.allow(real) and is_selection(selection, real.size)
+
+  spec had = selection.map(index => real[index])
+  claim verdicts.totals(selection).outbound <= had.count_of(:lost_outbound)
+  claim verdicts.totals(selection).back <= had.count_of(:lost_back)
 
   counts_allow_the_whole(verdicts, real)
-  a_part_holds_no_more(verdicts.gap_of, start, end)
-  a_part_had_no_more(:lost_outbound, real, verdicts.gap_of, start, end)
-  a_part_had_no_more(:lost_back, real, verdicts.gap_of, start, end)
-  (fates, among) = (verdicts.fates[start..end], verdicts.gap_of[start..end])
-  gaps_prove_no_more_than_they_had(verdicts.gaps, fates, among, real[start..end])
-}
-
-pub proof fn no_total_is_overblamed(verdicts: Verdicts, real: [Fate], chosen: [Size]) {
-  require verdicts.allow(real) and are_positions(chosen, real.size)
-
-  spec had = chosen.map(index => real[index])
-  claim verdicts.totals(chosen).outbound <= had.count_of(:lost_outbound)
-  claim verdicts.totals(chosen).back <= had.count_of(:lost_back)
-
-  counts_allow_the_whole(verdicts, real)
-  a_choice_holds_no_more(verdicts.gap_of, chosen, real.size)
-  a_choice_had_no_more(:lost_outbound, real, verdicts.gap_of, chosen)
-  a_choice_had_no_more(:lost_back, real, verdicts.gap_of, chosen)
-  fates = chosen.map(index => verdicts.fates[index])
-  among = chosen.map(index => verdicts.gap_of[index])
+  a_selection_holds_no_more(verdicts.gap_of, selection, real.size)
+  a_selection_had_no_more(:lost_outbound, real, verdicts.gap_of, selection)
+  a_selection_had_no_more(:lost_back, real, verdicts.gap_of, selection)
+  fates = selection.map(index => verdicts.fates[index])
+  among = selection.map(index => verdicts.gap_of[index])
   gaps_prove_no_more_than_they_had(verdicts.gaps, fates, among, had)
 }
 
@@ -578,22 +557,22 @@ pub fn Verdicts.known_fates(self) -> List<Fate> {
   })
 }
 
-// Unless only some of a gap's probes arrived, each loss keeps its own direction in any part.
-pub proof fn losses_keep_their_directions(verdicts: Verdicts, chosen: [Size]) {
-  require are_positions(chosen, verdicts.fates.size)
+// Unless only some of a gap's probes arrived, each loss keeps its own direction in any selection.
+pub proof fn losses_keep_their_directions(verdicts: Verdicts, selection: [Size]) {
+  require is_selection(selection, verdicts.fates.size)
   require every gap in verdicts.gaps { gap.arrived == 0 or gap.arrived == gap.hidden }
 
   spec known = verdicts.known_fates()
-  claim verdicts.totals(chosen).are_of(chosen.map(index => known[index]), 0, 0)
+  claim verdicts.totals(selection).are_of(selection.map(index => known[index]), 0, 0)
 
-  a_choice_holds_no_more(verdicts.gap_of, chosen, verdicts.fates.size)
-  fates = chosen.map(index => verdicts.fates[index])
-  among = chosen.map(index => verdicts.gap_of[index])
+  a_selection_holds_no_more(verdicts.gap_of, selection, verdicts.fates.size)
+  fates = selection.map(index => verdicts.fates[index])
+  among = selection.map(index => verdicts.gap_of[index])
   one_way_gaps_move_each_probe(
     verdicts.gaps,
     fates,
     among,
-    chosen.map(index => known[index]),
-    chosen.size,
+    selection.map(index => known[index]),
+    selection.size,
   )
 }

@@ -2,6 +2,7 @@
 import ./counts { Totals, Verdicts }
 import ./journal { Journal, probe_lines }
 import ./losses { Fate }
+import ./selections
 
 // The probes, sent or refused, from place `start` in the journal up to, but not including, `end`.
 pub data Span { start: Size, end: Size } where start < end
@@ -105,10 +106,14 @@ pub spec fn Outage.is_right(self, run: Journal, verdicts: Verdicts) -> Bool {
     and @lost == end - first
     and @refused == @span.end - @span.start - @lost
     and 0 <= first <= end <= verdicts.fates.size
-    and @losses == verdicts.totals_among(first, end)
+    and @losses == verdicts.totals(selections.between(first, end))
 }
 
 fn outage_over(span: Span, attempts: [Attempt], verdicts: Verdicts) -> Outage {
+  proved require every each in attempts {
+    each.departures_before + Int(each.was_sent) <= verdicts.fates.size
+  }
+
   first = attempts[span.start]
   last = attempts[span.end - 1]
   next = attempts.get(span.end)
@@ -119,7 +124,7 @@ fn outage_over(span: Span, attempts: [Attempt], verdicts: Verdicts) -> Outage {
     began: first.at,
     duration: (next?.at else last.at) - first.at,
     lost,
-    losses: verdicts.totals_among(first.departures_before, end),
+    losses: verdicts.totals(selections.between(first.departures_before, end)),
     refused: span.end - span.start - lost,
     is_unfinished: next is none,
   }

@@ -2,6 +2,7 @@
 import cli
 import time
 import ./journal { Journal }
+import ./selections { is_selection }
 
 // The calendar repeats every 400 years.
 const calendar_cycle_ms = 146_097 * 24 * 60 * 60 * 1000
@@ -51,16 +52,10 @@ pub fn Period.covers(self, at: Moment) -> Bool {
   not (@until is some(end) and at >= end.at)
 }
 
-pub spec fn are_positions(chosen: [Size], size: Int) -> Bool {
-  every j, index in chosen {
-    index < size and every i in 0..j { chosen[i] < index }
-  }
-}
-
-// Returns the positions of the departures that it covers. They needn't be next to each other, since
-// a journal's times can run backward.
+// Selects the departures that it covers. They needn't be next to each other, since a journal's
+// times can run backward.
 pub fn Period.departures_in(self, run: Journal) -> List<Size> {
-  claim are_positions(result, run.departures.size)
+  claim is_selection(result, run.departures.size)
   claim every index, each in run.departures { result.has(index) == @covers(each.probe.at) }
   claim result.size == @count_sent(run)
 

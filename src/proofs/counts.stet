@@ -60,31 +60,23 @@ proof fn each_is_held_once(among: [Size?], gaps: Int) {
   claim all_held(among, gaps) == among.count(found => found is some(at) and at < gaps)
 }
 
-proof fn a_part_holds_no_more(gap_of: [Size?], start: Int, end: Int) {
-  require 0 <= start <= end <= gap_of.size
-  claim every at: Int { held(gap_of[start..end], at) <= held(gap_of, at) }
+proof fn a_prefix_holds_no_more(among: [Size?], end: Int) {
+  require 0 <= end <= among.size
+  claim every at: Int { held(among[..end], at) <= held(among, at) }
 }
 
-proof fn a_choice_holds_no_more(gap_of: [Size?], chosen: [Size], end: Int) {
-  require 0 <= end <= gap_of.size and are_positions(chosen, end)
+proof fn a_selection_holds_no_more(gap_of: [Size?], selection: [Size], end: Int) {
+  require 0 <= end <= gap_of.size and is_selection(selection, end)
   claim every at: Int {
-    held(chosen.map(index => gap_of[index]), at) <= held(gap_of[..end], at)
+    held(selection.map(index => gap_of[index]), at) <= held(gap_of[..end], at)
   }
 
   decreases end
 
-  if chosen.last() is some(last) {
-    earlier = chosen[..chosen.size - 1]
-    a_choice_holds_no_more(gap_of, earlier, last)
+  if selection.last() is some(last) {
+    earlier = selection[..selection.size - 1]
+    a_selection_holds_no_more(gap_of, earlier, last)
   }
-}
-
-proof fn positions_leave_room(chosen: [Size], size: Int) {
-  require size >= 0 and are_positions(chosen, size)
-  claim chosen.size <= size and every at, index in chosen { at <= index <= size - chosen.size + at }
-  decreases size
-
-  if chosen.last() is some(last) { positions_leave_room(chosen[..chosen.size - 1], last) }
 }
 
 proof fn each_has_one_fate(fates: [Fate]) {
@@ -96,7 +88,7 @@ proof fn each_has_one_fate(fates: [Fate]) {
 }
 
 // Whether these could be the maps' verdicts on some of a run's departures, and their gaps.
-spec fn is_part(gaps: [Gap], fates: [Fate], among: [Size?]) -> Bool {
+spec fn could_be_selected(gaps: [Gap], fates: [Fate], among: [Size?]) -> Bool {
   among.size == fates.size
     and (every at, gap in gaps { held(among, at) <= gap.hidden })
     and every index, found in among {
@@ -105,7 +97,7 @@ spec fn is_part(gaps: [Gap], fates: [Fate], among: [Size?]) -> Bool {
 }
 
 proof fn only_unproved_losses_move(gaps: [Gap], fates: [Fate], among: [Size?]) {
-  require is_part(gaps, fates, among)
+  require could_be_selected(gaps, fates, among)
   claim added_outbound(gaps, among) + added_back(gaps, among) <= fates.count_of(:lost_unproved)
 
   each_is_held_once(among, gaps.size)
@@ -119,7 +111,7 @@ proof fn whole_gaps_add_up(verdicts: Verdicts) {
 }
 
 proof fn each_went_one_way(gaps: [Gap], fates: [Fate], among: [Size?], real: [Fate], at: Int) {
-  require is_part(gaps, fates, among) and maps_allow(fates, real)
+  require could_be_selected(gaps, fates, among) and maps_allow(fates, real)
   claim held(among, at)
     == held(only(:lost_outbound, real, among), at) + held(only(:lost_back, real, among), at)
 }
@@ -137,23 +129,15 @@ proof fn counts_allow_the_whole(verdicts: Verdicts, real: [Fate]) {
   claim counts_allow(verdicts.gaps, verdicts.gap_of, real)
 }
 
-proof fn a_part_had_no_more(fate: Fate, real: [Fate], gap_of: [Size?], start: Int, end: Int) {
-  require 0 <= start <= end <= real.size == gap_of.size
-
-  spec part = only(fate, real[start..end], gap_of[start..end])
-  claim every at: Int { held(part, at) <= held(only(fate, real, gap_of), at) }
-
-  a_part_holds_no_more(only(fate, real, gap_of), start, end)
-}
-
-proof fn a_choice_had_no_more(fate: Fate, real: [Fate], gap_of: [Size?], chosen: [Size]) {
-  require real.size == gap_of.size and are_positions(chosen, real.size)
+proof fn a_selection_had_no_more(fate: Fate, real: [Fate], gap_of: [Size?], selection: [Size]) {
+  require real.size == gap_of.size and is_selection(selection, real.size)
 
   spec whole = only(fate, real, gap_of)
-  spec part = only(fate, chosen.map(index => real[index]), chosen.map(index => gap_of[index]))
-  claim every at: Int { held(part, at) <= held(whole, at) }
+  spec selected =
+    only(fate, selection.map(index => real[index]), selection.map(index => gap_of[index]))
+  claim every at: Int { held(selected, at) <= held(whole, at) }
 
-  a_choice_holds_no_more(whole, chosen, whole.size)
+  a_selection_holds_no_more(whole, selection, whole.size)
 }
 
 proof fn gaps_prove_no_more_than_they_had(
@@ -162,7 +146,7 @@ proof fn gaps_prove_no_more_than_they_had(
   among: [Size?],
   real: [Fate],
 ) {
-  require is_part(gaps, fates, among)
+  require could_be_selected(gaps, fates, among)
     and maps_allow(fates, real)
     and counts_allow(gaps, among, real)
   claim fates.count_of(:lost_outbound) + added_outbound(gaps, among)
@@ -191,7 +175,9 @@ proof fn gaps_and_maps_share_no_probe(
   real: [Fate],
   fate: Fate,
 ) {
-  require is_part(gaps, fates, among) and maps_allow(fates, real) and fate is not :lost_unproved
+  require could_be_selected(gaps, fates, among)
+    and maps_allow(fates, real)
+    and fate is not :lost_unproved
   claim fates.count_of(fate) + all_held(only(fate, real, among), gaps.size) <= real.count_of(fate)
 
   each_is_held_once(only(fate, real, among), gaps.size)
@@ -204,7 +190,7 @@ proof fn one_way_gaps_move_each_probe(
   known: [Fate],
   end: Int,
 ) {
-  require is_part(gaps, fates, among) and 0 <= end <= fates.size == known.size
+  require could_be_selected(gaps, fates, among) and 0 <= end <= fates.size == known.size
   require every gap in gaps { gap.arrived == 0 or gap.arrived == gap.hidden }
   require every index, fate in known {
     fate == if among[index] is some(at) { gaps[at].fate() } else { fates[index] }
@@ -223,6 +209,6 @@ proof fn one_way_gaps_move_each_probe(
     one_way_gaps_move_each_probe(gaps, fates, among, known, end - 1)
     one_more_departure(gaps, among[..end - 1], among[end - 1])
     prove among[..end] == among[..end - 1] + [among[end - 1]]
-    a_part_holds_no_more(among, 0, end)
+    a_prefix_holds_no_more(among, end)
   }
 }
