@@ -1,8 +1,9 @@
 // Finds each unbroken run of probes that have no reply.
-import ./counts { Totals, Verdicts }
+import ./counts { Verdicts }
 import ./journal { Journal, probe_lines }
 import ./losses { Fate }
 import ./selections
+import ./totals { Totals }
 
 // The probes, sent or refused, from place `start` in the journal up to, but not including, `end`.
 pub data Span { start: Size, end: Size } where start < end
@@ -106,7 +107,7 @@ pub spec fn Outage.is_right(self, run: Journal, verdicts: Verdicts) -> Bool {
     and @lost == end - first
     and @refused == @span.end - @span.start - @lost
     and 0 <= first <= end <= verdicts.fates.size
-    and @losses == verdicts.totals(selections.between(first, end))
+    and @losses == totals.of(verdicts, selections.between(first, end))
 }
 
 fn outage_over(span: Span, attempts: [Attempt], verdicts: Verdicts) -> Outage {
@@ -124,7 +125,7 @@ fn outage_over(span: Span, attempts: [Attempt], verdicts: Verdicts) -> Outage {
     began: first.at,
     duration: (next?.at else last.at) - first.at,
     lost,
-    losses: verdicts.totals(selections.between(first.departures_before, end)),
+    losses: totals.of(verdicts, selections.between(first.departures_before, end)),
     refused: span.end - span.start - lost,
     is_unfinished: next is none,
   }

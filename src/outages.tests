@@ -122,12 +122,12 @@ fn World.take_step(edit self, step: Step) {
 }
 
 // Whether the probes at these places really had as many losses in each direction.
-fn World.bears_out(self, totals: Totals, places: [Int]) -> Bool {
+fn World.bears_out(self, found: Totals, places: [Int]) -> Bool {
   sent = places.map(place => @number(place)).filter(number => @path.run.positions.has(number))
-  totals.outbound <= sent.count(number => not @on_time.has(number))
-    and totals.back <= sent.count(number => @path.reflected.has(number))
-    and totals.unproved >= 0
-    and totals.outbound + totals.back + totals.unproved == sent.size
+  found.outbound <= sent.count(number => not @on_time.has(number))
+    and found.back <= sent.count(number => @path.reflected.has(number))
+    and found.unproved >= 0
+    and found.outbound + found.back + found.unproved == sent.size
 }
 
 test "no total or outage blames a direction for more than it lost" (start: i8, steps: [Step; 8]) {
@@ -140,9 +140,9 @@ test "no total or outage blames a direction for more than it lost" (start: i8, s
   heard = Set.of(run.replies.map(each => each.reply.number))
   unanswered = List.filled_by(world.last, i => i + 1).filter(at => not heard.has(world.number(at)))
   verdicts = counts.settle(run)
-  totals = verdicts.totals(whole_run.departures_in(run))
-  expect world.bears_out(totals, unanswered)
-  if not steps.any(step => step is :send(:restart, _) | :move_to(1)) { expect totals.unproved == 0 }
+  found = totals.of(verdicts, whole_run.departures_in(run))
+  expect world.bears_out(found, unanswered)
+  if not steps.any(step => step is :send(:restart, _) | :move_to(1)) { expect found.unproved == 0 }
 
   // Try both parts of a split. A probe's time in seconds is its place.
   for split in 1..=world.last by 50 {
@@ -151,7 +151,7 @@ test "no total or outage blames a direction for more than it lost" (start: i8, s
       (Period { from: none, until: when }, unanswered.filter(place => place < split)),
       (Period { from: when, until: none }, unanswered.filter(place => place >= split)),
     ] {
-      expect world.bears_out(verdicts.totals(part.departures_in(run)), places)
+      expect world.bears_out(totals.of(verdicts, part.departures_in(run)), places)
     }
   }
 

@@ -1,6 +1,6 @@
 // The `report` command, which turns a saved journal into figures that a person can read.
 import io
-import ./counts { Totals }
+import ./counts
 import ./delays { Delay }
 import ./journal { Journal }
 import ./losses { Fate }
@@ -8,27 +8,28 @@ import ./mishaps { Mishaps, PathMishaps }
 import ./periods { Period, whole_run }
 import ./sizes { SizeRow }
 import ./tables { table_of }
+import ./totals { Totals }
 
 spec fn shows_count(row: [Text], label: Str, count: Int) -> Bool {
   row.size >= 2 and row[0] == label and row[1].bytes == signed_decimal(count)
 }
 
-fn loss_table(run: Journal, period: Period, totals: Totals) -> Text {
+fn loss_table(run: Journal, period: Period, found: Totals) -> Text {
   claim last table_of(rows) returned text
     and text == result
     and rows.size == (if period.count_refused(run) == 0 { 5 } else { 6 })
     and shows_count(rows[0], "Probes sent", period.count_sent(run))
-    and shows_count(rows[1], "  answered", totals.answered)
-    and shows_count(rows[2], "  lost on the way out", totals.outbound)
-    and shows_count(rows[3], "  lost on the way back", totals.back)
-    and shows_count(rows[4], "  lost, direction unproved", totals.unproved)
+    and shows_count(rows[1], "  answered", found.answered)
+    and shows_count(rows[2], "  lost on the way out", found.outbound)
+    and shows_count(rows[3], "  lost on the way back", found.back)
+    and shows_count(rows[4], "  lost, direction unproved", found.unproved)
     and (rows.size == 5
       or shows_count(rows[5], "Refused by this machine", period.count_refused(run)))
 
   sent = period.count_sent(run)
   var rows: List<List<Text>> = [["Probes sent", "{sent}"]]
   for fate in Fate.all {
-    count = totals.of(fate)
+    count = found.count(fate)
     share = if sent == 0 { "-" } else { "{(100.0 * F64(count) / F64(sent)).to_fixed(2)}%" }
     rows.push(["  {fate.label}", "{count}", share])
   }
@@ -111,10 +112,10 @@ fn size_table(title: Str, by_size: [SizeRow]) -> Text {
 
 fn render(run: Journal, period: Period = whole_run) -> Text {
   // The report begins with the totals of the verdicts that the rules give the covered probes.
-  claim last loss_table(shown, part, totals) returned text
+  claim last loss_table(shown, part, found) returned text
     and identical(shown, run)
     and part == period
-    and totals == counts.settle(run).totals(period.departures_in(run))
+    and found == totals.of(counts.settle(run), period.departures_in(run))
     and result.starts_with(text)
 
   // Those same verdicts are split by size, under the title of the right direction.
@@ -134,7 +135,7 @@ fn render(run: Journal, period: Period = whole_run) -> Text {
 
   verdicts = counts.settle(run)
   var sections: List<Text> = [
-    loss_table(run, period, verdicts.totals(period.departures_in(run))),
+    loss_table(run, period, totals.of(verdicts, period.departures_in(run))),
     mishap_table(mishaps.of(run, period)),
   ]
   if delay_table(delays.of(run, period)) is some(section) { sections.push(section) }

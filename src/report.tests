@@ -10,8 +10,8 @@ test "losses are counted by direction" {
   for number in [u32(2), 3] { _ = path.arrive(number) }
   for number in [u32(4), 5, 6, 7, 71] { path.exchange(number) }
 
-  totals = counts.settle(path.run).totals(whole_run.departures_in(path.run))
-  expect loss_table(path.run, whole_run, totals) == """
+  found = totals.of(counts.settle(path.run), whole_run.departures_in(path.run))
+  expect loss_table(path.run, whole_run, found) == """
     Probes sent                 8
       answered                  4  50.00%
       lost on the way out       1  12.50%

@@ -3,6 +3,7 @@ import ./counts
 import ./journal { Journal, Sent }
 import ./path { FakePath }
 import ./periods { Period, When, whole_run }
+import ./totals
 import ./wire { DatagramSize, Reply }
 
 pub type Route = answered | lost_outbound | lost_back | doubled_and_lost_back | refused | restart
@@ -16,7 +17,7 @@ pub fn period(from: Duration, until: Duration) -> Period {
 
 // Returns how many were sent, answered, lost on the way out, lost on the way back, and unproved.
 pub fn totals_in(run: Journal, part: Period = whole_run) -> List<Int> {
-  found = counts.settle(run).totals(part.departures_in(run))
+  found = totals.of(counts.settle(run), part.departures_in(run))
   [part.count_sent(run), found.answered, found.outbound, found.back, found.unproved]
 }
 
