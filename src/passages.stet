@@ -61,39 +61,68 @@ pub spec fn Passages.describes(self, run: Journal, fates: [Fate]) -> Bool {
 // The most bytes that any one reply to a probe shows to have crossed.
 data Reach { outbound: u16 = 0, both_ways: u16 = 0 }
 
-spec fn summarizes(reaches: Map<u32, Reach>, replies: [Heard]) -> Bool {
-  every number: u32 {
-    every size: DatagramSize {
-      reach = reaches.get(number) else Reach {}
-      (reach.outbound >= size) == has_reached(replies, number, size)
-        and (reach.both_ways >= size) == has_come_back(replies, number, size)
-    }
+spec fn is_reach_of(reach: Reach, replies: [Heard], number: u32) -> Bool {
+  every size: DatagramSize {
+    (reach.outbound >= size) == has_reached(replies, number, size)
+      and (reach.both_ways >= size) == has_come_back(replies, number, size)
   }
 }
 
-fn reach_by_number(replies: [Heard]) -> Map<u32, Reach> {
-  claim summarizes(result, replies)
+spec fn are_reaches_of(reaches: [Reach], run: Journal) -> Bool {
+  reaches.size == run.departures.size and every index, departure in run.departures {
+    is_reach_of(reaches[index], run.replies, departure.probe.number)
+  }
+}
 
-  var reaches = Map<u32, Reach>()
-  reaches.reserve(replies.size)
-  for index, heard in replies {
-    invariant summarizes(reaches, replies[..index])
+// Returns the reach of each of the journal's departures.
+fn reaches_in(run: Journal) -> List<Reach> {
+  claim are_reaches_of(result, run)
 
-    edit reach = reaches.get_or_insert(heard.reply.number, Reach {})
+  var by_number = Map<u32, Reach>()
+  by_number.reserve(run.replies.size)
+  for index, heard in run.replies {
+    invariant every number: u32 {
+      is_reach_of(by_number.get(number) else Reach {}, run.replies[..index], number)
+    }
+
+    edit reach = by_number.get_or_insert(heard.reply.number, Reach {})
     reach.outbound = max(reach.outbound, heard.reply.probe_size)
     reach.both_ways = max(reach.both_ways, min(heard.reply.probe_size, u16(heard.size)))
   }
 
-  reaches
+  run.departures.map(departure => by_number.get(departure.probe.number) else Reach {})
 }
 
-// Returns the passages of a probe and of its reply, going by that probe alone.
-fn judge(probe: Sent, fate: Fate, reach: Reach) -> (Passage, Passage) {
+// Returns each size at which some answered probe was cut short.
+fn cut_sizes_in(run: Journal, fates: [Fate], reaches: [Reach]) -> Set<Int> {
+  proved require fates.size == run.departures.size and are_reaches_of(reaches, run)
+  claim every size: Int { result.has(size) == has_cut_probe(run, fates, size) }
+
+  var cut_sizes = Set<Int>()
+  for index, departure in run.departures {
+    invariant every size: Int {
+      cut_sizes.has(size) == has_cut_probe(run, fates[..index], size)
+    }
+
+    probe = departure.probe
+    if fates[index] is :answered and reaches[index].outbound < probe.size {
+      cut_sizes.add(probe.size)
+    }
+  }
+
+  cut_sizes
+}
+
+// Returns the passages of a probe and of its reply.
+fn judge(probe: Sent, fate: Fate, reach: Reach, cut_sizes: Set<Int>) -> (Passage, Passage) {
   match fate {
     // The reflector had to shorten every reply.
     :answered if reach.outbound < probe.reply_size => (:cut_short, :left_out)
     :answered =>
       (whole_or_cut(reach.outbound, probe.size), whole_or_cut(reach.both_ways, probe.reply_size))
+    // Only its own reply could have shown that it was cut as others of its size were. If it was,
+    // the way back may never have been given a reply of the size that was ordered.
+    :lost_back if cut_sizes.has(probe.size) => (:unproved, :unproved)
     :lost_back => (:arrived, :lost)
     :lost_outbound => (:lost, :left_out)  // There was no reply to lose.
     :lost_unproved => (:unproved, :unproved)
@@ -109,48 +138,20 @@ pub fn of(run: Journal, fates: [Fate]) -> Passages {
   claim result.describes(run, fates)
   claim never panics
 
-  reaches = reach_by_number(run.replies)
-  var outbound = List<Passage>(), back = List<Passage>(), cut_sizes = Set<Int>()
+  reaches = reaches_in(run)
+  cut_sizes = cut_sizes_in(run, fates, reaches)
+  var outbound = List<Passage>(), back = List<Passage>()
   for index, departure in run.departures {
     invariant outbound.size == back.size == index
     invariant every done in 0..index {
       earlier = run.departures[done].probe
-      if fates[done] is :lost_back {
-        outbound[done] is :arrived and back[done] is :lost
-      } else {
-        outbound[done] == outbound_passage(run, fates, earlier, fates[done])
-          and back[done] == back_passage(run, fates, earlier, fates[done])
-      }
+      outbound[done] == outbound_passage(run, fates, earlier, fates[done])
+        and back[done] == back_passage(run, fates, earlier, fates[done])
     }
 
-    invariant every size: Int {
-      cut_sizes.has(size) == has_cut_probe(run, fates[..index], size)
-    }
-
-    probe = departure.probe
-    (there, home) = judge(probe, fates[index], reaches.get(probe.number) else Reach {})
-    if there is :cut_short { cut_sizes.add(probe.size) }
-    outbound.push(there)
-    back.push(home)
-  }
-
-  // Only a probe's own reply could have shown that it was cut as others of its size were. If it
-  // was, the way back may never have been given a reply of the size that was ordered.
-  for index, departure in run.departures {
-    invariant outbound.size == back.size == fates.size
-    invariant every at, each in run.departures {
-      if at >= index and fates[at] is :lost_back {
-        outbound[at] is :arrived and back[at] is :lost
-      } else {
-        outbound[at] == outbound_passage(run, fates, each.probe, fates[at])
-          and back[at] == back_passage(run, fates, each.probe, fates[at])
-      }
-    }
-
-    if fates[index] is :lost_back and cut_sizes.has(departure.probe.size) {
-      outbound[index] = :unproved
-      back[index] = :unproved
-    }
+    (probe_passage, reply_passage) = judge(departure.probe, fates[index], reaches[index], cut_sizes)
+    outbound.push(probe_passage)
+    back.push(reply_passage)
   }
 
   Passages { outbound, back }
