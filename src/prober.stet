@@ -8,7 +8,7 @@ import ./fragments
 import ./journal { Entry, Heard, Sent }
 import ./pattern
 import ./seen { reorder_limit }
-import ./spool { JournalLost, Spool }
+import ./spool { Spool }
 import ./wire { DatagramSize, Probe }
 
 // The probes that open and close a run are repeated until they're answered.
@@ -27,6 +27,9 @@ const max_backlog = 64
 
 // With more lines than this waiting for the journal's reader, the probes pause.
 const max_waiting_lines = 100_000
+
+// How often a run that has paused looks whether the reader has caught up.
+const resume_check_interval = 10ms
 
 // The sizes of a probe and of its reply, written as OUT or OUT:BACK.
 pub data Sizes { outbound: DatagramSize, back: DatagramSize } where back <= outbound
@@ -65,7 +68,23 @@ pub Options is cli.Cli { size as "--size OUT[:BACK]" }
 
 type SocketFailed {}
 
+SocketFailed is Shown {
+  fn text(self) -> LogLine { "the socket failed" }
+}
+
 type Prober { socket: net.Socket, session: u64, began: Moment, began_monotonic: MonotonicTime }
+
+// Returns none if the reflector's address can't be found or reached.
+fn Prober.connect(to: settings.Peer) -> Prober? {
+  :ok(socket) = Udp.connect(to.host, to.port) else return none
+  fragments.forbid(socket)
+  Prober {
+    socket,
+    session: wire.random_id(),
+    began: Clock.now(),
+    began_monotonic: Clock.monotonic(),
+  }
+}
 
 // The wall clock is read only once, so a jump in it can't distort a delay.
 fn Prober.now(self) -> Moment { @began + (Clock.monotonic() - @began_monotonic) }
@@ -130,10 +149,10 @@ fn Prober.save(self, datagram: [u8]) -> u32? {
 }
 
 // Saves replies until the deadline. Returns true, early, if one of them answers `awaited`.
-fn Prober.listen(self, deadline: MonotonicTime, awaited: u32? = none) -> Bool {
+fn Prober.listen(self, deadline: MonotonicTime, awaited: u32?) -> Bool {
   claim if succeeds and result { last Prober.save returned some(number) and number == awaited }
 
-  is_answered = tasks.limit_waits(deadline - Clock.monotonic(), () => {
+  tasks.limit_waits(deadline - Clock.monotonic(), () => {
     loop {
       var datagram = List<u8>()
       match Udp.receive(@socket, edit datagram, wire.max_datagram_size) {
@@ -144,9 +163,13 @@ fn Prober.listen(self, deadline: MonotonicTime, awaited: u32? = none) -> Bool {
       }
     }
   })
+}
 
-  // This gives the writer a turn even in a run with no pauses. If it fails, it cancels this task.
-  if tasks.sleep(0s) is not :woke { fail JournalLost {} }
+// Listens, and then lets the journal's writer run, since a deadline that has already passed would
+// give it no turn. Fails if the journal can't be written.
+fn Prober.listen_and_yield(self, deadline: MonotonicTime, awaited: u32? = none) -> Bool {
+  is_answered = @listen(deadline, awaited)
+  spool.yield_to_writer()
   is_answered
 }
 
@@ -169,10 +192,17 @@ fn Prober.exchange(self, number: u32) -> Bool {
   for _ in 0..max_attempts {
     deadline = Clock.monotonic() + retry_interval
     _ = @send(number, smallest)
-    if @listen(deadline, awaited: number) { return true }
+    if @listen_and_yield(deadline, awaited: number) { return true }
   }
 
   false
+}
+
+// Holds back the next probe while too many lines are waiting, but still saves replies.
+fn Prober.pause_for_reader(self) {
+  while Spool.is_over_limit() {
+    _ = @listen_and_yield(Clock.monotonic() + resume_check_interval)
+  }
 }
 
 fn Prober.measure(self, options: Options) {
@@ -185,13 +215,13 @@ fn Prober.measure(self, options: Options) {
     sizes = if options.size.is_empty() { smallest } else { options.size[index % options.size.size] }
     @send_and_save(number, sizes)
     @save_backlog()
-    while Spool.is_over_limit() { _ = @listen(Clock.monotonic() + 10ms) }
+    @pause_for_reader()
 
     due = max(due + options.interval, Clock.monotonic() - max_catch_up)
-    _ = @listen(due)
+    _ = @listen_and_yield(due)
   }
 
-  _ = @listen(Clock.monotonic() + options.wait)
+  _ = @listen_and_yield(Clock.monotonic() + options.wait)
 
   // Skipping ahead makes the last part of the map final, so the last losses can be assigned too.
   if not @exchange(number +% reorder_limit) {
@@ -199,16 +229,15 @@ fn Prober.measure(self, options: Options) {
   }
 }
 
-type Outcome = measured | unanswered | socket_failed
-
-fn Prober.open_and_measure(self, options: Options) -> Outcome {
+// Returns false if the reflector doesn't answer the opening probe.
+fn Prober.open_and_measure(self, options: Options) -> Bool {
   // The task that sends probes and times replies never waits for the journal's reader.
   claim never uses Stdout
 
   // The first reply shows that the reflector was keeping count before any measured probe left.
-  if not @exchange(options.first) { return :unanswered }
+  if not @exchange(options.first) { return false }
   @measure(options)
-  :measured
+  true
 }
 
 // Returns the exit code.
@@ -221,32 +250,11 @@ pub fn run(options: Options, line_limit: Size = max_waiting_lines) -> u8 {
   // No measured probe leaves until the opening one has been answered.
   claim before Prober.measure(_, _) { Prober.exchange(_, options.first) returned true }
 
-  :ok(socket) = Udp.connect(options.to.host, options.to.port)
+  prober = Prober.connect(options.to)
     else return io.report(1, "the reflector's address can't be found or reached")
-  fragments.forbid(socket)
-  prober = Prober {
-    socket,
-    session: wire.random_id(),
-    began: Clock.now(),
-    began_monotonic: Clock.monotonic(),
+  was_answered = with Spool = spool.Lines(line_limit) {
+    spool.write_during(() => prober.open_and_measure(options))
   }
 
-  (outcome, _) = with Spool = spool.Lines(line_limit) {
-    tasks.all(() => {
-      // Failing here would cancel the writer, and lose the lines that are waiting.
-      ending = prober.open_and_measure(options) catch SocketFailed(_) { :socket_failed }
-      Spool.close()
-      ending
-    }, spool.write_out)
-  }
-
-  match outcome {
-    :measured => 0
-    :unanswered => io.report(1, "the reflector didn't answer")
-    :socket_failed => fail SocketFailed {}
-  }
-}
-
-SocketFailed is Shown {
-  fn text(self) -> LogLine { "the socket failed" }
+  if was_answered { 0 } else { io.report(1, "the reflector didn't answer") }
 }

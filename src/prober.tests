@@ -145,14 +145,8 @@ test "a run fails soon after any line is lost, and succeeds if none is"
 }
 
 test "a probe that this machine refuses twice is listed apart, and isn't a loss" {
-  socket = net.listen_udp("127.0.0.1", 8621)
-  :ok(connected) = Udp.connect("127.0.0.1", 8621) else panic("the network is up")
-  prober = Prober {
-    socket: connected,
-    session: 7,
-    began: Clock.now(),
-    began_monotonic: Clock.monotonic(),
-  }
+  socket = net.listen_udp("127.0.0.1", 8620)
+  prober = Prober.connect(options_for(1).to) else panic("the network is up")
 
   for _ in 0..3 { Udp.write.answer_next(:refused) }
   expect prober.send(1, smallest) is :unsent(_)

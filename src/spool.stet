@@ -14,7 +14,7 @@ pub shared port Spool = Lines { add, is_over_limit, close, take_batch }
 
 pub type Lines { limit: Size, waiting: Deque<Text> = Deque(), is_closed: Bool = false }
 
-pub data JournalLost {}
+data JournalLost {}
 
 JournalLost is Shown {
   fn text(self) -> LogLine { "the journal can't be written" }
@@ -48,7 +48,7 @@ fn Lines.take_batch(edit self) -> Text? {
 }
 
 // Writes lines as they come, until the spool is closed and empty.
-pub fn write_out() {
+fn write_out() {
   loop {
     :ok(batch) = changed.wait_for_item(() => Spool.take_batch()) else fail JournalLost {}
     if batch.is_empty() { return }
@@ -60,6 +60,28 @@ pub fn write_out() {
     // A reader that's catching up may never make a write wait.
     _ = tasks.sleep(0s)
   }
+}
+
+type Ending<R, E> = returned(R) | failed(E)
+
+// Runs `work` while another task writes the lines that it adds, and waits until all are written.
+pub fn write_during<R, E>(work: fn() -> R fails E) -> R {
+  (ending, _) = tasks.all(() => {
+    // Failing here would cancel the writer, and lose the lines that are waiting.
+    held_back: Ending<R, E> = Ending.returned(work()) catch e { :failed(e) }
+    Spool.close()
+    held_back
+  }, write_out)
+
+  match take ending {
+    :returned(value) => value
+    :failed(e) => fail e
+  }
+}
+
+// Gives the writer a turn, and fails if the journal is lost, since that cancels the work's task.
+pub fn yield_to_writer() {
+  if tasks.sleep(0s) is not :woke { fail JournalLost {} }
 }
 
 fn end_by_sigpipe() -> never {
