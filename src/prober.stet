@@ -240,6 +240,13 @@ fn Prober.open_and_measure(self, options: Options) -> Bool {
   true
 }
 
+fn Prober.measure_and_print(self, options: Options) -> Bool {
+  // No line comes too late to be written.
+  claim before Spool.add(_) { Spool.close never called }
+
+  spool.write_during(() => @open_and_measure(options))
+}
+
 // Returns the exit code.
 pub fn run(options: Options, line_limit: Size = max_waiting_lines) -> u8 {
   claim before Udp.write(_, _) { fragments.forbid returned _ }
@@ -247,14 +254,16 @@ pub fn run(options: Options, line_limit: Size = max_waiting_lines) -> u8 {
   // Any other way to print would hold up every task while it waited for a slow reader.
   claim never uses Stdout except [io.write_stdout]
 
+  // Only the spool's writer prints, and a run that succeeds has let it finish.
+  claim never uses io.write_stdout except [spool.write_out]
+  claim if succeeds and result == 0 { spool.write_out returned _ }
+
   // No measured probe leaves until the opening one has been answered.
   claim before Prober.measure(_, _) { Prober.exchange(_, options.first) returned true }
 
   prober = Prober.connect(options.to)
     else return io.report(1, "the reflector's address can't be found or reached")
-  was_answered = with Spool = spool.Lines(line_limit) {
-    spool.write_during(() => prober.open_and_measure(options))
-  }
+  was_answered = with Spool = spool.Lines(line_limit) { prober.measure_and_print(options) }
 
   if was_answered { 0 } else { io.report(1, "the reflector didn't answer") }
 }
