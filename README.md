@@ -1,57 +1,112 @@
 # Network Path Reflector
 
-Is a bad connection dropping packets on the way out or on the way back? Run this UDP reflector at
-the far end, send it numbered probes, and get loss, reordering, delay and size limits for each
-direction.
+Is a bad connection dropping packets on the way out or on the way back? This program tells you. You
+run a *reflector* at the far end, and send it numbered UDP probes. Each reply says which recent probes
+have arrived, so the saved replies show the loss, reordering, delay and size limit of each direction.
 
-## Running it
-`stet build` writes the program to tmp/main. Start the reflector, with `--listen :8620` to serve
-other machines. It keeps nothing on disk, and stops on SIGTERM or Ctrl-C.
+## Measuring a path
+`stet build` writes the program to tmp/main. These examples use one machine for both ends.
 
-    tmp/main serve --listen 127.0.0.1:8620
+First start the reflector, and leave it running. It keeps nothing on disk, and stops on Ctrl-C or
+SIGTERM. To serve other machines, give it `--listen :8620` instead.
 
-Save a run of probes, and report on it:
+    $ tmp/main serve --listen 127.0.0.1:8620
 
-    tmp/main probe --to 127.0.0.1:8620 --count 200 --interval 10ms > run.txt
-    tmp/main report run.txt
+In another terminal, send a run of probes. `probe` prints a *journal*, which has a line for each probe
+and each reply. Save that, and then report on it:
 
-The report counts the probes that were answered, lost on the way out, lost on the way back, and
-lost in a direction that no reply proves. It goes on to reordering, duplicates, damage and delay.
+    $ tmp/main probe --to 127.0.0.1:8620 --count 200 --interval 10ms > run.txt
+    $ tmp/main report run.txt
 
+That run will probably lose nothing, so the project has the journal of one that did:
+
+    $ tmp/main report examples/bad-line.txt
+    Probes sent                 20
+      answered                  13  65.00%
+      lost on the way out        5  25.00%
+      lost on the way back       2  10.00%
+      lost, direction unproved   0   0.00%
+
+    Packets            reordered  duplicated  damaged
+      on the way out           0           0        0
+      on the way back          0           0        0
+
+    Delay in ms          min  median    99%    max  jitter
+      round trip       0.105   0.533  0.594  0.596   0.092
+      on the way out   0.060   0.335  0.393  0.395   0.059
+      on the way back  0.045   0.191  0.247  0.248   0.050
+    One-way delays include the difference between the two clocks. Their jitter doesn't.
+
+A loss is only given a direction if a later reply proves it. Otherwise it's "unproved", as when the
+reflector restarts during an outage.
+
+`tmp/main probe --help` lists the other options. Every command exits with 2 for a bad option, and with
+1 for any other failure. Loss isn't a failure.
+
+### Finding when the line failed
+`outages` lists each stretch of a second or more in which no probe was answered. Give it
+`--min 100ms` to see shorter ones too.
+
+    $ tmp/main outages examples/bad-line.txt
+    Began (UTC)              seconds  lost  way out  way back  unproved
+    2027-01-07 04:58:10.838    4.999     5        5         0         0
+    2027-01-07 04:58:20.838    1.999     2        0         2         0
+    Outages: 2, for 6.999 of 19.002 seconds.
+
+To report on just the bad minutes, or on each hour in turn, give `--from`, `--until` or both. This
+reports on the first of those outages, with a few seconds on either side:
+
+    $ tmp/main report examples/bad-line.txt --from "2027-01-07 04:58:08" --until "2027-01-07 04:58:18.500"
+
+### Finding a size limit
+Give `probe` several sizes, which it uses in turn. `--size OUT:BACK` is the UDP payload of a probe and
+of its reply, and `--size N` is both. Include a small one, so that some replies get through to say what
+became of the rest.
+
+    $ tmp/main probe --to 127.0.0.1:8620 --size 96 --size 1400 --size 1472:96 --size 1473:96 | tmp/main report
+
+The report then ends with a table by size for each direction. If the path has a limit, a sentence below
+the table names the largest size that arrived. Loopback carries all of these sizes, so here it has none.
+
+## How far you can trust it
+Stet's compiler proves these things for every input:
+- The reflector's reply is never larger than the probe, and no datagram can crash it.
+- A duplicate probe never inflates the received count, even when the numbers wrap around.
+- `report` and `outages` give a loss a direction only when a later reply shows it, and they count no
+  probe twice.
+- A run of `probe` that succeeds has printed each line that it queued once, unchanged and in order.
+
+The two ends are proved apart, so it's only tested that they blame the right direction together. The
+figures for delay, reordering, duplicates and damage are only tested too, as are all timing and the
+reading of options and of a journal's text. [The last section](#whats-proved-and-whats-tested) has the
+details.
+
+## The rules in detail
+### Journals
 If whatever reads `probe`'s output is slow, as a pager is, the lines wait in memory. The run keeps its
 pace, times replies as they come, and writes every line, in order, before it exits with 0.
 
-To see when the line failed, for how long and in which direction, list the run's outages:
+A probe that this machine refuses to send, as when it's too large for the interface, isn't a loss. It's
+counted apart, as "refused by this machine".
 
-    $ tmp/main outages run.txt
-    Began (UTC)              seconds  lost  way out  way back  unproved
-    2027-01-06 09:00:02.000   10.000   500      500         0         0
-    Outages: 1, for 10.000 of 19.980 seconds.
+`report` and `outages` read standard input if they're given no file.
 
+### Outages
 An outage is a whole unbroken run of probes, sent or refused, that have no reply. It lasts from its
 first probe until the next probe after it. If there's none, it lasts until its own last probe, and is
 "unfinished". Those that last at least `--min` are listed, which is `1s` unless you say otherwise.
-Times are rounded down to milliseconds. A probe that this machine refused isn't lost, and is counted at
-the end of its row. The last line adds up the listed rows, against the time from the journal's first
-probe to its last.
+Times are rounded down to milliseconds. Refused probes are counted at the end of their row. The last
+line adds up the listed rows, against the time from the journal's first probe to its last.
 
-To report on just the bad minutes, or on each hour in turn, give `--from`, `--until` or both:
+### Parts of a run
+`--from` and `--until` take times in UTC, as `outages` writes them, with or without the point and its
+three digits. The report covers the probes, sent or refused, whose own times are at or after `--from`
+and before `--until`. A reply goes with its probe. The whole journal is still checked and used as
+evidence, so the counts of consecutive parts add up to the whole run's, with one exception under Limits.
+Percentages, delay, jitter, the rows by size and the size limit come from the covered probes alone. If
+there are none, the report fails with "no probes in that time".
 
-    tmp/main report run.txt --from "2027-01-06 09:00:02" --until "2027-01-06 09:00:12.500"
-
-Times are in UTC, as `outages` writes them, with or without the point and its three digits. The report
-covers the probes, sent or refused, whose own times are at or after `--from` and before `--until`. A
-reply goes with its probe. The whole journal is still checked and used as evidence, so the counts of
-consecutive parts add up to the whole run's, with one exception under Limits. Percentages, delay, jitter,
-the rows by size and the size limit come from the covered probes alone. If there are none, it fails with
-"no probes in that time".
-
-To find a size limit, give several sizes, which are used in turn. `--size OUT:BACK` is the UDP
-payload of a probe and of its reply, and `--size N` is both. Include a small one, so that some
-replies get through to say what became of the rest.
-
-    tmp/main probe --to 127.0.0.1:8620 --size 96 --size 1400 --size 1472:96 --size 1473:96 | tmp/main report
-
+### Sizes
 A table by size names a limit if some size arrived, and a larger one is known not to have. It only does so
 if at least half of all the packets arrived, in the rows up to and including the largest size that did.
 Lost, unproved, refused and cut packets haven't arrived.
@@ -62,14 +117,12 @@ ends with "N cut short", and it counts towards a size limit as a lost one does.
 - A reply that the reflector had to shorten, because its probe was cut, is left out of the way back's
   table. Of the rest, a probe's reply was cut short if every copy had fewer bytes than were ordered.
 
+### IPv4 and IPv6
 On Linux, packets are sent with "don't fragment". That covers one family for each socket, so a
 reflector on `[::]` answers IPv6 callers only, and says so as it starts. It still takes the port for
 IPv4. To serve both families on one port, run one reflector on `:8620`, and another on the machine's
 own IPv6 address. For the same reason, `--listen` and `--to` refuse an IPv4 address in IPv6 form, such
 as `[::ffff:127.0.0.1]:8620`. Give the plain IPv4 address.
-
-`tmp/main probe --help` has the other options. The exit code is 2 for a bad option, and 1 for any
-other failure. Loss isn't one.
 
 ## Limits
 - A reply is cut to its probe's size, so a size limit on the way back can only be found if it's below
@@ -79,6 +132,10 @@ other failure. Loss isn't one.
   arrived on the way out, and its reply as lost at the size that was ordered, unless another probe of
   its size was cut short. Then it's unproved in both tables.
 - A packet that's cut to less than 96 bytes is ignored, and so counts as lost.
+- A probe that's 64 or more behind the newest is lost on the way out, so a short `--interval` or
+  `--wait` can turn delay into loss.
+- A step in the reflector's clock shows as one-way jitter.
+- A line that flaps may have no outage as long as `--min`.
 - A packet that a full socket queue drops, at either end, counts against the path. **A very short
   `--interval` can cause such loss,** even on loopback.
 - If the reflector's send queue is full, a reply that can't leave within about a millisecond is dropped,
@@ -103,6 +160,8 @@ other failure. Loss isn't one.
   address changes, during an outage.
 - Headers have no checksum, so damage to one that gets past UDP's checksum is believed. One flipped
   bit in a probe's number can make the next ones too late, and they're called lost on the way out.
+- A forged journal can make `report` slow. One with 20,000 epochs that each spanned the same 200,000
+  refused probes took 30 seconds.
 
 ## The protocol
 Numbers are big-endian. A datagram has 96 bytes or more, and anything but a probe is ignored. In
@@ -172,7 +231,8 @@ the wrong bytes in the reply's padding, and HEADER is its first 96 bytes in hex.
     reply TIME SIZE DAMAGED HEADER
 
 ## What's proved, and what's tested
-**Proved of the reflector,** from the datagram that it receives to the bytes that it sends:
+### Proved of the reflector
+The proofs reach from the datagram that it receives to the bytes that it sends.
 - A reply is never larger than the datagram that was just received, and goes to its sender. There
   are never more replies than datagrams, and the server sends nothing else.
 - If the reflector's address is an IPv6 one, an IPv4 caller gets no reply and starts no session.
@@ -193,7 +253,8 @@ the wrong bytes in the reply's padding, and HEADER is its first 96 bytes in hex.
   are at the offsets above.
 - No datagram can stop the server, or make it panic.
 
-**Proved of `report`,** from the lines that it has parsed to the counts in its totals and tables by size:
+### Proved of `report`
+The proofs reach from the lines that it has parsed to the counts in its totals and tables by size.
 - Every line is kept, in order, and a "later" reply is one on a later line. A parsed line is refused
   just if it sends a number again, or is another session's reply.
 - A sent probe is called lost just if the journal has no reply to it. The maps give a loss a direction
@@ -219,7 +280,8 @@ the wrong bytes in the reply's padding, and HEADER is its first 96 bytes in hex.
   cause isn't proved: a short outage can look the same.
 - No journal of fewer than 2^63 lines makes it panic.
 
-**Proved of `outages`,** from the lines that it has parsed to the figures in its table:
+### Proved of `outages`
+The proofs reach from the lines that it has parsed to the figures in its table.
 - Every unanswered probe, sent or refused, belongs to exactly one outage, and no answered probe does.
   Outages are in order, with an answered probe between any two.
 - Each one's start, length and counts follow the rules above, as does whether it's unfinished. No row
@@ -227,43 +289,55 @@ the wrong bytes in the reply's padding, and HEADER is its first 96 bytes in hex.
 - The table has just the outages that last at least `--min`, with each figure in its own column.
 - No journal of fewer than 2^63 lines makes it panic.
 
-**Proved of `probe`:** it measures nothing until it has queued the line for a reply to its opening probe.
-A probe is put down as sent just if the system took it, and no reply is read between sending a measured
-probe and queuing its line. Sending fails only if the socket itself is broken. The task that sends
-probes and times replies never writes to standard output, and `probe` writes there only by the call that
-lets other tasks run meanwhile.
+### Proved of `probe`
+The proofs reach from sending a probe to handing its line to standard output.
+- It measures nothing until it has queued the line for a reply to its opening probe.
+- A probe is put down as sent just if the system took it, and no reply is read between sending a measured
+  probe and queuing its line. Sending fails only if the socket itself is broken.
+- The lines that it queues are printed once each, unchanged and in order, and it prints nothing else. It
+  only exits with 0 once all of them have been written.
+- The task that sends probes and times replies never writes to standard output, and `probe` writes there
+  only by the call that lets other tasks run meanwhile.
 
-**Where the proofs stop:**
+### Where the proofs stop
 - The reflector is proved apart from `report` and `outages`. So "no more losses than it had" assumes
   that the maps give each loss its true direction, and that the received counts give the true number of
   hidden probes that arrived. That they do is only tested.
 - Nothing is signed, so a direction assumes one honest reflector, and headers that arrive as they were
   sent. It also assumes a whole journal.
 - A direction includes the machines at its ends.
+- A send that runs out of time is taken not to have left.
 - Running out of memory isn't covered.
 - That the system gives the reflector a datagram's true size is checked at run time, on every one.
 
-**Only tested:**
-- that the two ends together blame the right direction, on generated paths that lose, repeat and
-  reorder packets, change the caller's address, and restart the reflector, including in long outages
-- that the session which is forgotten is the quietest, and that its next epoch differs, which rests
-  on a random 64-bit number
-- that an id's last address is remembered for as long as any of its sessions
-- the time stamps, the padding and its check, the other fields' offsets, and "don't fragment"
-- that an IPv4 address in IPv6 form is refused
-- the rest of `probe`, including that it saves every reply, and writing and parsing a journal's lines
-- that a reflector whose send queue is full stamps probes on time, and sends no reply late
-- that a run goes on past a probe that can't leave, after waiting 10 ms for it
-- that a slow reader changes no pace or delay, and gets every line in order
-- the report's percentages, reordering, duplicates, damage and delay, the layout of its tables, and
-  its sentence on a size limit
-- reading the command line, including the times in `--from` and `--until`
-- that the parts' reordering, duplicates and damage add up, and that times which cover every probe give
-  the whole run's report to the letter
-- how `outages` writes each start and length, and its last line
+### Only tested
+These are tested in src/, on a simulated network and clock:
+- The two ends together blame the right direction, on generated paths that lose, repeat and reorder
+  packets, change the caller's address, and restart the reflector, including in long outages.
+- The session that's forgotten is the quietest, and its next epoch differs, which rests on a random
+  64-bit number. An id's last address is remembered for as long as any of its sessions.
+- The time stamps, the padding and its check, and the other fields' offsets are right, and packets are
+  sent with "don't fragment".
+- A reflector whose send queue is full stamps probes on time, and sends no reply late. One that its
+  machine holds up still answers.
+- `probe` saves every reply, and goes on past a probe that can't leave, after waiting 10 ms for it. A
+  slow reader changes no pace or delay, and the lines that are waiting are written if the socket fails.
+  The rest of `probe` is only tested too.
+- A journal's lines read back as they were written.
+- The command line is read as described, including the times in `--from` and `--until`, and an IPv4
+  address in IPv6 form is refused.
+- The report's percentages, reordering, duplicates, damage and delay are right, as are the layout of its
+  tables and its sentence on a size limit.
+- The parts' reordering, duplicates and damage add up, and times that cover every probe give the whole
+  run's report to the letter.
+- `outages` writes each start and length, and its last line, as described.
 
-test/run.py runs the built program through a faulty relay and under a flood. test/outages.py compares
-its totals and outages with a slow model's, and gives it a million probes. test/parts.py splits runs
-in three, compares each part's totals with that model's, and adds up their other counts.
-test/stalls.py leaves `probe`'s output unread in a pipe, a socket and a terminal, and goes past its limit.
-test/queues.py has the system say that a send queue is full.
+The scripts in test/ run the built program:
+- run.py sends probes through a faulty relay, and floods and pauses the reflector.
+- outages.py compares its totals and outages with the slow model in model.py, and gives it a million probes.
+- parts.py splits runs in three, compares each part's totals with that model's, and adds up their other counts.
+- stalls.py leaves `probe`'s output unread in a pipe, a socket and a terminal, and goes past its limit.
+- queues.py has the system say that a send queue is full.
+- readme.py runs the examples on this page.
+
+To check it all, run `stet prove --thorough`, and then `stet test --thorough --scripts`.
