@@ -15,10 +15,11 @@
 8. Every unanswered probe belongs to exactly one outage, and no answered probe does.
 9. Split a run at any moment, and each probe is counted in exactly one of the two parts. A part that
    covers every probe, as it does with neither `--from` nor `--until`, gets exactly the whole run's report.
-10. A slow reader of the journal never causes a loss or adds to a delay.
-11. A full send queue never ends a run that has opened, or stops the reflector from counting probes,
+10. A size is never said to have got through on the strength of a packet that's known to have been cut short.
+11. A slow reader of the journal never causes a loss or adds to a delay.
+12. A full send queue never ends a run that has opened, or stops the reflector from counting probes,
     up to the rate in README.md's Limits.
-12. The counts of damage don't depend on the order in which a reply's copies come.
+13. The counts of damage don't depend on the order in which a reply's copies come.
 
 ## Other rules
 ### The reflector
