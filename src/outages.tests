@@ -155,12 +155,12 @@ test "no total or outage blames a direction for more than it lost" (start: i8, s
     }
   }
 
-  var covered = List<Int>()
+  var in_outages = List<Int>()
   for outage in of(run).all {
     places = List.filled_by(outage.lost + outage.refused, i => outage.began.seconds() + i)
     expect world.bears_out(outage.losses, places)
-    covered.extend(places)
+    in_outages.extend(places)
   }
 
-  expect covered == unanswered
+  expect in_outages == unanswered
 }
