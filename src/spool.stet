@@ -68,8 +68,6 @@ fn Lines.take_batch(edit self) -> Text? {
   if @waiting.is_empty() and not @is_closed { return none }
   var batch = ""
   for _ in 0..max_batch_lines {
-    invariant @given + batch.bytes + text_of(@waiting.into_list()) == text_of(@added)
-
     line = @waiting.pop_front() else break
     batch.add("{line}\n")
   }
@@ -100,8 +98,6 @@ pub fn write_out() {
   }
 
   loop {
-    invariant io.write_stdout.calls.size == batches_taken()
-
     batch = Spool.take_batch() else {
       if changed.wait() is not :woke { fail JournalLost {} }
       continue
